@@ -1,0 +1,50 @@
+# Notes
+
+## Open questions for the owner
+- **May the stages change once reporting has begun?** The brief says that their order is fixed, and a stage that was added later would owe every parcel that had ever passed. So while any tally exists, stages can be renamed, but not added, removed or moved.
+- **Who counts arrivals?** Here Arrivals is a post of its own, ahead of the first stage, and clerks are assigned to it as to any stage.
+- **What about parcels that are already in the building on the first day?** A backlog is exactly in minus out, so there's no opening balance. They're counted in the first shift's tallies, and their wait runs from that shift.
+- **May a clerk who has moved correct a tally at their old stage?** Here they may not, since clerks report only for their assigned stage. A supervisor can move them back, or strike the tally.
+
+## Rules that must always hold
+Who may see and do what:
+
+| | Sees | Does |
+|-|-|-|
+| A visitor | The sign-in form | Nothing. People are invited |
+| A clerk | The board, each shift's totals, and their own tallies | Reports, replaces and withdraws their own tallies, at their assigned stage |
+| A supervisor | That, and everyone's tallies with their history | Names the stages, sets the shifts, invites and assigns clerks, and strikes a wrong tally. Reports like a clerk, if assigned |
+| An admin | What a supervisor sees | What a supervisor does, and gives roles |
+
+Reporting:
+1. I can report only for the stage that I'm assigned to, and only in my own name.
+2. I have at most one tally for a shift. Reporting again replaces it, and never adds to it or moves it to another stage.
+3. Nobody reports for a shift that hasn't begun.
+4. Only I can change my tally. A supervisor can strike it, with a reason.
+5. Every change to a tally is on record, and that record is never altered.
+6. Another clerk can't see my tally, though they can see my stage's total.
+
+Setting up:
+
+7. Only a supervisor changes the stages, the shifts, or who works where.
+8. The stages keep their order for as long as any tally exists.
+9. A shift that has a tally keeps its name and its hours, and no two such shifts overlap.
+
+The figures:
+
+10. A stage's total for a shift is the sum of its clerks' tallies.
+11. A backlog is exactly the total in minus the total out.
+12. A negative backlog is flagged as a reporting gap, and is given no waiting time.
+13. Parcels are taken to go through in order. So a stage that has finished n parcels is handling the arrivals of the shift that brought parcel n + 1.
+
+## Other rules that a user would notice
+- There are 1 to 8 stages after Arrivals, with different names, and 1 to 6 shifts in a day. A tally is from 0 to 1,000,000.
+- A stage can't be removed while someone is assigned to it.
+- A shift belongs to the day on which it starts, in the depot's time zone.
+- Any shift that has begun can be reported or corrected, however long ago it was, so that an old gap can be closed.
+- New shift times apply at once, to every shift that has no tally. One that would overlap a reported shift isn't offered.
+- A clerk who is moved during a shift that they've already reported can't report it again at the new stage.
+- A tally of 0 is a report. A stage is called unreported when a shift has ended with tallies from other stages and none from it. A shift with no tallies at all is taken not to have been worked.
+- A wait runs from the parcel's arrival in the building until now. The estimate assumes that a shift's parcels arrived evenly through it.
+- If a gap further up means that a stage's oldest parcel hasn't been reported as arriving, that stage has a backlog but no waiting time.
+- A disabled person's tallies still count.
