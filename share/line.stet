@@ -1,0 +1,17 @@
+// The line that every parcel goes down: it arrives, and then passes each stage in turn.
+import json { Json }
+
+pub type StageName = Text
+  where not it.is_blank() and it.char_count() <= 40, "Enter a name of up to 40 characters."
+
+pub data Stage { key id: Int, name: StageName }
+
+// All of a stage is meant for the page.
+pub Stage is Json
+
+// Clerks are assigned to Arrivals and report for it as they do for any stage. It's always first,
+// and has no backlog, since nothing comes before it.
+pub const arrivals = Stage { id: 0, name: "Arrivals" }
+
+// The chart has this many colors that can be told apart.
+pub const max_stages = 8

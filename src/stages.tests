@@ -1,0 +1,58 @@
+import test_tabs { css }
+import server/scenarios { TestClient }
+import ./account { signed_in }
+import ./main { play }
+import ./people { invited }
+
+fn stage_names(supervisor: TestClient) -> List<Text> {
+  supervisor.send(Server.stages.list()).map(stage => Text(stage.name))
+}
+
+test "a supervisor adds, renames, moves and removes stages" with scenarios, test_tabs {
+  play(() => {
+    admin = signed_in("admin")
+    tab = admin.open_tab("/setup")
+    tab.type("New stage", "Inspection")
+    tab.click("Add stage")
+    tab.click("Rename Declaration")
+    tab.type("Stage name", "Entry")
+    tab.click("Save name")
+    tab.click("Remove Document checks")
+    admin.send(Server.stages.move(4, 3))
+    tab.reload()
+    expect tab.texts(css(".stage-row strong")) == ["Entry", "Inspection", "Release"]
+  })
+}
+
+test "stages need different names, and there are from one to eight" with scenarios {
+  play(() => {
+    admin = signed_in("admin")
+    for name in ["release", "Arrivals"] {
+      expect admin.send(Server.stages.add(name)) fails e and e.message.contains("already has")
+      expect admin.send(Server.stages.rename(1, Edit.of("Document checks", name))) fails e
+        and e.message.contains("already has")
+    }
+
+    for number in 4..=8 { admin.send(Server.stages.add("Stage {number}")) }
+    expect admin.send(Server.stages.add("Ninth")) fails e and e.message.contains("at most 8")
+
+    all = admin.send(Server.stages.list())
+    for stage in all[1..] { admin.send(Server.stages.remove(Seen.of(stage))) }
+    expect admin.send(Server.stages.remove(Seen.of(all[0]))) fails e
+      and e.message.contains("at least one")
+  })
+}
+
+test "a screen that's out of date can't undo another supervisor's change" with scenarios {
+  play(() => {
+    (admin, (sue, _)) = (signed_in("admin"), invited("sue", :supervisor))
+    seen = sue.send(Server.stages.list())
+    _ = admin.send(Server.stages.rename(1, Edit.of("Document checks", "Papers")))
+    admin.send(Server.stages.remove(Seen.of(seen[2])))
+
+    expect sue.send(Server.stages.rename(1, Edit.of("Document checks", "Docs"))) fails _
+    expect sue.send(Server.stages.remove(Seen.of(seen[0]))) fails _
+    expect sue.send(Server.stages.move(1, 3)) fails e and e.message.contains("has been removed")
+    expect stage_names(sue) == ["Papers", "Declaration"]
+  })
+}
