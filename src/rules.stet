@@ -9,13 +9,13 @@ pub State is saved_state.Stored {
 
   fn rules(before: State, after: State, edit tx: saved_state.Tx) {
     // A new table won't compile until it's listed here.
-    State { names, stages, last_stage_id: _ } = after
+    State { names, stages, last_stage_id: _, rota } = after
     is_supervisor = tx.role >= Role.supervisor.rank()
 
     only_own_name = names.all_changes(before.names, (member_id, _, _) => member_id == tx.user_id)
     tx.guard_rule("only a supervisor sets someone else's name", only_own_name or is_supervisor)
 
-    same_setup = stages == before.stages
+    same_setup = stages == before.stages and rota == before.rota
     kept_setup = tx.keeps_rule("only a supervisor changes the setup", is_supervisor or same_setup)
     proved require kept_setup
   }

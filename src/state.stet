@@ -7,6 +7,7 @@ import server/saved_state
 import server/store
 import ../share/line { Stage, arrivals }
 import ./roles { Role }
+import ./rota { Rota, round_the_clock }
 
 // A form shows the message that follows each `where`.
 pub type UserName = Text
@@ -25,6 +26,8 @@ pub type State {
 
   // An id is never used twice, so an old screen can't mistake one stage for another.
   pub last_stage_id: Int = 3,
+
+  pub rota: Rota = round_the_clock,
 }
 
 pub State is store.Tables

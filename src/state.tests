@@ -19,4 +19,5 @@ test "only a supervisor sets someone else's name" {
 test "only a supervisor changes the setup" {
   user_id = each("ann", "sue")
   expect is_allowed(user_id, db => db.stages[0].name = "Papers") == (user_id == "sue")
+  expect is_allowed(user_id, db => db.rota.zone_name = "Asia/Tokyo") == (user_id == "sue")
 }

@@ -1,14 +1,20 @@
 // Where a supervisor describes the depot.
+import ../../src/schedule
 import ../../src/stages
 import ./layout { Shell }
+import ./schedule_form { ScheduleForm }
 import ./stage_list { StageList }
 
 view Home() at "/" in Shell { <h1>"Where the parcels pool"</h1> }
 
 view SetupScreen() at "/setup" in Shell {
   live all_stages = await Server.stages.list()
+  live saved = await Server.schedule.current()
 
   <title>"Setup"</title>
   <h1>"Setup"</h1>
-  <StageList all_stages={@all_stages}/>
+  <div class="columns">
+    <StageList all_stages={@all_stages}/>
+    <ScheduleForm saved={@saved}/>
+  </div>
 }

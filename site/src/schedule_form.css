@@ -1,0 +1,9 @@
+.plan { display: grid; grid-template-columns: minmax(5rem, 1fr) auto auto auto auto; gap: 0.5rem; align-items: start }
+.plan input { width: 100% }
+.plan > span { padding-block: 0.45rem }
+.add { justify-self: start }
+
+@media (width < 30rem) {
+  .plan { grid-template-columns: 1fr auto 1fr auto }
+  .plan > :first-child { grid-column: 1 / -1 }
+}

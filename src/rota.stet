@@ -1,0 +1,64 @@
+// Works out when the daily shifts fall, whatever the depot's clocks do.
+import time { Date, TimeOfDay }
+import tzdata
+import zone { LocalTime, Zone }
+import ../share/shift { Shift, ShiftPlan }
+
+pub data Rota { zone_name: Text, plans: List<ShiftPlan> }
+
+pub const round_the_clock = Rota {
+  zone_name: "UTC",
+  plans: [
+    ShiftPlan { id: 1, name: "Early", from: hour(6), to: hour(14) },
+    ShiftPlan { id: 2, name: "Late", from: hour(14), to: hour(22) },
+    ShiftPlan { id: 3, name: "Night", from: hour(22), to: hour(6) },
+  ],
+}
+
+pub fn hour(number: time.Hour) -> TimeOfDay {
+  TimeOfDay { hour: number, minute: 0, second: 0, ms: 0 }
+}
+
+pub fn Rota.zone(self) -> Zone {
+  tzdata.load(@zone_name) else panic("a zone is checked before it's saved")
+}
+
+pub fn Rota.day_at(self, moment: Moment) -> Date { @zone().to_local(moment).date }
+
+// Returns the shifts that start on this day, earliest first.
+pub fn Rota.shifts_on(self, day: Date) -> List<Shift> {
+  clocks = @zone()
+  @plans.filter_map(plan => shift_on(day, plan, clocks)).sorted_by(it => it.starts)
+}
+
+// This is none if the clocks jump over the whole shift, or if the calendar ends first.
+fn shift_on(day: Date, plan: ShiftPlan, clocks: Zone) -> Shift? {
+  last_day = if plan.from < plan.to { day } else { try day.plus_days(1) }
+  (starts, ends) = (moment_at(day, plan.from, clocks), moment_at(last_day, plan.to, clocks))
+  if starts >= ends { return none }
+  Shift { name: plan.name, day, from: plan.from, to: plan.to, starts, ends }
+}
+
+// A time that the clocks skip is taken as the moment of the jump, and one that they repeat as its
+// first coming. So a later time is never an earlier moment, and shifts can't come to overlap.
+fn moment_at(date: Date, time_of_day: TimeOfDay, clocks: Zone) -> Moment {
+  match clocks.to_moment(LocalTime { date, time: time_of_day }) {
+    :unique(moment) | :ambiguous(moment, _) => moment
+    :skipped(earlier, later) => clocks.next_change(earlier) else later
+  }
+}
+
+// Returns the first two plans that share some of the day.
+pub fn find_clash(plans: [ShiftPlan]) -> (ShiftPlan, ShiftPlan)? {
+  for position, first in plans {
+    for second in plans[position + 1..] {
+      if covers(first, second.from) or covers(second, first.from) { return (first, second) }
+    }
+  }
+
+  none
+}
+
+fn covers(plan: ShiftPlan, at: TimeOfDay) -> Bool {
+  if plan.from < plan.to { plan.from <= at < plan.to } else { at >= plan.from or at < plan.to }
+}

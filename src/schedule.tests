@@ -1,0 +1,52 @@
+import test_tabs { role }
+import server/scenarios
+import ./account { signed_in }
+import ./main { play }
+
+test "a supervisor changes the shifts and the time zone, after a mistake"
+    with scenarios, test_tabs {
+  play(() => {
+    admin = signed_in("admin")
+    tab = admin.open_tab("/setup")
+    tab.click("Remove shift 3")
+    tab.click("Add a shift")
+    tab.type("Name of shift 3", "Dawn")
+    tab.type("Start of shift 3", "03:00")
+    tab.type("End of shift 3", "06:30")
+    tab.type("Time zone", "hong k")
+    tab.click(role(:option, "Asia/Hong Kong"))
+    tab.click("Save shifts")
+    expect tab.is_visible("Early and Dawn overlap. One has to end before the other starts.")
+
+    tab.type("End of shift 3", "06:00")
+    tab.click("Save shifts")
+    saved = admin.send(Server.schedule.current())
+    expect saved.zone_name == "Asia/Hong_Kong"
+    expect saved.plans.map(plan => Text(plan.name)) == ["Dawn", "Early", "Late"]
+  })
+}
+
+test "a schedule that makes no sense is refused, and so is one from an old screen" with scenarios {
+  play(() => {
+    admin = signed_in("admin")
+    seen = admin.send(Server.schedule.current())
+    (early, late) = (seen.plans[0], seen.plans[1])
+    mistakes = [
+      (Schedule { ..seen, zone_name: "Mars/Olympus" }, "Choose a time zone"),
+      (Schedule { ..seen, plans: [] }, "from 1 to 6"),
+      (Schedule { ..seen, plans: [early, ShiftPlan { ..late, id: early.id }] }, "listed twice"),
+      (Schedule { ..seen, plans: [early, ShiftPlan { ..late, name: "EARLY" }] }, "different name"),
+    ]
+
+    for (wanted, reason) in mistakes {
+      expect admin.send(Server.schedule.save(Edit.of(seen, wanted))) fails e
+        and e.message.contains(reason)
+    }
+
+    _ = admin.send(Server.schedule.save(Edit.of(seen, Schedule { ..seen, plans: [early] })))
+    expect admin.send(Server.schedule.save(Edit.of(seen, Schedule {
+      ..seen,
+      plans: [late],
+    }))) fails e and e.code == "changed_elsewhere"
+  })
+}
