@@ -39,6 +39,10 @@ export mutation remove(_: Staff, edit db: State, seen: Seen<Stage>) {
   position = position_of(db, seen.value.id)
   seen.check_unchanged(db.stages[position])
   if db.stages.size == 1 { fail calls.invalid("There has to be at least one stage.") }
+  if db.assignments.all().values().has(seen.value.id) {
+    fail calls.invalid("People are assigned to {seen.value.name}. Move them first, under Team.")
+  }
+
   _ = db.stages.remove(position)
 }
 

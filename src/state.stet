@@ -28,6 +28,9 @@ pub type State {
   pub last_stage_id: Int = 3,
 
   pub rota: Rota = round_the_clock,
+
+  // The id of the stage that each person reports for, by user id.
+  pub assignments: store.Table<Text, Int> = store.Table(),
 }
 
 pub State is store.Tables
@@ -46,3 +49,7 @@ pub const store_options: saved_state.Options = saved_state.Options {
 
 // Returns Arrivals and then the stages, which is everything that a clerk can be assigned to.
 pub fn State.line(self) -> List<Stage> { [arrivals] + @stages }
+
+pub fn State.has_stage(self, id: Int) -> Bool {
+  id == arrivals.id or @stages.any(stage => stage.id == id)
+}

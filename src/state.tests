@@ -20,4 +20,9 @@ test "only a supervisor changes the setup" {
   user_id = each("ann", "sue")
   expect is_allowed(user_id, db => db.stages[0].name = "Papers") == (user_id == "sue")
   expect is_allowed(user_id, db => db.rota.zone_name = "Asia/Tokyo") == (user_id == "sue")
+  expect is_allowed(user_id, db => db.assignments.put("ann", 2)) == (user_id == "sue")
+}
+
+test "people are only assigned to stages that exist" {
+  expect not is_allowed("sue", db => db.assignments.put("ann", 9))
 }

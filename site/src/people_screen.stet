@@ -1,77 +1,109 @@
-// The staff's list of accounts. For anyone else the query is refused, and they get the error page.
+// The team, and where each person works. For a clerk the query is refused, and they get the error
+// page.
+import avatar { Avatar }
+import icons { Icon }
+import locale
+import extra/data_table { column }
+import widgets/menus { Menu, MenuItem }
+import ../../share/line { Stage, arrivals }
 import ../../src/account
 import ../../src/people { Person }
 import ../../src/roles { Role }
-import ./layout { Field, Shell }
+import ../../src/stages
+import ./invite_dialog { InviteDialog }
+import ./layout { Shell }
 
 view PeopleScreen() at "/people" in Shell {
   live everyone = await Server.people.list()
   live me = await Server.account.me()
-  live is_admin = @me.is_admin
+  live named_stages = await Server.stages.list()
+  live all_stages = [arrivals] + @named_stages
+  live unstaffed = @all_stages.filter(stage => {
+    not @everyone.any(person => person.stage_id == stage.id and not person.is_disabled)
+  })
 
-  <title>"People"</title>
-  <h1>"People"</h1>
-  <ul class="list">
-    for person in @everyone { <PersonRow person={person} is_admin={@is_admin}/> }
-  </ul>
-  <h2>"Invite someone"</h2>
-  <form
-    class="card"
-    on.submit={
-      await Server.people.invite(form)
-      form.reset()
+  live columns = [
+    column("name", "Name", also_shows: ["email"]),
+    column("role", "Role"),
+    column("stage_id", "Reports for", sortable: false, has_data: false),
+    data_table.actions_column("Account"),
+  ]
+
+  live table = data_table.table(@everyone, person => person.id, @columns, default_sort: "name")
+  var is_inviting = false
+
+  <title>"Team"</title>
+  <header>
+    <hgroup>
+      <h1>"Team"</h1>
+      <p>"Each person reports for the one stage that they're assigned to."</p>
+    </hgroup>
+    <button class="primary" on.click={@is_inviting = true}>"Invite someone"</button>
+  </header>
+  if not @unstaffed.is_empty() {
+    <p class="alert warning">
+      "Nobody is assigned to {locale.list(@unstaffed.map(stage => Text(stage.name)))}."
+    </p>
+  }
+  <data_table.Table table={@table} label="Team">
+    view cell(person, field) {
+      match field {
+        "name" => <NameCell person={person}/>
+        "role" => <RoleCell person={person}/>
+        "stage_id" => <StagePicker person={person} all_stages={@all_stages}/>
+        else => if person.may_change { <AccountMenu person={person} is_admin={@me.is_admin}/> }
+      }
     }
-  >
-    <Field label="Their name" name="name" required autocomplete="off"/>
-    <Field label="Their email" name="email" type="email" required autocomplete="off"/>
-    <label>
-      "Their role"
-      <select name="role">
-        for role in Role.all.filter(it => @is_admin or it is :clerk) key role {
-          <option value={role}>{role.name}</option>
-        }
-      </select>
-    </label>
-    if @is_admin {
-      <p class="muted">"An admin can demote or disable any other admin, including you."</p>
-    }
-    <button class="primary">"Invite"</button>
-  </form>
+  </data_table.Table>
+  <data_table.Footer table={@table}/>
+  if @is_inviting {
+    <InviteDialog all_stages={@all_stages} is_admin={@me.is_admin} on.close={@is_inviting = false}/>
+  }
 }
 
-view PersonRow(person: Person, is_admin: Bool) {
-  <li tabindex="-1">
-    <div>
-      "{person.name} ({person.email})"
-      <small>
-        {person.role.name}
-        if person.is_invited { ", invited" }
-      </small>
-    </div>
-    if person.may_change {
-      for role in Role.all.filter(it => is_admin and it != person.role) key role {
-        <button
-          aria-label="Make {person.email} {role.name}"
-          on.click={await Server.people.set_role(person.id, role)}
-        >
-          "Make {role.name}"
-        </button>
-      }
-      verb = if person.is_disabled { "Enable" } else { "Disable" }
-      <button
-        aria-label="{verb} {person.email}"
-        on.click={await Server.people.set_disabled(person.id, not person.is_disabled)}
-      >
-        {verb}
-      </button>
-      if person.is_invited {
-        <button
-          aria-label="Delete {person.email}"
-          on.click={await Server.people.withdraw(person.id)}
-        >
-          "Delete"
-        </button>
-      }
+view NameCell(person: Person) {
+  <div class="person">
+    <Avatar name={person.name}/>
+    <div>{person.name}<small class="muted">{person.email}</small></div>
+  </div>
+}
+
+view RoleCell(person: Person) {
+  <span class="role">{person.role.name}</span>
+  if person.is_invited { <span class="badge">"Invited"</span> }
+  if person.is_disabled { <span class="badge danger">"Disabled"</span> }
+}
+
+view StagePicker(person: Person, all_stages: List<Stage>) {
+  live stage_id = if Server.people.assign.pending_for(person.id) is some(saving) {
+    saving.stage_id
+  } else {
+    person.stage_id
+  }
+
+  <select
+    aria-label="Stage of {person.name}"
+    value={@stage_id}
+    on.change={Server.people.assign(person.id, value)}
+  >
+    <option value="">"No stage"</option>
+    for stage in all_stages { <option value={stage.id}>{stage.name}</option> }
+  </select>
+}
+
+view AccountMenu(person: Person, is_admin: Bool) {
+  <Menu class="ghost icon" aria-label="Account of {person.name}">
+    view label() { <Icon name={icons.ellipsis}/> }
+    for role in Role.all.filter(it => is_admin and it != person.role) key role {
+      <MenuItem on.click={await Server.people.set_role(person.id, role)}>
+        "Make {role.name}"
+      </MenuItem>
     }
-  </li>
+    <MenuItem on.click={await Server.people.set_disabled(person.id, not person.is_disabled)}>
+      if person.is_disabled { "Enable" } else { "Disable" }
+    </MenuItem>
+    if person.is_invited {
+      <MenuItem on.click={await Server.people.withdraw(person.id)}>"Withdraw invitation"</MenuItem>
+    }
+  </Menu>
 }
