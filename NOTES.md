@@ -42,7 +42,7 @@ The figures:
 - A stage can't be removed while someone is assigned to it.
 - A shift belongs to the day on which it starts, in the depot's time zone.
 - Any shift that has begun can be reported or corrected, however long ago it was, so that an old gap can be closed.
-- New shift times apply at once, to every shift that has no tally. One that would overlap a reported shift isn't offered.
+- New shift times apply at once, to every shift that has no tally. One that would overlap a reported shift is shortened to fit.
 - A clerk who is moved during a shift that they've already reported can't report it again at the new stage.
 - A tally of 0 is a report. A stage is called unreported when a shift has ended with tallies from other stages and none from it. A shift with no tallies at all is taken not to have been worked.
 - A wait runs from the parcel's arrival in the building until now. The estimate assumes that a shift's parcels arrived evenly through it.

@@ -15,3 +15,6 @@ pub const arrivals = Stage { id: 0, name: "Arrivals" }
 
 // The chart has this many colors that can be told apart.
 pub const max_stages = 8
+
+// How many parcels one clerk saw arrive, or finished, in one shift.
+pub type Count = Int where 0 <= it <= 1_000_000, "Enter a whole number from 0 to 1,000,000."

@@ -1,7 +1,37 @@
 // Who may see and do what. Queries and mutations ask these functions, and don't test the user
 // themselves. An export that only supervisors may call takes `Staff`.
+import calls
 import server/backend { User }
+import server/private_rows { Private }
 import ./roles { Role }
+import ./state { State, Tally }
 
 pub fn is_supervisor(user: User) -> Bool { user.role >= Role.supervisor.rank() }
 pub fn is_admin(user: User) -> Bool { user.role >= Role.admin.rank() }
+
+// What one clerk reported says how fast they work, so it's only for them and the supervisors.
+pub fn open<T>(user: User, stored: Private<T>) -> read T? {
+  from stored
+
+  claim (result is not none) == (stored.owner == user.id or user.role >= Role.supervisor.rank())
+
+  stored.read(private_rows.read_as(if is_supervisor(user) { stored.owner } else { user.id }))
+}
+
+// Returns a clerk's tally for a shift, or none if there isn't one that `user` may see.
+pub fn tally(db: State, user: User, shift: Moment, clerk_id: Str) -> Tally? {
+  stored = try db.tallies.get((shift, clerk_id))
+  copy try open(user, stored)
+}
+
+pub fn check_may_report(db: State, user: User, stage_id: Int) {
+  claim succeeds == (db.assignments.get(user.id) == stage_id)
+
+  assigned = db.assignments.get(user.id)
+    else fail calls.forbidden("You aren't assigned to a stage. Ask a supervisor to assign you.")
+  if assigned != stage_id {
+    fail calls.forbidden(
+      "You're assigned to {db.stage(assigned).name}, and can only report for that."
+    )
+  }
+}

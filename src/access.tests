@@ -2,6 +2,7 @@ import server/access_test { Customer }
 import server/scenarios { anonymous }
 import server/two_worlds
 import ./account { joined, signed_in }
+import ./helpers { clerk, reporting, send_tally, this_shift }
 import ./main { play }
 import ./people { invited }
 
@@ -31,6 +32,25 @@ test "only staff can tell what a member's email address is" with scenarios {
   })
 }
 
+test "a clerk can't tell how a stage's total is shared among their colleagues" with scenarios {
+  set_time_limit(5m)
+  two_worlds.run(play, worlds => {
+    (ann, bo, cy) = (clerk("ann", 1), clerk("bo", 1), clerk("cy", 1))
+    _ = worlds.secretly_either(
+      owner: ann,
+      outsiders: [cy, anonymous()],
+      () => {
+        send_tally(bo, this_shift, 30)
+        ann.post_call(reporting(ann, this_shift, 70))
+      },
+      () => {
+        send_tally(bo, this_shift, 90)
+        ann.post_call(reporting(ann, this_shift, 10))
+      },
+    )
+  })
+}
+
 // List what a lower role may use after `except`, so that a route that's added later is refused too.
 const only_for_admins = """
   /_calls/people/* except /_calls/people/list /_calls/people/invite /_calls/people/withdraw
@@ -40,10 +60,11 @@ const only_for_admins = """
 // This is called for each of two users, on one server. If the test can't make an export work, it
 // prints a line to add here, and a release waits for that.
 fn set_up_users(name: Str) -> Customer {
-  (user, signed_out, admin) = (joined(name), joined("old-{name}"), signed_in("admin"))
+  (user, signed_out, admin) = (clerk(name, 1), joined("old-{name}"), signed_in("admin"))
   expect signed_out.post("/_calls/sign_out", "").status() == 204
   ((supervisor, _), (leaver, leaver_id)) =
-    (invited("boss-{name}", :supervisor), invited("left-{name}", :supervisor))
+    (invited("boss-{name}", :supervisor), invited("left-{name}", :supervisor, stage_id: 2))
+  for reporter in [copy user, copy leaver] { send_tally(reporter, this_shift, 12) }
   Customer {
     people: [user],
     staff: [copy admin, copy supervisor],  // They may see every user's data.

@@ -31,6 +31,27 @@ pub fn Rota.shifts_on(self, day: Date) -> List<Shift> {
   @plans.filter_map(plan => shift_on(day, plan, clocks)).sorted_by(it => it.starts)
 }
 
+// Shortens a shift so that it overlaps none of `fixed`, or returns none if nothing is left of it.
+// That's only needed on the day when the rota changes.
+pub fn Rota.fit_around(self, planned: Shift, fixed: [Shift]) -> Shift? {
+  var starts = planned.starts, ends = planned.ends
+  for other in fixed.sorted_by(it => it.starts) {
+    if other.ends <= starts or ends <= other.starts { continue }
+    if other.starts <= starts { starts = other.ends } else { ends = other.starts }
+  }
+
+  if starts >= ends { return none }
+  if (starts, ends) == (planned.starts, planned.ends) { return planned }
+  clocks = @zone()
+  Shift {
+    ..planned,
+    starts,
+    ends,
+    from: clocks.to_local(starts).time,
+    to: clocks.to_local(ends).time,
+  }
+}
+
 // This is none if the clocks jump over the whole shift, or if the calendar ends first.
 fn shift_on(day: Date, plan: ShiftPlan, clocks: Zone) -> Shift? {
   last_day = if plan.from < plan.to { day } else { try day.plus_days(1) }

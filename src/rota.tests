@@ -51,3 +51,12 @@ test "plans clash just when their shifts overlap, and a change of the clocks add
     expect is_clash or not has_overlap(rota, date(day))
   }
 }
+
+test "a planned shift is cut short at either end by those that are already reported" {
+  (day, early) = (date("2027-03-01"), round_the_clock.shifts_on(date("2027-03-01"))[0])
+  plans: List<ShiftPlan> = [plan_of((8, 14)), plan_of((24, 30))]
+  fixed = Rota { zone_name: "UTC", plans }.shifts_on(day)
+  fitted = round_the_clock.fit_around(early, fixed) else never
+  expect fitted.from == hour(7) and fitted.to == hour(12) and fitted.ends - fitted.starts == 5h
+  expect round_the_clock.fit_around(early, [early]) is none
+}

@@ -8,8 +8,8 @@ pub State is saved_state.Stored {
   staff_role = Role.supervisor.rank()  // The lowest rank for an export that takes `Staff`.
 
   fn rules(before: State, after: State, edit tx: saved_state.Tx) {
-    // A new table won't compile until it's listed here.
-    State { names, stages, last_stage_id: _, rota, assignments } = after
+    // A new table won't compile until it's listed here. The invariants cover the totals.
+    State { names, stages, last_stage_id: _, rota, assignments, shifts, tallies, totals: _ } = after
     is_supervisor = tx.role >= Role.supervisor.rank()
 
     only_own_name = names.all_changes(before.names, (member_id, _, _) => member_id == tx.user_id)
@@ -20,11 +20,97 @@ pub State is saved_state.Stored {
       and assignments.all_changes(before.assignments, (_, _, _) => false)
     kept_setup = tx.keeps_rule("only a supervisor changes the setup", is_supervisor or same_setup)
     proved require kept_setup
+
+    is_order_kept = not before.has_tallies() or have_same_order(stages, before.stages)
+    kept_order = tx.keeps_rule("the stages keep their order while there are tallies", is_order_kept)
+    proved require kept_order
+
+    assigned = before.assignments.get(tx.user_id)
+    only_own_tallies = tallies.all_changes(before.tallies, (key, old_row, new_row) => {
+      if new_row is none and is_supervisor { return true }
+      key.1 == tx.user_id
+        and is_own_tally(old_row, tx.user_id, assigned)
+        and is_own_tally(new_row, tx.user_id, assigned)
+    })
+
+    kept_own = tx.keeps_rule("clerks change only their own tally, at their stage", only_own_tallies)
+    proved require kept_own
+
+    have_begun =
+      tallies.all_changes(before.tallies, (key, _, row) => row is none or key.0 <= tx.now)
+    kept_begun = tx.keeps_rule("nobody reports for a shift that hasn't begun", have_begun)
+    proved require kept_begun
+
+    shifts_stay = shifts.all_changes(before.shifts, (starts, old_shift, new_shift) => {
+      old_shift is none or (new_shift is none and tallies.count_under(starts) == 0)
+    })
+
+    kept_shifts = tx.keeps_rule("a shift that has a tally never changes", shifts_stay)
+    proved require kept_shifts
   }
 
   // These are also tested on the rows that a new release starts with.
-  fn invariants(_before: State, after: State, edit checks: saved_state.Checks) {
-    stages_exist = after.assignments.all().values().all(id => after.has_stage(id))
+  fn invariants(before: State, after: State, edit checks: saved_state.Checks) {
+    State { assignments, shifts, tallies, totals, .. } = after
+
+    stages_exist = assignments.all().values().all(id => after.has_stage(id))
     checks.guard_rule("people are only assigned to stages that exist", stages_exist)
+
+    are_filed = tallies.all_changes(before.tallies, (key, _, row) => {
+      stored = row else return true
+      key == (inside(stored).shift, stored.owner)
+        and shifts.has(key.0)
+        and after.has_stage(inside(stored).stage_id)
+    })
+
+    checks.guard_rule("a tally is filed under its clerk, and its shift and stage exist", are_filed)
+
+    are_apart = shifts.all_changes(before.shifts, (starts, _, row) => {
+      added = row else return true
+      earlier = shifts.all().before(starts).reversed().limit(1).values()
+      later = shifts.all().after(starts).limit(1).values()
+      starts == added.starts and not (earlier + later).any(other => other.overlaps(added))
+    })
+
+    checks.guard_rule("reported shifts don't overlap", are_apart)
+
+    parcels_add_up = tallies.totals_match(
+      before.tallies,
+      key: stored => (inside(stored).shift, inside(stored).stage_id),
+      amount: stored => inside(stored).count,
+      totals: totals,
+      totals_before: before.totals,
+      total: total => total.parcels,
+    )
+    kept_parcels = checks.keeps_rule("a stage's total is the sum of its tallies", parcels_add_up)
+    proved require kept_parcels
+
+    tallies_add_up = tallies.totals_match(
+      before.tallies,
+      key: stored => (inside(stored).shift, inside(stored).stage_id),
+      amount: _ => 1,
+      totals: totals,
+      totals_before: before.totals,
+      total: total => total.tallies,
+    )
+    kept_tallies = checks.keeps_rule("a stage's total counts each tally once", tallies_add_up)
+    proved require kept_tallies
   }
+}
+
+fn have_same_order(first: [Stage], second: [Stage]) -> Bool {
+  first.map(stage => stage.id) == second.map(stage => stage.id)
+}
+
+// This is also true if there's no tally.
+fn is_own_tally(row: Private<Tally>?, user_id: Str, assigned: Int?) -> Bool {
+  stored = row else return true
+  stored.owner == user_id and assigned == inside(stored).stage_id
+}
+
+// The rules have to look at everyone's rows. main.stet claims that nothing else uses this.
+fn inside<T>(stored: Private<T>) -> read T {
+  from stored
+
+  stored.read(private_rows.read_as(stored.owner)) else panic("a row's owner can read it")
 }

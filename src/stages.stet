@@ -8,6 +8,7 @@ import ./state { State }
 export query list(_: Staff, db: State) -> List<Stage> { db.stages }
 
 export mutation add(_: Staff, edit db: State, name: StageName) {
+  check_order_is_open(db)
   if db.stages.size >= max_stages {
     fail calls.invalid("There can be at most {max_stages} stages.")
   }
@@ -28,6 +29,7 @@ export mutation rename(_: Staff, edit db: State, id: Int, name: Edit<StageName>)
 
 // Puts a stage just ahead of `next_id`, or last if that's none.
 export mutation move(_: Staff, edit db: State, id: Int, next_id: Int?) {
+  check_order_is_open(db)
   if next_id == id { return }
   stage = db.stages.remove(position_of(db, id))
   position = if next_id is some(next) { position_of(db, next) } else { db.stages.size }
@@ -36,6 +38,7 @@ export mutation move(_: Staff, edit db: State, id: Int, next_id: Int?) {
 
 // allow(mass-assignment): `seen` is only compared.
 export mutation remove(_: Staff, edit db: State, seen: Seen<Stage>) {
+  check_order_is_open(db)
   position = position_of(db, seen.value.id)
   seen.check_unchanged(db.stages[position])
   if db.stages.size == 1 { fail calls.invalid("There has to be at least one stage.") }
@@ -44,6 +47,13 @@ export mutation remove(_: Staff, edit db: State, seen: Seen<Stage>) {
   }
 
   _ = db.stages.remove(position)
+}
+
+// A stage that came later would owe every parcel that had already passed.
+fn check_order_is_open(db: State) {
+  if db.has_tallies() {
+    fail calls.invalid("Tallies have been reported, so the stages' order is fixed.")
+  }
 }
 
 fn position_of(db: State, id: Int) -> Int {

@@ -1,17 +1,27 @@
 // What the server saves. Rows are held in memory, and each change is synced to a log on disk before
 // the reply is sent. rules.stet has the rules that every change has to follow.
 part rules
+part tallies
 
+import time { Date }
 import server/members
+import server/private_rows { Private }
 import server/saved_state
 import server/store
-import ../share/line { Stage, arrivals }
+import ../share/line { Count, Stage, arrivals }
+import ../share/shift { Shift }
 import ./roles { Role }
 import ./rota { Rota, round_the_clock }
 
 // A form shows the message that follows each `where`.
 pub type UserName = Text
   where not it.is_blank() and it.char_count() <= 100, "Enter a name of up to 100 characters."
+
+// `shift` is the moment at which the shift starts, which is how shifts are known throughout.
+pub data Tally { shift: Moment, stage_id: Int, count: Count }
+
+// What all of one stage's clerks have reported for one shift, and in how many tallies.
+pub data Total { parcels: Size = 0, tallies: Size = 0 }
 
 pub type State {
   // By user id. These are shown to others, and email addresses aren't.
@@ -31,6 +41,15 @@ pub type State {
 
   // The id of the stage that each person reports for, by user id.
   pub assignments: store.Table<Text, Int> = store.Table(),
+
+  // The shifts that have a tally, by their start.
+  pub shifts: store.Table<Moment, Shift> = store.Table(),
+
+  // By shift and clerk, so nobody can have two for one shift.
+  pub tallies: store.Table<(Moment, Text), Private<Tally>> = store.Table(),
+
+  // By shift and stage id. The board is drawn from these, and never from anyone's tally.
+  pub totals: store.Table<(Moment, Int), Total> = store.Table(),
 }
 
 pub State is store.Tables
@@ -53,3 +72,9 @@ pub fn State.line(self) -> List<Stage> { [arrivals] + @stages }
 pub fn State.has_stage(self, id: Int) -> Bool {
   id == arrivals.id or @stages.any(stage => stage.id == id)
 }
+
+pub fn State.stage(self, id: Int) -> Stage {
+  copy (@line().first_where(stage => stage.id == id) else panic("a stage that's in use stays"))
+}
+
+pub fn State.stage_of(self, user_id: Str) -> Stage? { @stage(try @assignments.get(user_id)) }

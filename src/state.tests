@@ -1,11 +1,31 @@
 // These tests break each rule on purpose. The mutations never do, so nothing else would notice if a
 // rule were weakened or removed.
 
+const monday = Date { year: 2027, month: 3, day: 1 }
+
+// It's Monday's Late shift. 0 is Early, 1 is Late and 2 is Night.
+fn shift_number(number: Int) -> Shift { copy round_the_clock.shifts_on(monday)[number] }
+
+fn tally_of(count: Count, stage_id: Int = 1, number: Int = 0) -> Tally {
+  Tally { shift: shift_number(number).starts, stage_id, count }
+}
+
+// Ann and Bo are at stage 1, and Ann has reported 10 for Early. So had Cy, who has since moved.
+fn sample_state() -> State {
+  var db = State {}
+  for (id, stage_id) in [("ann", 1), ("bo", 1), ("cy", 2), ("sue", 1)] {
+    db.assignments.put(id, stage_id)
+  }
+
+  for id in ["ann", "cy"] { db.put_tally(shift_number(0), id, none, tally_of(10)) }
+  db
+}
+
 // Returns whether the rules let this person make the edit. Only "sue" is a supervisor.
 fn is_allowed(user_id: Str, make_edit: fn(edit State)) -> Bool {
-  before = State {}
+  (before, now) = (sample_state(), shift_number(1).starts)
   role = if user_id == "sue" { Role.supervisor } else { Role.clerk }
-  var after = copy before, tx = saved_state.fake_tx(user_id, Moment.epoch(), role.rank())
+  var after = copy before, tx = saved_state.fake_tx(user_id, now, role.rank())
   make_edit(edit after)
   saved_state.run_rules(before, after, edit tx)
   tx.broken_rule is none
@@ -25,4 +45,52 @@ test "only a supervisor changes the setup" {
 
 test "people are only assigned to stages that exist" {
   expect not is_allowed("sue", db => db.assignments.put("ann", 9))
+}
+
+test "the stages keep their order while there are tallies" {
+  expect not is_allowed("sue", db => db.stages.swap(0, 1))
+  expect not is_allowed("sue", db => db.stages.push(Stage { id: 4, name: "Delivery" }))
+}
+
+test "clerks change only their own tally, at their stage" {
+  (early, ten) = (shift_number(0), tally_of(10))
+  user_id = each("ann", "bo", "sue")
+  expect is_allowed(user_id, db => db.put_tally(early, "ann", ten, tally_of(5)))
+    == (user_id == "ann")
+  expect is_allowed(user_id, db => db.remove_tally("ann", ten)) == (user_id != "bo")
+  expect not is_allowed("bo", db => db.put_tally(early, "bo", none, tally_of(5, stage_id: 2)))
+  expect not is_allowed("di", db => db.put_tally(early, "di", none, tally_of(5)))
+  expect not is_allowed("cy", db => db.remove_tally("cy", ten))
+  expect not is_allowed("cy", db => {
+    db.remove_tally("cy", ten)
+    db.put_tally(early, "cy", none, tally_of(10, stage_id: 2))
+  })
+}
+
+test "nobody reports for a shift that hasn't begun" {
+  number = each(1, 2)
+  tally = tally_of(5, number: number)
+  expect is_allowed("bo", db => db.put_tally(shift_number(number), "bo", none, tally))
+    == (number == 1)
+}
+
+test "a shift that has a tally never changes, and no other overlaps it" {
+  early = shift_number(0)
+  expect not is_allowed("sue", db => db.shifts.put(early.starts, Shift { ..early, name: "Dawn" }))
+  expect not is_allowed("sue", db => db.shifts.remove(early.starts))
+
+  starts = early.starts + each(-1, 1) * 1h
+  expect not is_allowed("sue", db => db.shifts.put(starts, Shift { ..early, starts }))
+}
+
+test "a tally's shift exists" {
+  expect not is_allowed("bo", db => {
+    db.put_tally(shift_number(1), "bo", none, tally_of(5, number: 1))
+    db.shifts.remove(shift_number(1).starts)
+  })
+}
+
+test "a stage's total is the sum of its tallies, and counts each once" {
+  wrong = each(Total { parcels: 21, tallies: 2 }, Total { parcels: 20, tallies: 3 })
+  expect not is_allowed("sue", db => db.totals.put((shift_number(0).starts, 1), wrong))
 }

@@ -1,0 +1,31 @@
+// What the scenes share. They start on Monday 2027-03-01 just after 09:00, in the Early shift.
+import calls { Edit, ExportCall }
+import time { Date }
+import server/scenarios { TestClient }
+import ../share/line { Count }
+import ./people { invited }
+import ./report { Slot }
+
+// Returns a clerk who is assigned to a stage. 0 is Arrivals, and 1 to 3 are the usual stages.
+pub fn clerk(name: Str, stage_id: Int) -> TestClient { invited(name, stage_id: stage_id).0 }
+
+// Finds a shift that has begun by its day and name, as in "2027-02-28 Night".
+pub fn slot(client: TestClient, shift: Str) -> Slot {
+  (day, name) = shift.cut(' ')
+  slots = client.send(Server.report.sheet(Date.parse(day))).slots
+  copy (slots.first_where(it => name == it.shift.name) else panic("there's no {shift}"))
+}
+
+// Returns the call that the clerk's screen would now send.
+pub fn reporting(client: TestClient, shift: Str, count: Count) -> ExportCall<Count?> {
+  seen = slot(client, shift)
+  stage_id = client.send(Server.report.sheet(none)).stage?.id else 0
+  Server.report.save(seen.shift, stage_id, Edit.of(seen.own?.count, some(count)))
+}
+
+pub fn send_tally(client: TestClient, shift: Str, count: Count) {
+  _ = client.send(reporting(client, shift, count))
+}
+
+pub const this_shift = "2027-03-01 Early"
+pub const last_shift = "2027-02-28 Night"
