@@ -21,7 +21,10 @@ pub fn open<T>(user: User, stored: Private<T>) -> read T? {
 // Returns a clerk's tally for a shift, or none if there isn't one that `user` may see.
 pub fn tally(db: State, user: User, shift: Moment, clerk_id: Str) -> Tally? {
   stored = try db.tallies.get((shift, clerk_id))
-  copy try open(user, stored)
+  if stored.owner != clerk_id { panic("a tally is filed under its clerk") }
+  found = try open(user, stored)
+  if found.shift != shift { panic("a tally is filed under its shift") }
+  copy found
 }
 
 pub fn check_may_report(db: State, user: User, stage_id: Int) {

@@ -76,8 +76,8 @@ pub State is saved_state.Stored {
 
     parcels_add_up = tallies.totals_match(
       before.tallies,
-      key: stored => (inside(stored).shift, inside(stored).stage_id),
-      amount: stored => inside(stored).count,
+      key: stored => total_key(stored),
+      amount: stored => count_in(stored),
       totals: totals,
       totals_before: before.totals,
       total: total => total.parcels,
@@ -87,7 +87,7 @@ pub State is saved_state.Stored {
 
     tallies_add_up = tallies.totals_match(
       before.tallies,
-      key: stored => (inside(stored).shift, inside(stored).stage_id),
+      key: stored => total_key(stored),
       amount: _ => 1,
       totals: totals,
       totals_before: before.totals,
@@ -108,9 +108,17 @@ fn is_own_tally(row: Private<Tally>?, user_id: Str, assigned: Int?) -> Bool {
   stored.owner == user_id and assigned == inside(stored).stage_id
 }
 
+fn total_key(stored: Private<Tally>) -> (Moment, Int) {
+  (inside(stored).shift, inside(stored).stage_id)
+}
+
+fn count_in(stored: Private<Tally>) -> Int { inside(stored).count }
+
 // The rules have to look at everyone's rows. main.stet claims that nothing else uses this.
 fn inside<T>(stored: Private<T>) -> read T {
   from stored
 
-  stored.read(private_rows.read_as(stored.owner)) else panic("a row's owner can read it")
+  claim never panics
+
+  stored.read(private_rows.read_as(stored.owner)) else never
 }
