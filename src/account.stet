@@ -10,11 +10,12 @@ pub type UserName = state.UserName
 
 pub fn name_of(db: State, user_id: Str) -> Text { db.names.get(user_id) else "" }
 
-pub data Me { name: Text, is_supervisor: Bool, is_admin: Bool }
+pub data Me { name: Text, stage_id: Int?, is_supervisor: Bool, is_admin: Bool }
 
 export query me(user: User, db: State) -> Me {
   Me {
     name: name_of(db, user.id),
+    stage_id: db.assignments.get(user.id),
     is_supervisor: access.is_supervisor(user),
     is_admin: access.is_admin(user),
   }

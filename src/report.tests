@@ -1,5 +1,6 @@
 import tasks
-import server/scenarios { TestClient, anonymous, kill, start }
+import test_tabs { css }
+import server/scenarios { TestClient, anonymous, becomes_true, kill, start, wait }
 import ./account { signed_in }
 import ./helpers { clerk, last_shift, reporting, send_tally, slot, this_shift }
 import ./main { play }
@@ -138,5 +139,82 @@ test "while there's a tally, the stages can only be renamed" {
     _ = admin.send(Server.stages.rename(1, Edit.of("Document checks", "Papers")))
     withdraw_from(ann, this_shift)
     admin.send(Server.stages.add("X-ray"))
+  })
+}
+
+// ## Through the page
+
+const early_title = "Mon Mar 1 · Early"
+
+test "a clerk reports, replaces and withdraws a tally" with test_tabs {
+  play(() => {
+    send_tally(clerk("bo", 1), this_shift, 1000)
+    send_tally(clerk("cy", 0), last_shift, 9)
+    tab = clerk("ann", 1).open_tab("/report")
+    expect tab.texts(css(".slot h2")) == [
+      "Mon Mar 1 · Early On now",
+      "Sun Feb 28 · Night Unreported",
+      "Sun Feb 28 · Late",
+      "Sun Feb 28 · Early",
+    ]
+
+    tab.type("Parcels in {early_title}", "120")
+    tab.click("Report {early_title}")
+    expect tab.is_visible("06:00–14:00 · Stage total 1,120")
+    tab.type("Parcels in {early_title}", "90")
+    tab.click("Replace {early_title}")
+    expect tab.is_visible("06:00–14:00 · Stage total 1,090")
+    tab.click("Withdraw {early_title}")
+    tab.click("Withdraw it")
+    expect tab.is_visible("06:00–14:00 · Stage total 1,000")
+    expect tab.value("Parcels in {early_title}") == ""
+  })
+}
+
+test "a count that's out of range is explained, and stays in its field" with test_tabs {
+  play(() => {
+    (tab, typed) = (clerk("ann", 1).open_tab("/report"), each("-3", "1000001"))
+    tab.type("Parcels in {early_title}", typed)
+    tab.click("Report {early_title}")
+    expect tab.is_visible("Enter a whole number from 0 to 1,000,000.")
+    expect tab.value("Parcels in {early_title}") == typed
+  })
+}
+
+test "a tally is saved once, whatever the network does" with test_tabs {
+  play(() => {
+    ann = clerk("ann", 1)
+    tab = ann.open_tab("/report")
+    tab.type("Parcels in {early_title}", "120")
+    tab.set_network(each(:lost_request(1), :lost_reply(1), :repeat(5s)))
+    tab.click("Report {early_title}")
+    wait(45s)
+    expect slot(ann, this_shift).stage_total == 120 and tab.is_enabled("Replace {early_title}")
+  })
+}
+
+test "a clerk goes back to an earlier day, and a new shift appears by itself" with test_tabs {
+  play(() => {
+    tab = clerk("ann", 1).open_tab("/report")
+    tab.click("Earlier shifts")
+    expect tab.texts(css(".slot h2"))[5] == "Sat Feb 27 · Early"
+    tab.type("Day", "2027-03-01")
+    tab.hide()
+    wait(5h)
+    tab.show()
+    expect tab.texts(css(".slot h2"))[0] == "Mon Mar 1 · Late On now"
+  })
+}
+
+test "a clerk who is moved or taken off their stage is told so" with test_tabs {
+  play(() => {
+    (ann, admin) = (clerk("ann", 1), signed_in("admin"))
+    send_tally(ann, this_shift, 100)
+    tab = ann.open_tab("/report")
+    admin.send(Server.people.assign(id_of(admin, "ann"), 2))
+    expect becomes_true(15s, () => tab.is_visible("Report for Declaration"))
+    expect tab.is_visible("You reported 100 for Document checks.")
+    admin.send(Server.people.assign(id_of(admin, "ann"), none))
+    expect becomes_true(15s, () => tab.has_text(css("main"), "You aren't assigned to a stage."))
   })
 }

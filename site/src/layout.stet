@@ -27,7 +27,6 @@ pub view Plain(children: view()) in Layout { <main class="flow narrow">children(
 // Goes around the screens for people who are signed in.
 pub view Shell(children: view()) in Layout {
   live me = await Server.account.me()
-  live section = router.segments().first() else ""
 
   task live { await Server.follow_changes() }
 
@@ -35,15 +34,13 @@ pub view Shell(children: view()) in Layout {
     <header>
       <a class="brand" href="/"><Icon name={icons.package}/>"Parcel Pool"</a>
       <nav>
+        <NavLink to="" icon={icons.chart_area}>"Board"</NavLink>
+        if @me.stage_id is not none or not @me.is_supervisor {
+          <NavLink to="report" icon={icons.clipboard_pen}>"Report"</NavLink>
+        }
         if @me.is_supervisor {
-          <a href="/people" aria-current={if @section == "people" { "page" }}>
-            <Icon name={icons.users}/>
-            "Team"
-          </a>
-          <a href="/setup" aria-current={if @section == "setup" { "page" }}>
-            <Icon name={icons.settings}/>
-            "Setup"
-          </a>
+          <NavLink to="people" icon={icons.users}>"Team"</NavLink>
+          <NavLink to="setup" icon={icons.settings}>"Setup"</NavLink>
         }
       </nav>
       <div class="row">
@@ -56,6 +53,15 @@ pub view Shell(children: view()) in Layout {
     </header>
     <main class="flow">children()</main>
   </div>
+}
+
+// `to` is the first segment of the path.
+view NavLink(to: Str, icon: icons.Drawing, children: view()) {
+  live is_current = (router.segments().first() else "") == to
+
+  <a href="/{to}" aria-current={if @is_current { "page" }}>
+    <Icon name={icon}/>children()
+  </a>
 }
 
 // An input and its label. If what's typed is refused, Stet puts the reason after the label, inside

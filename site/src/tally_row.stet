@@ -1,0 +1,84 @@
+// One shift on a clerk's report screen.
+import calls
+import editing { Draft }
+import locale
+import widgets/dialog
+import widgets/toasts
+import ../../share/line { Stage }
+import ../../src/report { OwnTally, Slot }
+import ./words
+
+pub view TallyRow(slot: Slot, stage: Stage) {
+  <li class="card slot" class.now={slot.is_on_now}>
+    <div class="about">
+      <h2>
+        {words.shift_title(slot.shift)}
+        if slot.is_on_now {
+          <span class="badge primary">"On now"</span>
+        } else if slot.has_tallies and slot.stage_total is none {
+          <span class="badge warning">"Unreported"</span>
+        }
+      </h2>
+      <small class="muted">"{words.hours(slot.shift)} · {progress(slot)}"</small>
+    </div>
+    if slot.own is some(own) and own.stage.id != stage.id {
+      <p class="muted">"You reported {locale.number(own.count)} for {own.stage.name}."</p>
+    } else {
+      <TallyForm slot={slot} stage={stage} key={stage.id}/>
+    }
+  </li>
+}
+
+fn progress(slot: Slot) -> Text {
+  total = slot.stage_total else return "No tallies for your stage"
+  "Stage total {locale.number(total)}"
+}
+
+view TallyForm(slot: Slot, stage: Stage) {
+  live title = words.shift_title(slot.shift)
+  var draft = Draft.of(slot.own?.count)
+
+  <form
+    edits={edit @draft}
+    key={slot.shift.starts}
+    on.submit={
+      await Server.report.save(slot.shift, stage.id, form)
+      toasts.show("Your tally for {@title} is saved.", kind: :success)
+    }
+  >
+    <div class="count">
+      <input
+        aria-label="Parcels in {@title}"
+        placeholder="Parcels {words.verb(stage)}"
+        inputmode="numeric"
+        autocomplete="off"
+        value={edit @draft}
+        required
+      />
+    </div>
+    if slot.own is some(own) {
+      <button aria-label="Replace {@title}">"Replace"</button>
+      <WithdrawButton own={own} title={@title}/>
+    } else {
+      <button class.primary={slot.is_on_now} aria-label="Report {@title}">"Report"</button>
+    }
+  </form>
+}
+
+view WithdrawButton(own: OwnTally, title: Str) {
+  live decision = calls.deciding_on(own)
+
+  <button
+    type="button"
+    class="ghost"
+    aria-label="Withdraw {title}"
+    on.click={
+      question = "Withdraw your tally of {locale.number(own.count)} for {title}?"
+      if await dialog.confirm(question, accept: "Withdraw it", is_destructive: true) {
+        await Server.report.withdraw(@decision.seen)
+      }
+    }
+  >
+    "Withdraw"
+  </button>
+}
