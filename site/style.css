@@ -30,3 +30,15 @@ fieldset[name=code] { display: contents }
 .my-account { display: flex; align-items: center; gap: 0.5rem; color: inherit; text-decoration: none }
 .short-form { max-width: 28rem }
 .stage-row { flex: 1 }
+
+/* Each stage has one color everywhere, by its place in the line. Red is kept for gaps. */
+:root { --gap-stripes: repeating-linear-gradient(135deg, var(--destructive) 0 2px, transparent 2px 7px) }
+.stage-0 { --stage: var(--foreground) }
+.stage-1 { --stage: #4c9be8 }
+.stage-2 { --stage: #f0a93b }
+.stage-3 { --stage: #3dbb9b }
+.stage-4 { --stage: #a183e6 }
+.stage-5 { --stage: #a3b93c }
+.stage-6 { --stage: #e58ac0 }
+.stage-7 { --stage: #4cc3dc }
+.stage-8 { --stage: #a98467 }

@@ -29,3 +29,24 @@ pub fn send_tally(client: TestClient, shift: Str, count: Count) {
 
 pub const this_shift = "2027-03-01 Early"
 pub const last_shift = "2027-02-28 Night"
+
+// Returns a clerk for Arrivals, and one for each of the usual stages.
+pub fn full_team() -> List<TestClient> {
+  List.filled_by(4, stage_id => clerk(["ann", "bo", "cy", "di"][stage_id], stage_id))
+}
+
+// Has each of the team report a shift, apart from those whose count is none.
+pub fn report_shift(team: [TestClient], shift: Str, counts: [Count?]) {
+  for position, count in counts {
+    if count is some(parcels) { send_tally(team[position], shift, parcels) }
+  }
+}
+
+// Reports three shifts, after which the running totals are 1,200, 1,000, 480 and 350.
+pub fn busy_depot() -> List<TestClient> {
+  team = full_team()
+  report_shift(team, "2027-02-28 Late", [400, 300, 100, 50])
+  report_shift(team, last_shift, [200, 250, 200, none])
+  report_shift(team, this_shift, [600, 450, 180, 300])
+  team
+}

@@ -5,8 +5,6 @@ import ./layout { Shell }
 import ./schedule_form { ScheduleForm }
 import ./stage_list { StageList }
 
-view Home() at "/" in Shell { <h1>"Where the parcels pool"</h1> }
-
 view SetupScreen() at "/setup" in Shell {
   live all_stages = await Server.stages.list()
   live saved = await Server.schedule.current()

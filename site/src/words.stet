@@ -3,6 +3,7 @@ import locale
 import time { Date, TimeOfDay }
 import ../../share/line { Stage, arrivals }
 import ../../share/shift { Shift }
+import ../../src/flow { Wait }
 
 // "Mon Mar 1"
 pub fn day(date: Date) -> Text {
@@ -20,4 +21,35 @@ fn clock(at: TimeOfDay) -> Text { "{at.hour.zero_pad(2)}:{at.minute.zero_pad(2)}
 // What a stage's clerks count.
 pub fn verb(stage: Stage) -> Text {
   if stage.id == arrivals.id { "arrived" } else { "finished" }
+}
+
+pub fn names(stages: [Stage]) -> Text { locale.list(stages.map(stage => Text(stage.name))) }
+
+pub fn parcels(count: Int) -> Text {
+  if count == 1 { "1 parcel" } else { "{locale.number(count)} parcels" }
+}
+
+// This has a real minus sign, which is harder to miss than a hyphen.
+pub fn signed(number: Int) -> Text {
+  if number < 0 { "−{locale.number(-number)}" } else { locale.number(number) }
+}
+
+const hour_ms = 3_600_000
+
+// A wait is only an estimate, so it's given to the hour.
+pub fn about(wait_ms: Int) -> Text {
+  if wait_ms < hour_ms { return "under 1 h" }
+  "about {length((wait_ms + hour_ms / 2) / hour_ms)}"
+}
+
+// The limits are rounded outward, so that the true wait stays between them.
+pub fn limits(wait: Wait) -> Text {
+  (least, most) = (wait.at_least_ms / hour_ms, max(1, wait.at_most_ms.ceil_div(hour_ms)))
+  if least == 0 { "up to {length(most)} ago" } else { "{length(least)} to {length(most)} ago" }
+}
+
+fn length(in_hours: Int) -> Text {
+  if in_hours < 48 { return "{in_hours}\u{a0}h" }
+  days = "{in_hours / 24}\u{a0}d"
+  if in_hours % 24 == 0 { days } else { "{days}\u{a0}{in_hours % 24}\u{a0}h" }
 }

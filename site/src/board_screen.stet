@@ -1,0 +1,92 @@
+// The first screen, which shows where parcels are piling up.
+import ../../src/account
+import ../../src/board { Board, Gap, Unreported }
+import ../../src/ledger { Pool }
+import ./layout { Shell }
+import ./pool_cards { PoolCards }
+import ./words
+
+view BoardScreen() at "/" in Shell {
+  live current = await Server.board.current()
+  live me = await Server.account.me()
+
+  <title>"Where the Parcels Pool"</title>
+  if @current.latest_shift is some(latest) {
+    <header>
+      <hgroup>
+        <h1>{headline(@current.pools)}</h1>
+        <p>"Counting every tally up to {words.shift_title(latest)}."</p>
+      </hgroup>
+      if @me.stage_id is not none {
+        <a class="button primary" href="/report">"Report my shift"</a>
+      }
+    </header>
+    <Figures current={@current}/>
+  } else {
+    <FirstSteps me={@me}/>
+  }
+}
+
+fn headline(pools: [Pool]) -> Text {
+  // A gap makes its neighbors look deeper than they are, so no stage is blamed while there's one.
+  if pools.any(pool => pool.backlog.standing is :gap) { return "The tallies don't add up" }
+
+  most = pools.map(pool => pool.backlog.size).max() else 0
+  if most == 0 { return "Every stage is clear" }
+  deepest = pools.filter(pool => pool.backlog.size == most).map(pool => pool.stage)
+  total = pools.sum(pool => pool.backlog.size)
+  "{words.parcels(total)} waiting, with the most at {words.names(deepest)}"
+}
+
+view Figures(current: Board) {
+  for gap in current.gaps key gap.pool.position { <GapNotice gap={gap}/> }
+  <PoolCards pools={current.pools}/>
+  if not current.unreported.is_empty() { <Reminders unreported={current.unreported}/> }
+}
+
+view GapNotice(gap: Gap) {
+  live pool = gap.pool
+
+  <p class="alert danger">
+    <span>
+      <b>"Reporting gap. "</b>
+      "{@pool.stage.name} has finished {words.parcels(-@pool.backlog.size)} more than {@pool.source.name} has reported. "
+      "A tally is missing or wrong. The gap opened in {words.shift_title(gap.since)}."
+    </span>
+  </p>
+}
+
+view Reminders(unreported: List<Unreported>) {
+  <div class="alert warning">
+    <ul class="reminders">
+      for it in unreported key it.shift.starts {
+        <li>"No tally from {words.names(it.stages)} for {words.shift_title(it.shift)}."</li>
+      }
+    </ul>
+  </div>
+}
+
+view FirstSteps(me: account.Me) {
+  <hgroup>
+    <h1>"No tallies yet"</h1>
+    <p>"The board fills in as soon as the first shift is reported."</p>
+  </hgroup>
+  <ol class="first-steps">
+    if me.is_supervisor {
+      <li class="card">
+        <a href="/setup">"Name the stages and set the shifts"</a>
+        <p>"Do this first, since the stages' order is fixed once there's a tally."</p>
+      </li>
+      <li class="card">
+        <a href="/people">"Invite the clerks"</a>
+        <p>"Assign someone to Arrivals, and someone to each stage."</p>
+      </li>
+    }
+    <li class="card">
+      <a href="/report">"Report the first shift"</a>
+      <p>
+        "Count the parcels that are already in the building too: as arrived, and as finished by each stage that they've passed."
+      </p>
+    </li>
+  </ol>
+}

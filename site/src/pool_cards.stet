@@ -1,0 +1,58 @@
+// A card for each stage, with its backlog and how long its oldest parcel has waited.
+import icons { Icon }
+import locale
+import ../../src/flow { Standing }
+import ../../src/ledger { Pool }
+import ./words
+
+pub view PoolCards(pools: List<Pool>) {
+  live deepest = pools.map(pool => pool.backlog.size).max() else 0
+
+  <ol class="pools" aria-label="Backlogs">
+    for pool in pools { <PoolCard pool={pool} deepest={@deepest}/> }
+  </ol>
+}
+
+// The card fills like a tank, to a level that's measured against the `deepest` backlog.
+pub view PoolCard(pool: Pool, deepest: Int) {
+  live backlog = pool.backlog
+  live level = if @backlog.size > 0 { max(3, @backlog.size * 100 / deepest) } else { 0 }
+
+  <li class="card pool stage-{pool.position}" class.gap={@backlog.standing is :gap}>
+    <div class="tank" aria-hidden="true"><div style.height="{@level}%"></div></div>
+    <div class="figures">
+      <h2>{pool.stage.name}</h2>
+      <p class="size">
+        <strong>{words.signed(@backlog.size)}</strong>
+        if @backlog.size >= 0 { " waiting" }
+      </p>
+      <p class="sum muted">
+        "{locale.number(@backlog.total_in)} in − {locale.number(@backlog.total_out)} out"
+      </p>
+      <div class="standing"><StandingLines standing={@backlog.standing}/></div>
+    </div>
+  </li>
+}
+
+view StandingLines(standing: Standing) {
+  match standing {
+    :waiting(arrived_in, wait) => {
+      <p><Icon name={icons.clock}/><b>"Oldest: {words.about(wait.likely_ms)}"</b></p>
+      <p class="muted">
+        "Handling arrivals of {words.shift_title(arrived_in)}, {words.limits(wait)}"
+      </p>
+    }
+    :clear => {
+      <p class="success"><Icon name={icons.check}/><b>"Clear"</b></p>
+      <p class="muted">"Everything that reached it is finished."</p>
+    }
+    :gap => {
+      <p class="danger"><Icon name={icons.triangle_alert}/><b>"Reporting gap"</b></p>
+      <p class="muted">"More went out than came in, so there's no waiting time."</p>
+    }
+    :untraced => {
+      <p class="warning"><Icon name={icons.circle_question_mark}/><b>"Wait unknown"</b></p>
+      <p class="muted">"These parcels haven't been reported as arriving."</p>
+    }
+  }
+}

@@ -1,0 +1,55 @@
+// What the board shows. Everyone who is signed in sees the same one.
+import server/backend { Now, User }
+import ../share/line { Stage }
+import ../share/shift { Shift }
+import ./ledger { Ledger, Pool, Step }
+import ./state { State }
+
+// A pool whose backlog has been negative ever since this shift.
+pub data Gap { pool: Pool, since: Shift }
+
+// A shift that has ended with no tally from some stages.
+pub data Unreported { shift: Shift, stages: List<Stage> }
+
+pub data Board {
+  now: Moment,
+  pools: List<Pool>,
+  latest_shift: Shift?,
+  gaps: List<Gap>,
+  unreported: List<Unreported>,
+}
+
+// A stage may simply not work at night, so the board stops asking after this long.
+const reminder_time = 24h
+
+export query current(_user: User, db: State, now: Now) -> Board {
+  Board(Ledger(db), to_the_minute(now))
+}
+
+// An open board is sent again whenever it changes, which is then once a minute at most.
+fn to_the_minute(now: Moment) -> Moment { now - Duration.from_ms(now.ms().floor_mod(60_000)) }
+
+pub fn Board.new(ledger: Ledger, now: Moment) -> Board {
+  (pools, steps) = (ledger.pools(now), ledger.steps())
+  Board {
+    now,
+    pools,
+    latest_shift: ledger.lines.last()?.shift,
+    gaps: pools.filter_map(pool => gap_in(pool, steps)),
+    unreported: lately_unreported(ledger, now),
+  }
+}
+
+fn gap_in(pool: Pool, steps: [Step]) -> Gap? {
+  last_sound = steps.find_last_where(step => step.backlog_at(pool.position) >= 0)
+  first_negative = try steps.get((last_sound else -1) + 1)
+  Gap { pool, since: first_negative.shift }
+}
+
+fn lately_unreported(ledger: Ledger, now: Moment) -> List<Unreported> {
+  ledger.lines
+    .filter(line => now - reminder_time < line.shift.ends <= now)
+    .map(line => Unreported { shift: line.shift, stages: ledger.missing_from(line) })
+    .filter(it => not it.stages.is_empty())
+    .reversed()
+}

@@ -1,0 +1,91 @@
+import test_tabs { BrowserTab, css }
+import server/scenarios { anonymous, becomes_true, wait }
+import ./account { signed_in }
+import ./helpers { busy_depot, clerk, full_team, last_shift, report_shift, send_tally, this_shift }
+import ./main { play }
+
+with scenarios, test_tabs
+
+fn standings(tab: BrowserTab) -> List<Text> { tab.texts(css(".pool .standing")) }
+
+test "each card has its stage's backlog, and the shift that it's handling" {
+  play(() => {
+    tab = busy_depot()[0].open_tab("/")
+    expect tab.texts(css("h1")) == ["850 parcels waiting, with the most at Declaration"]
+    expect tab.texts(css(".pool h2")) == ["Document checks", "Declaration", "Release"]
+    expect tab.texts(css(".pool .size")) == ["200 waiting", "520 waiting", "130 waiting"]
+    expect tab.texts(css(".pool .sum"))
+      == ["1,200 in − 1,000 out", "1,000 in − 480 out", "480 in − 350 out"]
+
+    // It's 09:00. Parcel 1,001 is two thirds of the way through Early's 600, so it came just after
+    // 08:00. Parcel 481 is 0.4 through Night, at 01:13, and 351 is 7/8 through Late, at 21:01.
+    expect standings(tab) == [
+      "Oldest: under 1 h Handling arrivals of Mon Mar 1 · Early, up to 3 h ago",
+      "Oldest: about 8 h Handling arrivals of Sun Feb 28 · Night, 3 h to 11 h ago",
+      "Oldest: about 12 h Handling arrivals of Sun Feb 28 · Late, 11 h to 19 h ago",
+    ]
+  })
+}
+
+test "waits grow as time passes, and the board stops asking for an old tally" {
+  play(() => {
+    team = busy_depot()
+    expect team[0].open_tab("/").texts(css(".reminders li"))
+      == ["No tally from Release for Sun Feb 28 · Night."]
+
+    wait(40h)
+    tab = team[0].open_tab("/")
+    expect standings(tab)[2]
+      == "Oldest: about 2 d 4 h Handling arrivals of Sun Feb 28 · Late, 2 d 3 h to 2 d 11 h ago"
+    expect tab.count(css(".reminders li")) == 0
+  })
+}
+
+test "a negative backlog is a gap with no waiting time, until the tally is corrected" {
+  play(() => {
+    team = busy_depot()
+    tab = team[0].open_tab("/")
+    send_tally(team[2], last_shift, 2000)
+    expect becomes_true(15s, () => tab.is_visible("The tallies don't add up"))
+    expect tab.texts(css(".pool .size")) == ["200 waiting", "−1,280", "1,930 waiting"]
+    expect standings(tab)[1]
+      == "Reporting gap More went out than came in, so there's no waiting time."
+    expect tab.texts(css(".alert.danger")) == [
+      "Reporting gap. Declaration has finished 1,280 parcels more than Document checks has reported. A tally is missing or wrong. The gap opened in Sun Feb 28 · Night.",
+    ]
+
+    send_tally(team[2], last_shift, 200)
+    expect becomes_true(15s, () => tab.count(css(".alert.danger")) == 0)
+  })
+}
+
+test "parcels that were never seen to arrive have no waiting time" {
+  play(() => {
+    team = full_team()
+    report_shift(team, this_shift, [none, 50, 20, 20])
+    tab = team[0].open_tab("/")
+    expect tab.texts(css(".pool .standing b")) == ["Reporting gap", "Wait unknown", "Clear"]
+
+    // The shift is still on, so Arrivals isn't late.
+    expect tab.count(css(".reminders li")) == 0
+  })
+}
+
+test "the headline names every stage in a tie, and none when all are clear" {
+  play(() => {
+    team = full_team()
+    report_shift(team, this_shift, [10, 5, 5, 0])
+    tab = team[0].open_tab("/")
+    expect tab.is_visible("10 parcels waiting, with the most at Document checks and Release")
+    report_shift(team, this_shift, [5, 5, 5, 5])
+    expect becomes_true(15s, () => tab.is_visible("Every stage is clear"))
+  })
+}
+
+test "an empty board says what to do first, and a visitor sees no board" {
+  play(() => {
+    expect signed_in("admin").open_tab("/").count(css(".first-steps li")) == 3
+    expect clerk("ann", 0).open_tab("/").texts(css(".first-steps a")) == ["Report the first shift"]
+    expect anonymous().send(Server.board.current()) fails e and e.kind is :signed_out
+  })
+}
