@@ -1,8 +1,9 @@
 // What the board shows. Everyone who is signed in sees the same one.
 import server/backend { Now, User }
+import ../share/curves { Curves, Span, Step }
 import ../share/line { Stage }
 import ../share/shift { Shift }
-import ./ledger { Ledger, Pool, Step }
+import ./ledger { Ledger, Pool }
 import ./state { State }
 
 // A pool whose backlog has been negative ever since this shift.
@@ -13,7 +14,10 @@ pub data Unreported { shift: Shift, stages: List<Stage> }
 
 pub data Board {
   now: Moment,
+  zone_name: Text,
+  stages: List<Stage>,
   pools: List<Pool>,
+  curves: Curves,
   latest_shift: Shift?,
   gaps: List<Gap>,
   unreported: List<Unreported>,
@@ -22,18 +26,21 @@ pub data Board {
 // A stage may simply not work at night, so the board stops asking after this long.
 const reminder_time = 24h
 
-export query current(_user: User, db: State, now: Now) -> Board {
-  Board(Ledger(db), to_the_minute(now))
+export query current(_user: User, db: State, now: Now, span: Span) -> Board {
+  Board(Ledger(db), db.rota.zone_name, span, to_the_minute(now))
 }
 
 // An open board is sent again whenever it changes, which is then once a minute at most.
 fn to_the_minute(now: Moment) -> Moment { now - Duration.from_ms(now.ms().floor_mod(60_000)) }
 
-pub fn Board.new(ledger: Ledger, now: Moment) -> Board {
+pub fn Board.new(ledger: Ledger, zone_name: Str, span: Span, now: Moment) -> Board {
   (pools, steps) = (ledger.pools(now), ledger.steps())
   Board {
     now,
+    zone_name,
+    stages: ledger.stages,
     pools,
+    curves: Curves(steps, ledger.stages.size, span, now),
     latest_shift: ledger.lines.last()?.shift,
     gaps: pools.filter_map(pool => gap_in(pool, steps)),
     unreported: lately_unreported(ledger, now),

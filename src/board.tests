@@ -86,6 +86,62 @@ test "an empty board says what to do first, and a visitor sees no board" {
   play(() => {
     expect signed_in("admin").open_tab("/").count(css(".first-steps li")) == 3
     expect clerk("ann", 0).open_tab("/").texts(css(".first-steps a")) == ["Report the first shift"]
-    expect anonymous().send(Server.board.current()) fails e and e.kind is :signed_out
+    expect anonymous().send(Server.board.current(:day)) fails e and e.kind is :signed_out
+  })
+}
+
+// ## The chart
+
+test "the chart draws the running totals, and a line for each wait" {
+  play(() => {
+    tab = busy_depot()[0].open_tab("/")
+
+    // It covers the 19 hours since 14:00, and goes from 0 up to 1,200.
+    expect tab.texts(css(".y-tick")) == ["0", "200", "400", "600", "800", "1,000", "1,200"]
+    expect tab.texts(css(".x-tick")) == ["Late 14:00", "Night 22:00", "Early 06:00"]
+    expect tab.attribute(css(".curve.stage-0"), "points")
+      == "0.00,100.00 42.11,66.67 84.21,50.00 100.00,0.00"
+    expect tab.attribute(css(".curve.stage-3"), "points")
+      == "0.00,100.00 42.11,95.83 84.21,95.83 100.00,70.83"
+    expect tab.texts(css(".wait-line > span")) == ["about 8 h", "about 12 h"]
+
+    // Parcel 481 came at 01:13, which is 59% of the way along.
+    style = tab.attribute(css(".wait-line.stage-2"), "style") else ""
+    expect style.contains("top: 60%") and style.contains("left: 59.0")
+
+    // This goes up to 1,000, and the backlogs came to 350, 550 and 850.
+    tab.click("Backlogs only")
+    expect tab.attribute(css(".curve.stage-0"), "points")
+      == "0.00,100.00 42.11,65.00 84.21,45.00 100.00,15.00"
+  })
+}
+
+test "the readout follows the slider and the pointer" {
+  play(() => {
+    tab = busy_depot()[0].open_tab("/")
+    expect tab.texts(css(".readout > div")) == ["So far in Mon Mar 1 · Early"]
+    tab.type("Shift to read", "1")
+    expect tab.texts(css(".readout > div")) == ["At the end of Sun Feb 28 · Night"]
+    expect tab.texts(css(".readout li")) == [
+      "Arrivals 600 arrived in all",
+      "Document checks 550 finished in all 50 waiting",
+      "Declaration 300 finished in all 250 waiting",
+      "Release 50 finished in all 250 waiting",
+    ]
+
+    tab.hover(css(".plot > :nth-last-child(3)"))
+    expect tab.texts(css(".readout h3")) == ["Sun Feb 28 · Late"]
+  })
+}
+
+test "a shorter period draws fewer shifts, and leaves the backlogs as they are" {
+  play(() => {
+    team = busy_depot()
+    report_shift(team, "2027-02-26 Late", [70, 0, 0, 0])
+    tab = team[0].open_tab("/")
+    expect tab.count(css(".column")) == 4
+    expect tab.texts(css(".x-tick")) == ["Sat Feb 27", "Sun Feb 28", "Mon Mar 1"]
+    tab.click("24 hours")
+    expect tab.count(css(".column")) == 3 and tab.texts(css(".pool .size"))[0] == "270 waiting"
   })
 }

@@ -1,4 +1,5 @@
 // Every stage's total for every reported shift, which is all that the figures are worked out from.
+import ../share/curves { Step }
 import ../share/line { Stage }
 import ../share/shift { Shift }
 import ./flow { Backlog }
@@ -13,9 +14,6 @@ pub data Ledger { stages: List<Stage>, lines: List<Line> }
 // The parcels that have left `source` and haven't left `stage`. `position` is the stage's place in
 // the line, where Arrivals is 0.
 pub data Pool { key position: Int, stage: Stage, source: Stage, backlog: Backlog }
-
-// Every stage's running total when a shift ended.
-pub data Step { shift: Shift, totals: List<Int> }
 
 pub fn Ledger.new(db: State) -> Ledger {
   stages = db.line()
@@ -52,8 +50,6 @@ pub fn Ledger.steps(self) -> List<Step> {
 
   steps
 }
-
-pub fn Step.backlog_at(self, position: Int) -> Int { @totals[position - 1] - @totals[position] }
 
 // Returns the stages that have no tally for this shift.
 pub fn Ledger.missing_from(self, line: Line) -> List<Stage> {

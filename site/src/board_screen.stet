@@ -1,13 +1,15 @@
 // The first screen, which shows where parcels are piling up.
+import ../../share/curves { Span }
 import ../../src/account
 import ../../src/board { Board, Gap, Unreported }
 import ../../src/ledger { Pool }
+import ./chart_section { ChartSection }
 import ./layout { Shell }
 import ./pool_cards { PoolCards }
 import ./words
 
-view BoardScreen() at "/" in Shell {
-  live current = await Server.board.current()
+view BoardScreen(edit span: Span = :three_days) at "/" in Shell {
+  live current = await Server.board.current(@span)
   live me = await Server.account.me()
 
   <title>"Where the Parcels Pool"</title>
@@ -21,7 +23,7 @@ view BoardScreen() at "/" in Shell {
         <a class="button primary" href="/report">"Report my shift"</a>
       }
     </header>
-    <Figures current={@current}/>
+    <Figures current={@current} span={edit @span}/>
   } else {
     <FirstSteps me={@me}/>
   }
@@ -38,10 +40,11 @@ fn headline(pools: [Pool]) -> Text {
   "{words.parcels(total)} waiting, with the most at {words.names(deepest)}"
 }
 
-view Figures(current: Board) {
+view Figures(current: Board, edit span: Span) {
   for gap in current.gaps key gap.pool.position { <GapNotice gap={gap}/> }
   <PoolCards pools={current.pools}/>
   if not current.unreported.is_empty() { <Reminders unreported={current.unreported}/> }
+  <ChartSection board={current} span={edit @span}/>
 }
 
 view GapNotice(gap: Gap) {

@@ -16,6 +16,9 @@ pub fn shift_title(shift: Shift) -> Text { "{day(shift.day)} · {shift.name}" }
 // "06:00–14:00"
 pub fn hours(shift: Shift) -> Text { "{clock(shift.from)}–{clock(shift.to)}" }
 
+// "Early 06:00"
+pub fn start_of(shift: Shift) -> Text { "{shift.name} {clock(shift.from)}" }
+
 fn clock(at: TimeOfDay) -> Text { "{at.hour.zero_pad(2)}:{at.minute.zero_pad(2)}" }
 
 // What a stage's clerks count.
@@ -52,4 +55,8 @@ fn length(in_hours: Int) -> Text {
   if in_hours < 48 { return "{in_hours}\u{a0}h" }
   days = "{in_hours / 24}\u{a0}d"
   if in_hours % 24 == 0 { days } else { "{days}\u{a0}{in_hours % 24}\u{a0}h" }
+}
+
+pub fn backlog(size: Int) -> Text {
+  if size < 0 { "Gap of {locale.number(-size)}" } else { "{locale.number(size)} waiting" }
 }
