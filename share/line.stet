@@ -13,6 +13,13 @@ pub Stage is Json
 // and has no backlog, since nothing comes before it.
 pub const arrivals = Stage { id: 0, name: "Arrivals" }
 
+// A new depot begins with these.
+pub const usual_stages: List<Stage> = [
+  Stage { id: 1, name: "Document checks" },
+  Stage { id: 2, name: "Declaration" },
+  Stage { id: 3, name: "Release" },
+]
+
 // The chart has this many colors that can be told apart.
 pub const max_stages = 8
 

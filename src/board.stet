@@ -3,6 +3,7 @@ import server/backend { Now, User }
 import ../share/curves { Curves, Span, Step }
 import ../share/line { Stage }
 import ../share/shift { Shift }
+import ./example
 import ./ledger { Ledger, Pool }
 import ./state { State }
 
@@ -28,6 +29,11 @@ const reminder_time = 24h
 
 export query current(_user: User, db: State, now: Now, span: Span) -> Board {
   Board(Ledger(db), db.rota.zone_name, span, to_the_minute(now))
+}
+
+export query made_up(_user: User, db: State, now: Now, span: Span) -> Board {
+  (minute, zone_name) = (to_the_minute(now), db.rota.zone_name)
+  Board(example.ledger_at(minute, zone_name), zone_name, span, minute)
 }
 
 // An open board is sent again whenever it changes, which is then once a minute at most.

@@ -90,6 +90,17 @@ test "an empty board says what to do first, and a visitor sees no board" {
   })
 }
 
+test "the example shows Declaration falling behind, and saves nothing" {
+  play(() => {
+    tab = clerk("ann", 0).open_tab("/")
+    tab.click("See an example")
+    expect tab.has_text(css("h1"), "with the most at Declaration")
+    expect tab.count(css(".alert")) == 0 and tab.count(css(".wait-line")) == 3
+    tab.click("Back to your board")
+    expect tab.is_visible("No tallies yet")
+  })
+}
+
 // ## The chart
 
 test "the chart draws the running totals, and a line for each wait" {

@@ -5,7 +5,7 @@ import ./rota { round_the_clock }
 fn shifts_from_monday(count: Int) -> List<Shift> {
   monday = Date { year: 2027, month: 3, day: 1 }
   days = monday.through(monday.plus_days(count / 3) else never)
-  var shifts = days.flat_map(day => round_the_clock.shifts_on(day))
+  var shifts = round_the_clock.shifts_in(days)
   shifts.truncate(count)
   shifts
 }

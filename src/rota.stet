@@ -25,10 +25,13 @@ pub fn Rota.zone(self) -> Zone {
 
 pub fn Rota.day_at(self, moment: Moment) -> Date { @zone().to_local(moment).date }
 
-// Returns the shifts that start on this day, earliest first.
-pub fn Rota.shifts_on(self, day: Date) -> List<Shift> {
+pub fn Rota.shifts_on(self, day: Date) -> List<Shift> { @shifts_in([day]) }
+
+// Returns the shifts that start on these days, earliest first.
+pub fn Rota.shifts_in(self, days: [Date]) -> List<Shift> {
   clocks = @zone()
-  @plans.filter_map(plan => shift_on(day, plan, clocks)).sorted_by(it => it.starts)
+  shifts = days.flat_map(day => @plans.filter_map(plan => shift_on(day, plan, clocks)))
+  shifts.sorted_by(it => it.starts)
 }
 
 // Shortens a shift so that it overlaps none of `fixed`, or returns none if nothing is left of it.

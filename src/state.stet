@@ -8,7 +8,7 @@ import server/members
 import server/private_rows { Private }
 import server/saved_state
 import server/store
-import ../share/line { Count, Stage, arrivals }
+import ../share/line { Count, Stage, arrivals, usual_stages }
 import ../share/shift { Shift }
 import ./roles { Role }
 import ./rota { Rota, round_the_clock }
@@ -28,11 +28,7 @@ pub type State {
   pub names: store.Table<Text, UserName> = store.Table(),
 
   // The stages that follow Arrivals, in order.
-  pub stages: List<Stage> = [
-    Stage { id: 1, name: "Document checks" },
-    Stage { id: 2, name: "Declaration" },
-    Stage { id: 3, name: "Release" },
-  ],
+  pub stages: List<Stage> = usual_stages,
 
   // An id is never used twice, so an old screen can't mistake one stage for another.
   pub last_stage_id: Int = 3,

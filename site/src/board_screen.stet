@@ -29,6 +29,22 @@ view BoardScreen(edit span: Span = :three_days) at "/" in Shell {
   }
 }
 
+view ExampleScreen(edit span: Span = :three_days) at "/example" in Shell {
+  live made_up = await Server.board.made_up(@span)
+
+  <title>"An example"</title>
+  <header>
+    <hgroup>
+      <h1>"An example: {headline(@made_up.pools)}"</h1>
+      <p>
+        "These figures are made up. Declaration has been short of hands, so its band is widening."
+      </p>
+    </hgroup>
+    <a class="button" href="/">"Back to your board"</a>
+  </header>
+  <Figures current={@made_up} span={edit @span}/>
+}
+
 fn headline(pools: [Pool]) -> Text {
   // A gap makes its neighbors look deeper than they are, so no stage is blamed while there's one.
   if pools.any(pool => pool.backlog.standing is :gap) { return "The tallies don't add up" }
@@ -70,10 +86,13 @@ view Reminders(unreported: List<Unreported>) {
 }
 
 view FirstSteps(me: account.Me) {
-  <hgroup>
-    <h1>"No tallies yet"</h1>
-    <p>"The board fills in as soon as the first shift is reported."</p>
-  </hgroup>
+  <header>
+    <hgroup>
+      <h1>"No tallies yet"</h1>
+      <p>"The board fills in as soon as the first shift is reported."</p>
+    </hgroup>
+    <a class="button" href="/example">"See an example"</a>
+  </header>
   <ol class="first-steps">
     if me.is_supervisor {
       <li class="card">
