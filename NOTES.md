@@ -47,4 +47,6 @@ The figures:
 - A tally of 0 is a report. A stage is called unreported when a shift has ended with tallies from other stages and none from it. A shift with no tallies at all is taken not to have been worked.
 - A wait runs from the parcel's arrival in the building until now. The estimate assumes that a shift's parcels arrived evenly through it.
 - If a gap further up means that a stage's oldest parcel hasn't been reported as arriving, that stage has a backlog but no waiting time.
+- While any stage has a gap, the board doesn't say where each shift's arrivals are, or which stage has the most.
+- The board asks for a missing tally for 24 hours after its shift ends.
 - A disabled person's tallies still count.

@@ -3,6 +3,7 @@ import server/backend { Now, User }
 import ../share/curves { Curves, Span, Step }
 import ../share/line { Stage }
 import ../share/shift { Shift }
+import ./batches { Batch }
 import ./example
 import ./ledger { Ledger, Pool }
 import ./state { State }
@@ -19,6 +20,7 @@ pub data Board {
   stages: List<Stage>,
   pools: List<Pool>,
   curves: Curves,
+  batches: List<Batch>,
   latest_shift: Shift?,
   gaps: List<Gap>,
   unreported: List<Unreported>,
@@ -47,6 +49,7 @@ pub fn Board.new(ledger: Ledger, zone_name: Str, span: Span, now: Moment) -> Boa
     stages: ledger.stages,
     pools,
     curves: Curves(steps, ledger.stages.size, span, now),
+    batches: batches.still_here(ledger, pools),
     latest_shift: ledger.lines.last()?.shift,
     gaps: pools.filter_map(pool => gap_in(pool, steps)),
     unreported: lately_unreported(ledger, now),

@@ -101,6 +101,35 @@ test "the example shows Declaration falling behind, and saves nothing" {
   })
 }
 
+test "each shift's arrivals are shared among the stages, unless there's a gap" {
+  play(() => {
+    team = busy_depot()
+    tab = team[0].open_tab("/")
+    expect tab.texts(css(".batch")) == [
+      "Sun Feb 28 · Late 400 arrived 50 at Release 350 cleared",
+      "Sun Feb 28 · Night 200 arrived 120 at Declaration 80 at Release",
+      "Mon Mar 1 · Early 600 arrived 200 at Document checks 400 at Declaration",
+    ]
+
+    send_tally(team[3], last_shift, 50)
+    expect becomes_true(15s, () => tab.count(css(".batch")) == 2)
+    send_tally(team[3], last_shift, 131)
+    expect becomes_true(15s, () => tab.count(css(".batch")) == 0)
+  })
+}
+
+test "a long list of arrivals shows the oldest, and the rest on request" {
+  play(() => {
+    ann = clerk("ann", 0)
+    for day in 10..20 { send_tally(ann, "2027-02-{day} Early", 5) }
+    tab = ann.open_tab("/")
+    expect tab.count(css(".batch")) == 8 and tab.texts(css(".batch b"))[0] == "Wed Feb 10 · Early"
+    expect tab.is_visible("Nothing was reported in this time.")
+    tab.click("Show all 10 shifts")
+    expect tab.count(css(".batch")) == 10
+  })
+}
+
 // ## The chart
 
 test "the chart draws the running totals, and a line for each wait" {

@@ -3,6 +3,7 @@ import ../../share/curves { Span }
 import ../../src/account
 import ../../src/board { Board, Gap, Unreported }
 import ../../src/ledger { Pool }
+import ./batch_bars { BatchBars }
 import ./chart_section { ChartSection }
 import ./layout { Shell }
 import ./pool_cards { PoolCards }
@@ -61,6 +62,7 @@ view Figures(current: Board, edit span: Span) {
   <PoolCards pools={current.pools}/>
   if not current.unreported.is_empty() { <Reminders unreported={current.unreported}/> }
   <ChartSection board={current} span={edit @span}/>
+  if not current.batches.is_empty() { <BatchBars batches={current.batches} pools={current.pools}/> }
 }
 
 view GapNotice(gap: Gap) {
