@@ -4,7 +4,7 @@ import calls
 import server/backend { User }
 import server/private_rows { Private }
 import ./roles { Role }
-import ./state { State, Tally }
+import ./state { Revision, State, Tally }
 
 pub fn is_supervisor(user: User) -> Bool { user.role >= Role.supervisor.rank() }
 pub fn is_admin(user: User) -> Bool { user.role >= Role.admin.rank() }
@@ -20,11 +20,23 @@ pub fn open<T>(user: User, stored: Private<T>) -> read T? {
 
 // Returns a clerk's tally for a shift, or none if there isn't one that `user` may see.
 pub fn tally(db: State, user: User, shift: Moment, clerk_id: Str) -> Tally? {
+  claim if clerk_id == user.id { (result is none) == (not db.tallies.has((shift, clerk_id))) }
+
   stored = try db.tallies.get((shift, clerk_id))
   if stored.owner != clerk_id { panic("a tally is filed under its clerk") }
   found = try open(user, stored)
   if found.shift != shift { panic("a tally is filed under its shift") }
   copy found
+}
+
+// Returns the changes to a shift's tallies that `user` may see, each with its clerk's id. One
+// clerk's are in the order that they were made.
+pub fn revisions(db: State, user: User, shift: Moment) -> List<(Text, Revision)> {
+  visible(user, db.history.all().under(shift).values())
+}
+
+fn visible<T: Copy + Owned>(user: User, rows: [Private<T>]) -> List<(Text, T)> {
+  rows.filter_map(stored => some((copy stored.owner, copy try open(user, stored))))
 }
 
 pub fn check_may_report(db: State, user: User, stage_id: Int) {

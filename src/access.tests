@@ -69,7 +69,7 @@ fn set_up_users(name: Str) -> Customer {
   Customer {
     people: [user],
     staff: [copy admin, copy supervisor],  // They may see every user's data.
-    staff_only: ["/_calls/people/*", "/_calls/schedule/*", "/_calls/stages/*"],
+    staff_only: ["/_calls/people/*", "/_calls/schedule/*", "/_calls/stages/*", "/_calls/strikes/*"],
     refused: [(signed_out, "/_calls/account/me"), (supervisor, only_for_admins)],
     leavers: [(leaver, admin.new_call(Server.people.set_disabled(leaver_id, true)))],
   }

@@ -16,7 +16,9 @@ pub fn still_here(ledger: Ledger, pools: [Pool]) -> List<Batch> {
   var batches = List<Batch>()
   for position, line in ledger.lines {
     held = by_stage.map(counts => counts[position])
-    if held.sum() > 0 { batches.push(Batch { shift: line.shift, arrived: arrived[position], held }) }
+    if held.sum() > 0 {
+      batches.push(Batch { shift: line.shift, arrived: arrived[position], held })
+    }
   }
 
   batches

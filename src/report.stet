@@ -5,14 +5,19 @@ import server/backend { Now, User }
 import ../share/line { Count, Stage }
 import ../share/shift { Shift }
 import ./access
-import ./state { State, Tally }
+import ./account
+import ./state { Author, State, Tally }
 
 pub data OwnTally { shift: Moment, stage: Stage, count: Count }
+
+// A supervisor has removed the clerk's tally, and they haven't reported it again.
+pub data Strike { count: Count, by: Text, reason: Text }
 
 pub data Slot {
   shift: Shift,
   is_on_now: Bool,
   own: OwnTally?,
+  strike: Strike?,
   stage_total: Int?,  // This is none if nobody has reported for the clerk's stage.
   has_tallies: Bool,  // Whether anybody has reported, at any stage.
 }
@@ -33,11 +38,22 @@ export query sheet(user: User, db: State, now: Now, day: Date?) -> Sheet {
     shift: it,
     is_on_now: now < it.ends,
     own: access.tally(db, user, it.starts, user.id).map(tally => shown(db, tally)),
+    strike: strike_in(db, user, it),
     stage_total: stage_total(db, it, stage),
     has_tallies: db.shifts.has(it.starts),
   })
 
   Sheet { stage, day: last_day, today, slots }
+}
+
+fn strike_in(db: State, user: User, shift: Shift) -> Strike? {
+  own = access.revisions(db, user, shift.starts).filter(((clerk_id, _)) => clerk_id == user.id)
+  (_, latest) = try own.last()
+  Strike {
+    count: try latest.was,
+    by: account.name_of(db, latest.by.id),
+    reason: try latest.by.reason,
+  }
 }
 
 fn stage_total(db: State, shift: Shift, stage: Stage?) -> Int? {
@@ -73,7 +89,8 @@ export mutation save(
 
   count = change.over(previous?.count) else fail calls.invalid("Enter a number of parcels.")
   if previous?.count != count {
-    db.put_tally(shift, user.id, previous, Tally { shift: shift.starts, stage_id, count })
+    tally = Tally { shift: shift.starts, stage_id, count }
+    db.put_tally(shift, user.id, previous, tally, Author { id: user.id, at: now })
   }
 
   count
@@ -88,9 +105,9 @@ fn check_is_open(db: State, shift: Shift, now: Moment) {
 }
 
 // allow(mass-assignment): `seen` is only compared.
-export mutation withdraw(user: User, edit db: State, seen: Seen<OwnTally>) {
+export mutation withdraw(user: User, edit db: State, now: Now, seen: Seen<OwnTally>) {
   tally = access.tally(db, user, seen.value.shift, user.id) else return
   access.check_may_report(db, user, tally.stage_id)
   seen.check_unchanged(shown(db, tally))
-  db.remove_tally(user.id, tally)
+  db.remove_tally(user.id, tally, Author { id: user.id, at: now })
 }

@@ -9,7 +9,18 @@ pub State is saved_state.Stored {
 
   fn rules(before: State, after: State, edit tx: saved_state.Tx) {
     // A new table won't compile until it's listed here. The invariants cover the totals.
-    State { names, stages, last_stage_id: _, rota, assignments, shifts, tallies, totals: _ } = after
+    State {
+      names,
+      stages,
+      last_stage_id: _,
+      rota,
+      assignments,
+      shifts,
+      tallies,
+      totals: _,
+      history,
+    } = after
+
     is_supervisor = tx.role >= Role.supervisor.rank()
 
     only_own_name = names.all_changes(before.names, (member_id, _, _) => member_id == tx.user_id)
@@ -47,6 +58,21 @@ pub State is saved_state.Stored {
 
     kept_shifts = tx.keeps_rule("a shift that has a tally never changes", shifts_stay)
     proved require kept_shifts
+
+    // Removing someone else's tally takes a reason too.
+    are_recorded = tallies.all_changes(before.tallies, (key, _, row) => {
+      added = history.get((key.0, key.1, before.history.count_under(key)))
+      revision = added else return false
+      records(inside(revision), row, tx.user_id)
+        and (key.1 == tx.user_id or inside(revision).by.reason is not none)
+    })
+
+    kept_recorded = tx.keeps_rule("every change to a tally is on record", are_recorded)
+    proved require kept_recorded
+
+    history_stays = history.all_old_rows(before.history, _ => false)
+    kept_history = tx.keeps_rule("the record is never altered", history_stays)
+    proved require kept_history
   }
 
   // These are also tested on the rows that a new release starts with.
@@ -106,6 +132,12 @@ fn have_same_order(first: [Stage], second: [Stage]) -> Bool {
 fn is_own_tally(row: Private<Tally>?, user_id: Str, assigned: Int?) -> Bool {
   stored = row else return true
   stored.owner == user_id and assigned == inside(stored).stage_id
+}
+
+// Whether a revision says what the tally became and who did it.
+fn records(revision: Revision, row: Private<Tally>?, user_id: Str) -> Bool {
+  became = if row is some(stored) { some(inside(stored).count) } else { none }
+  revision.became == became and revision.by.id == user_id
 }
 
 fn total_key(stored: Private<Tally>) -> (Moment, Int) {

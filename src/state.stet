@@ -8,7 +8,7 @@ import server/members
 import server/private_rows { Private }
 import server/saved_state
 import server/store
-import ../share/line { Count, Stage, arrivals, usual_stages }
+import ../share/line { Count, Stage, StageName, arrivals, usual_stages }
 import ../share/shift { Shift }
 import ./roles { Role }
 import ./rota { Rota, round_the_clock }
@@ -17,11 +17,21 @@ import ./rota { Rota, round_the_clock }
 pub type UserName = Text
   where not it.is_blank() and it.char_count() <= 100, "Enter a name of up to 100 characters."
 
+pub type Reason = Text
+  where not it.is_blank() and it.char_count() <= 200, "Give a reason, in up to 200 characters."
+
 // `shift` is the moment at which the shift starts, which is how shifts are known throughout.
 pub data Tally { shift: Moment, stage_id: Int, count: Count }
 
 // What all of one stage's clerks have reported for one shift, and in how many tallies.
 pub data Total { parcels: Size = 0, tallies: Size = 0 }
+
+// Who changed a tally, and when. Only a supervisor's strike has a reason.
+pub data Author { id: Text, at: Moment, reason: Reason? = none }
+
+// One change to a tally, whose count is none before it's reported and after it's removed. It has
+// its own copy of the shift and of the stage's name, since it may outlast them.
+pub data Revision { shift: Shift, stage_name: StageName, was: Count?, became: Count?, by: Author }
 
 pub type State {
   // By user id. These are shown to others, and email addresses aren't.
@@ -46,6 +56,9 @@ pub type State {
 
   // By shift and stage id. The board is drawn from these, and never from anyone's tally.
   pub totals: store.Table<(Moment, Int), Total> = store.Table(),
+
+  // By shift, clerk and number, which counts from 0. A revision belongs to the tally's clerk.
+  pub history: store.Table<(Moment, Text, Int), Private<Revision>> = store.Table(),
 }
 
 pub State is store.Tables

@@ -10,6 +10,8 @@ fn tally_of(count: Count, stage_id: Int = 1, number: Int = 0) -> Tally {
   Tally { shift: shift_number(number).starts, stage_id, count }
 }
 
+fn by(user_id: Str) -> Author { Author { id: user_id, at: Moment.epoch(), reason: "Wrong" } }
+
 // Ann and Bo are at stage 1, and Ann has reported 10 for Early. So had Cy, who has since moved.
 fn sample_state() -> State {
   var db = State {}
@@ -17,7 +19,10 @@ fn sample_state() -> State {
     db.assignments.put(id, stage_id)
   }
 
-  for id in ["ann", "cy"] { db.put_tally(shift_number(0), id, none, tally_of(10)) }
+  for id in ["ann", "cy"] {
+    db.put_tally(shift_number(0), id, none, tally_of(10), by(id))
+  }
+
   db
 }
 
@@ -55,22 +60,25 @@ test "the stages keep their order while there are tallies" {
 test "clerks change only their own tally, at their stage" {
   (early, ten) = (shift_number(0), tally_of(10))
   user_id = each("ann", "bo", "sue")
-  expect is_allowed(user_id, db => db.put_tally(early, "ann", ten, tally_of(5)))
+  expect is_allowed(user_id, db => db.put_tally(early, "ann", ten, tally_of(5), by(user_id)))
     == (user_id == "ann")
-  expect is_allowed(user_id, db => db.remove_tally("ann", ten)) == (user_id != "bo")
-  expect not is_allowed("bo", db => db.put_tally(early, "bo", none, tally_of(5, stage_id: 2)))
-  expect not is_allowed("di", db => db.put_tally(early, "di", none, tally_of(5)))
-  expect not is_allowed("cy", db => db.remove_tally("cy", ten))
+  expect is_allowed(user_id, db => db.remove_tally("ann", ten, by(user_id))) == (user_id != "bo")
+  expect not is_allowed(
+    "bo",
+    db => db.put_tally(early, "bo", none, tally_of(5, stage_id: 2), by("bo")),
+  )
+  expect not is_allowed("di", db => db.put_tally(early, "di", none, tally_of(5), by("di")))
+  expect not is_allowed("cy", db => db.remove_tally("cy", ten, by("cy")))
   expect not is_allowed("cy", db => {
-    db.remove_tally("cy", ten)
-    db.put_tally(early, "cy", none, tally_of(10, stage_id: 2))
+    db.remove_tally("cy", ten, by("cy"))
+    db.put_tally(early, "cy", none, tally_of(10, stage_id: 2), by("cy"))
   })
 }
 
 test "nobody reports for a shift that hasn't begun" {
   number = each(1, 2)
   tally = tally_of(5, number: number)
-  expect is_allowed("bo", db => db.put_tally(shift_number(number), "bo", none, tally))
+  expect is_allowed("bo", db => db.put_tally(shift_number(number), "bo", none, tally, by("bo")))
     == (number == 1)
 }
 
@@ -85,7 +93,7 @@ test "a shift that has a tally never changes, and no other overlaps it" {
 
 test "a tally's shift exists" {
   expect not is_allowed("bo", db => {
-    db.put_tally(shift_number(1), "bo", none, tally_of(5, number: 1))
+    db.put_tally(shift_number(1), "bo", none, tally_of(5, number: 1), by("bo"))
     db.shifts.remove(shift_number(1).starts)
   })
 }
@@ -93,4 +101,22 @@ test "a tally's shift exists" {
 test "a stage's total is the sum of its tallies, and counts each once" {
   wrong = each(Total { parcels: 21, tallies: 2 }, Total { parcels: 20, tallies: 3 })
   expect not is_allowed("sue", db => db.totals.put((shift_number(0).starts, 1), wrong))
+}
+
+test "every change to a tally is on record, and a strike has a reason" {
+  (early, ten) = (shift_number(0), tally_of(10))
+  expect not is_allowed("ann", db => db.remove_tally("ann", ten, by("bo")))
+  expect not is_allowed("sue", db => db.remove_tally("ann", ten, Author {
+    ..by("sue"),
+    reason: none,
+  }))
+
+  expect not is_allowed("ann", db => {
+    db.put_tally(early, "ann", ten, tally_of(5), by("ann"))
+    db.history.remove((early.starts, "ann", 1))
+  })
+}
+
+test "the record is never altered" {
+  expect not is_allowed("sue", db => db.history.remove((shift_number(0).starts, "ann", 0)))
 }

@@ -1,19 +1,35 @@
-// The only code that changes tallies. It keeps each stage's total, and the list of reported shifts,
-// in step with them.
+// The only code that changes tallies. It keeps the totals, the history and the reported shifts in
+// step with them.
 part of state
 
 // Saves a clerk's tally. `previous` is the one that it replaces, if they had one for this shift.
-pub fn State.put_tally(edit self, shift: Shift, clerk_id: Str, previous: Tally?, tally: Tally) {
+pub fn State.put_tally(
+  edit self,
+  shift: Shift,
+  clerk_id: Str,
+  previous: Tally?,
+  tally: Tally,
+  by: Author,
+) {
   if not @shifts.has(shift.starts) { @shifts.insert(shift.starts, shift) }
   @tallies.put((shift.starts, clerk_id), Private(clerk_id, tally))
+  stage_name = @stage(tally.stage_id).name
+  @record(clerk_id, Revision { shift, stage_name, was: previous?.count, became: tally.count, by })
 
-  var total = @totals.get((shift.starts, tally.stage_id)) else Total {}
-  total.parcels += tally.count - (previous?.count else 0)
-  if previous is none { total.tallies += 1 }
-  @totals.put((shift.starts, tally.stage_id), total)
+  key = (shift.starts, tally.stage_id)
+  total = @totals.get(key) else Total {}
+  @totals.put(key, match previous {
+    some(replaced) => Total { ..total, parcels: total.parcels - replaced.count + tally.count }
+    none => Total { parcels: total.parcels + tally.count, tallies: total.tallies + 1 }
+  })
 }
 
-pub fn State.remove_tally(edit self, clerk_id: Str, tally: Tally) {
+pub fn State.remove_tally(edit self, clerk_id: Str, tally: Tally, by: Author) {
+  shift = @shifts.get(tally.shift) else panic("a tally's shift exists")
+  if shift.starts != tally.shift { panic("a shift is filed under its start") }
+  stage_name = @stage(tally.stage_id).name
+  @record(clerk_id, Revision { shift, stage_name, was: tally.count, became: none, by })
+
   @tallies.remove((tally.shift, clerk_id))
   if @tallies.count_under(tally.shift) == 0 { @shifts.remove(tally.shift) }
 
@@ -21,6 +37,12 @@ pub fn State.remove_tally(edit self, clerk_id: Str, tally: Tally) {
   total = @totals.get(key) else panic("every tally is in a total")
   left = Total { parcels: total.parcels - tally.count, tallies: total.tallies - 1 }
   if left == Total {} { @totals.remove(key) } else { @totals.put(key, left) }
+}
+
+fn State.record(edit self, clerk_id: Str, revision: Revision) {
+  starts = revision.shift.starts
+  number = @history.count_under((starts, clerk_id))
+  @history.insert((starts, clerk_id, number), Private(clerk_id, revision))
 }
 
 pub fn State.has_tallies(self) -> Bool { @tallies.size() > 0 }

@@ -14,7 +14,9 @@ pub view BatchBars(batches: List<Batch>, pools: List<Pool>) {
   <section class="stack">
     <hgroup>
       <h2>"Where each shift's arrivals are now"</h2>
-      <p>"The oldest come first. This supposes that parcels go through in the order they arrived."</p>
+      <p>
+        "The oldest come first. This supposes that parcels go through in the order they arrived."
+      </p>
     </hgroup>
     <ol>
       for batch in @shown key batch.shift.starts {
@@ -46,7 +48,9 @@ view BatchBar(batch: Batch, pools: List<Pool>, largest: Int) {
         for i, count in batch.held if count > 0 key i {
           <span class="stage-{i + 1}">"{locale.number(count)} at {pools[i].stage.name}"</span>
         }
-        if @cleared > 0 { <span class="cleared">"{locale.number(@cleared)} cleared"</span> }
+        if @cleared > 0 {
+          <span class="cleared">"{locale.number(@cleared)} cleared"</span>
+        }
       </small>
     </div>
   </li>

@@ -62,7 +62,9 @@ view Figures(current: Board, edit span: Span) {
   <PoolCards pools={current.pools}/>
   if not current.unreported.is_empty() { <Reminders unreported={current.unreported}/> }
   <ChartSection board={current} span={edit @span}/>
-  if not current.batches.is_empty() { <BatchBars batches={current.batches} pools={current.pools}/> }
+  if not current.batches.is_empty() {
+    <BatchBars batches={current.batches} pools={current.pools}/>
+  }
 }
 
 view GapNotice(gap: Gap) {

@@ -7,3 +7,4 @@ form { display: grid; grid-template-columns: minmax(0, 1fr) 5.5rem 6rem; gap: 0.
 form > :global(:not(.count, button)) { grid-column: 1 / -1 }
 input { width: 100%; text-align: end; font-variant-numeric: tabular-nums; font-weight: 600 }
 input::placeholder { font-weight: normal }
+.strike { display: block; overflow-wrap: anywhere }

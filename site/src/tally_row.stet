@@ -20,6 +20,11 @@ pub view TallyRow(slot: Slot, stage: Stage) {
         }
       </h2>
       <small class="muted">"{words.hours(slot.shift)} · {progress(slot)}"</small>
+      if slot.strike is some(strike) {
+        <small class="danger strike">
+          "{strike.by} struck your tally of {locale.number(strike.count)}: {strike.reason}"
+        </small>
+      }
     </div>
     if slot.own is some(own) and own.stage.id != stage.id {
       <p class="muted">"You reported {locale.number(own.count)} for {own.stage.name}."</p>

@@ -1,0 +1,25 @@
+// How a supervisor removes a tally that's wrong, as when its clerk has left.
+import calls { Seen }
+import server/backend { Staff, Tx, User }
+import ../share/line { Count }
+import ./access
+import ./state { State }
+
+pub type Reason = state.Reason
+
+// A tally as the supervisor saw it.
+pub data Struck { shift: Moment, clerk_id: Text, stage_id: Int, count: Count }
+
+export mutation strike(
+  staff: Staff,
+  edit db: State,
+  edit tx: Tx,
+  seen: Seen<Struck>,
+  reason: Reason,
+) {
+  Struck { shift, clerk_id, .. } = copy seen.value
+  tally = access.tally(db, User.of_staff(staff), shift, clerk_id)
+    else fail calls.not_found("That tally has already been removed.")
+  seen.check_unchanged(Struck { shift, clerk_id, stage_id: tally.stage_id, count: tally.count })
+  db.remove_tally(clerk_id, tally, state.Author { id: tx.user_id, at: tx.now, reason })
+}
