@@ -29,6 +29,11 @@ pub fn tally(db: State, user: User, shift: Moment, clerk_id: Str) -> Tally? {
   copy found
 }
 
+// Returns the tallies for a shift that `user` may see, each with its clerk's id.
+pub fn tallies(db: State, user: User, shift: Moment) -> List<(Text, Tally)> {
+  visible(user, db.tallies.all().under(shift).values())
+}
+
 // Returns the changes to a shift's tallies that `user` may see, each with its clerk's id. One
 // clerk's are in the order that they were made.
 pub fn revisions(db: State, user: User, shift: Moment) -> List<(Text, Revision)> {

@@ -2,9 +2,10 @@ import server/access_test { Customer }
 import server/scenarios { anonymous }
 import server/two_worlds
 import ./account { joined, signed_in }
-import ./helpers { clerk, reporting, send_tally, this_shift }
+import ./helpers { clerk, reporting, send_tally, slot, this_shift }
 import ./main { play }
 import ./people { invited }
+import ./shift_detail
 
 // This fails if a user can see or change what's another's, or use what's only for supervisors. It
 // finds each export by itself. What's meant to be shared is listed here.
@@ -13,7 +14,9 @@ test "each route keeps users apart" with scenarios {
   access_test.run(play, set_up_users, [
     :shared("/_calls/account/join"),
     :shared("/_calls/reset/*"),
+    // Everyone sees the totals. The third test shows that these give away no one clerk's tally.
     :shared_reply("/_calls/board/*"),
+    :shared_reply("/_calls/shift_detail/get"),
   ])
 }
 
@@ -49,6 +52,8 @@ test "a clerk can't tell how a stage's total is shared among their colleagues" w
         ann.post_call(reporting(ann, this_shift, 10))
       },
     )
+
+    _ = cy.send(Server.shift_detail.get(slot(cy, this_shift).shift.starts))
   })
 }
 

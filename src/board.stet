@@ -39,7 +39,7 @@ export query made_up(_user: User, db: State, now: Now, span: Span) -> Board {
 }
 
 // An open board is sent again whenever it changes, which is then once a minute at most.
-fn to_the_minute(now: Moment) -> Moment { now - Duration.from_ms(now.ms().floor_mod(60_000)) }
+pub fn to_the_minute(now: Moment) -> Moment { now - Duration.from_ms(now.ms().floor_mod(60_000)) }
 
 pub fn Board.new(ledger: Ledger, zone_name: Str, span: Span, now: Moment) -> Board {
   (pools, steps) = (ledger.pools(now), ledger.steps())

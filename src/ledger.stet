@@ -25,6 +25,11 @@ pub fn Ledger.new(db: State) -> Ledger {
   Ledger { stages, lines }
 }
 
+// Returns the ledger as it would be if no later shift had been reported.
+pub fn Ledger.through(self, last: Shift) -> Ledger {
+  Ledger { stages: @stages, lines: @lines.filter(line => line.shift.starts <= last.starts) }
+}
+
 pub fn Ledger.counts_at(self, position: Int) -> List<Size> {
   @lines.map(line => line.counts[position] else 0)
 }

@@ -8,6 +8,7 @@ import ./people
 import ./report
 import ./reset
 import ./schedule
+import ./shift_detail
 import ./stages
 import ./state { database }
 import ./strikes
@@ -27,6 +28,7 @@ pub fn add(edit router: backend.Router) {
   report.add_routes(edit router)
   reset.add_routes(edit router)
   schedule.add_routes(edit router)
+  shift_detail.add_routes(edit router)
   stages.add_routes(edit router)
   strikes.add_routes(edit router)
   backend.add_sign_out(edit router, database)

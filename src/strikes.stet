@@ -8,18 +8,18 @@ import ./state { State }
 pub type Reason = state.Reason
 
 // A tally as the supervisor saw it.
-pub data Struck { shift: Moment, clerk_id: Text, stage_id: Int, count: Count }
+pub data SeenTally { shift: Moment, clerk_id: Text, stage_id: Int, count: Count }
 
 export mutation strike(
   staff: Staff,
   edit db: State,
   edit tx: Tx,
-  seen: Seen<Struck>,
+  seen: Seen<SeenTally>,
   reason: Reason,
 ) {
-  Struck { shift, clerk_id, .. } = copy seen.value
+  SeenTally { shift, clerk_id, .. } = copy seen.value
   tally = access.tally(db, User.of_staff(staff), shift, clerk_id)
     else fail calls.not_found("That tally has already been removed.")
-  seen.check_unchanged(Struck { shift, clerk_id, stage_id: tally.stage_id, count: tally.count })
+  seen.check_unchanged(SeenTally { shift, clerk_id, stage_id: tally.stage_id, count: tally.count })
   db.remove_tally(clerk_id, tally, state.Author { id: tx.user_id, at: tx.now, reason })
 }

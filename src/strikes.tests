@@ -7,9 +7,9 @@ import ./people { id_of }
 
 with scenarios
 
-fn anns_tally(admin: TestClient, count: Count) -> Seen<Struck> {
+fn anns_tally(admin: TestClient, count: Count) -> Seen<SeenTally> {
   shift = slot(admin, this_shift).shift.starts
-  Seen.of(Struck { shift, clerk_id: id_of(admin, "ann"), stage_id: 1, count })
+  Seen.of(SeenTally { shift, clerk_id: id_of(admin, "ann"), stage_id: 1, count })
 }
 
 test "a clerk is told why their tally was struck, and can report again" with test_tabs {

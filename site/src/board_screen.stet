@@ -7,6 +7,7 @@ import ./batch_bars { BatchBars }
 import ./chart_section { ChartSection }
 import ./layout { Shell }
 import ./pool_cards { PoolCards }
+import ./shift_link { ShiftLink }
 import ./words
 
 view BoardScreen(edit span: Span = :three_days) at "/" in Shell {
@@ -18,7 +19,7 @@ view BoardScreen(edit span: Span = :three_days) at "/" in Shell {
     <header>
       <hgroup>
         <h1>{headline(@current.pools)}</h1>
-        <p>"Counting every tally up to {words.shift_title(latest)}."</p>
+        <p>"Counting every tally up to "<ShiftLink shift={latest}/>"."</p>
       </hgroup>
       if @me.stage_id is not none {
         <a class="button primary" href="/report">"Report my shift"</a>
@@ -74,7 +75,9 @@ view GapNotice(gap: Gap) {
     <span>
       <b>"Reporting gap. "</b>
       "{@pool.stage.name} has finished {words.parcels(-@pool.backlog.size)} more than {@pool.source.name} has reported. "
-      "A tally is missing or wrong. The gap opened in {words.shift_title(gap.since)}."
+      "A tally is missing or wrong. The gap opened in "
+      <ShiftLink shift={gap.since}/>
+      "."
     </span>
   </p>
 }
@@ -83,7 +86,7 @@ view Reminders(unreported: List<Unreported>) {
   <div class="alert warning">
     <ul class="reminders">
       for it in unreported key it.shift.starts {
-        <li>"No tally from {words.names(it.stages)} for {words.shift_title(it.shift)}."</li>
+        <li>"No tally from {words.names(it.stages)} for "<ShiftLink shift={it.shift}/>"."</li>
       }
     </ul>
   </div>

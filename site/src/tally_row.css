@@ -8,3 +8,4 @@ form > :global(:not(.count, button)) { grid-column: 1 / -1 }
 input { width: 100%; text-align: end; font-variant-numeric: tabular-nums; font-weight: 600 }
 input::placeholder { font-weight: normal }
 .strike { display: block; overflow-wrap: anywhere }
+h2 :global(a:not(:hover)) { color: inherit; text-decoration-color: var(--border) }

@@ -6,13 +6,18 @@ import widgets/dialog
 import widgets/toasts
 import ../../share/line { Stage }
 import ../../src/report { OwnTally, Slot }
+import ./shift_link { ShiftLink }
 import ./words
 
 pub view TallyRow(slot: Slot, stage: Stage) {
   <li class="card slot" class.now={slot.is_on_now}>
     <div class="about">
       <h2>
-        {words.shift_title(slot.shift)}
+        if slot.has_tallies {
+          <ShiftLink shift={slot.shift}/>
+        } else {
+          {words.shift_title(slot.shift)}
+        }
         if slot.is_on_now {
           <span class="badge primary">"On now"</span>
         } else if slot.has_tallies and slot.stage_total is none {
