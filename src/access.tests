@@ -17,6 +17,8 @@ test "each route keeps users apart" with scenarios {
     // Everyone sees the totals. The third test shows that these give away no one clerk's tally.
     :shared_reply("/_calls/board/*"),
     :shared_reply("/_calls/shift_detail/get"),
+    :shared_reply("/_calls/shift_log/list"),
+    :shared_reply("/shifts.csv"),
   ])
 }
 

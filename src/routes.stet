@@ -1,6 +1,8 @@
 // The server's routes.
 import server/backend
-import server/http
+import server/http { Request, SignedIn }
+import server/sheets
+import server/verbs { Verbs }
 import ./account
 import ./account_mail
 import ./board
@@ -9,6 +11,7 @@ import ./report
 import ./reset
 import ./schedule
 import ./shift_detail
+import ./shift_log
 import ./stages
 import ./state { database }
 import ./strikes
@@ -29,8 +32,14 @@ pub fn add(edit router: backend.Router) {
   reset.add_routes(edit router)
   schedule.add_routes(edit router)
   shift_detail.add_routes(edit router)
+  shift_log.add_routes(edit router)
   stages.add_routes(edit router)
   strikes.add_routes(edit router)
+  router.read("GET /shifts.csv", (_: SignedIn<Text>, request: Request) => {
+    now = Clock.now()
+    database.read(request, db => sheets.download("shifts.csv", shift_log.spreadsheet(db, now)))
+  })
+
   backend.add_sign_out(edit router, database)
   router.background(() => account_mail.send_codes(database))
   router.background(() => account_mail.send_links(database))

@@ -9,6 +9,7 @@ import ./people_screen
 import ./report_screen
 import ./reset_screens
 import ./setup_screen
+import ./shift_log_screen
 import ./shift_screen
 import ./sign_in { Welcome }
 

@@ -38,6 +38,7 @@ pub view Shell(children: view()) in Layout {
         if @me.stage_id is not none or not @me.is_supervisor {
           <NavLink to="report" icon={icons.clipboard_pen}>"Report"</NavLink>
         }
+        <NavLink to="shifts" icon={icons.calendar_clock}>"Shifts"</NavLink>
         if @me.is_supervisor {
           <NavLink to="people" icon={icons.users}>"Team"</NavLink>
           <NavLink to="setup" icon={icons.settings}>"Setup"</NavLink>

@@ -1,0 +1,49 @@
+import test_tabs { css, role }
+import server/scenarios { anonymous }
+import ./helpers { busy_depot, clerk, report_shift, send_tally }
+import ./main { play }
+
+with scenarios, test_tabs
+
+test "the table has each shift's counts and backlogs, and can be filtered and reversed" {
+  play(() => {
+    team = busy_depot()
+    report_shift(team, "2027-02-28 Early", [10, 30, 0, 0])
+    tab = team[0].open_tab("/shifts")
+    expect tab.texts(css("tbody tr")) == [
+      "Mon Mar 1 · Early On now 600 450 180 waiting 180 550 waiting 300 130 waiting",
+      "Sun Feb 28 · Night Tally missing 200 250 30 waiting 200 280 waiting No tally 250 waiting",
+      "Sun Feb 28 · Late Complete 400 300 80 waiting 100 230 waiting 50 50 waiting",
+      "Sun Feb 28 · Early Reporting gap 10 30 Gap of 20 0 30 waiting 0 0 waiting",
+    ]
+
+    tab.click(role(:button, "Shift"))
+    expect tab.texts(css("tbody a"))[0] == "Sun Feb 28 · Early"
+    tab.visit("/shifts?filter=status:gap,status:unreported")
+    expect tab.texts(css("tbody a")) == ["Sun Feb 28 · Night", "Sun Feb 28 · Early"]
+    tab.click("Sun Feb 28 · Night")
+    expect tab.is_visible("Backlogs when the shift ended")
+  })
+}
+
+test "the second page's backlogs count the shifts that aren't on it" {
+  play(() => {
+    ann = clerk("ann", 0)
+    expect ann.open_tab("/shifts").is_visible("No shift has been reported yet.")
+    for day in 10..23 { send_tally(ann, "2027-02-{day} Early", 5) }
+    page = ann.send(Server.shift_log.list(Query { page: 2, page_size: 10 })).page
+    expect page.total == 13 and page.rows.map(row => row.cells[1].backlog else 0) == [15, 10, 5]
+  })
+}
+
+test "the spreadsheet has the same figures, and is only for those who are signed in" {
+  play(() => {
+    expect busy_depot()[0].get("/shifts.csv").body.lines()[1..] == [
+      "2027-02-28,Late,Complete,400,300,100,100,200,50,50",
+      "2027-02-28,Night,Tally missing,200,250,50,200,250,,250",
+      "2027-03-01,Early,On now,600,450,200,180,520,300,130",
+    ]
+
+    expect anonymous().get("/shifts.csv").status() == 401
+  })
+}
