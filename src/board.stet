@@ -33,6 +33,10 @@ export query current(_user: User, db: State, now: Now, span: Span) -> Board {
   Board(Ledger(db), db.rota.zone_name, span, to_the_minute(now))
 }
 
+export query backlogs(_user: User, db: State, now: Now) -> List<Pool> {
+  Ledger(db).pools(to_the_minute(now))
+}
+
 export query made_up(_user: User, db: State, now: Now, span: Span) -> Board {
   (minute, zone_name) = (to_the_minute(now), db.rota.zone_name)
   Board(example.ledger_at(minute, zone_name), zone_name, span, minute)

@@ -171,6 +171,18 @@ test "a clerk reports, replaces and withdraws a tally" with test_tabs {
   })
 }
 
+test "a clerk sees at once what their tally does to the backlogs on either side" with test_tabs {
+  play(() => {
+    send_tally(clerk("cy", 0), this_shift, 100)
+    tab = clerk("ann", 1).open_tab("/report")
+    tab.type("Parcels in {early_title}", "600")
+    tab.click("Report {early_title}")
+    expect tab.texts(css(".pool h2")) == ["Document checks", "Declaration"]
+    expect tab.texts(css(".pool .size")) == ["−500", "600 waiting"]
+      and tab.is_visible("Reporting gap")
+  })
+}
+
 test "a count that's out of range is explained, and stays in its field" with test_tabs {
   play(() => {
     (tab, typed) = (clerk("ann", 1).open_tab("/report"), each("-3", "1000001"))

@@ -3,12 +3,16 @@ import icons { Icon }
 import router
 import time { Date }
 import ../../share/line { Stage, arrivals }
+import ../../src/board
+import ../../src/ledger { Pool }
 import ../../src/report { Sheet }
 import ./layout { Shell }
+import ./pool_cards { PoolCards }
 import ./tally_row { TallyRow }
 
 view ReportScreen(day: Date? = none) at "/report" in Shell {
   live sheet = await Server.report.sheet(day)
+  live pools = await Server.board.backlogs()
 
   <title>"Report"</title>
   if @sheet.stage is some(stage) {
@@ -21,9 +25,12 @@ view ReportScreen(day: Date? = none) at "/report" in Shell {
       </hgroup>
       <DayPicker sheet={@sheet}/>
     </header>
-    <ul class="slots">
-      for slot in @sheet.slots key slot.shift.starts { <TallyRow slot={slot} stage={stage}/> }
-    </ul>
+    <div class="sheet">
+      <ul class="slots">
+        for slot in @sheet.slots key slot.shift.starts { <TallyRow slot={slot} stage={stage}/> }
+      </ul>
+      <Effects pools={@pools} stage={stage}/>
+    </div>
   } else {
     <h1>"Report"</h1>
     <p class="empty">"You aren't assigned to a stage. A supervisor can assign you, under Team."</p>
@@ -33,6 +40,13 @@ view ReportScreen(day: Date? = none) at "/report" in Shell {
 fn question(stage: Stage) -> Text {
   if stage.id == arrivals.id { return "How many parcels arrived during your shift?" }
   "How many parcels did you finish during your shift?"
+}
+
+// These are the backlogs that the clerk's tallies change, so a slip shows up as soon as it's saved.
+view Effects(pools: List<Pool>, stage: Stage) {
+  <aside aria-label="What your tallies change">
+    <PoolCards pools={pools.filter(pool => pool.stage.id == stage.id or pool.source.id == stage.id)}/>
+  </aside>
 }
 
 view DayPicker(sheet: Sheet) {
