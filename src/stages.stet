@@ -6,6 +6,7 @@ import ../share/line { Stage, StageName, max_stages }
 import ./state { State }
 
 export query list(_: Staff, db: State) -> List<Stage> { db.stages }
+export query is_order_fixed(_: Staff, db: State) -> Bool { db.has_tallies() }
 
 export mutation add(_: Staff, edit db: State, name: StageName) {
   check_order_is_open(db)

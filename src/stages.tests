@@ -1,6 +1,7 @@
 import test_tabs { css }
 import server/scenarios { TestClient }
 import ./account { signed_in }
+import ./helpers { clerk, send_tally, this_shift }
 import ./main { play }
 import ./people { invited }
 
@@ -18,8 +19,9 @@ test "a supervisor adds, renames, moves and removes stages" with scenarios, test
     tab.type("Stage name", "Entry")
     tab.click("Save name")
     tab.click("Remove Document checks")
-    admin.send(Server.stages.move(4, 3))
-    tab.reload()
+    tab.focus(css("[aria-label*=Inspection]:not(.ghost)"))
+    for key in ["space", "arrowup", "space"] { tab.press(key) }
+    expect stage_names(admin) == ["Entry", "Inspection", "Release"]
     expect tab.texts(css(".stage-row strong")) == ["Entry", "Inspection", "Release"]
   })
 }
@@ -54,5 +56,23 @@ test "a screen that's out of date can't undo another supervisor's change" with s
     expect sue.send(Server.stages.remove(Seen.of(seen[0]))) fails _
     expect sue.send(Server.stages.move(1, 3)) fails e and e.message.contains("has been removed")
     expect stage_names(sue) == ["Papers", "Declaration"]
+  })
+}
+
+test "once there's a tally, the page only offers to rename" with scenarios, test_tabs {
+  play(() => {
+    send_tally(clerk("ann", 0), this_shift, 1)
+    tab = signed_in("admin").open_tab("/setup")
+    expect tab.is_enabled("Rename Release")
+    expect not tab.is_visible("Remove Release") and not tab.is_visible("Add stage")
+  })
+}
+
+test "a clerk isn't offered the setup or the team, and is refused them" with scenarios, test_tabs {
+  play(() => {
+    tab = clerk("ann", 0).open_tab("/")
+    expect tab.texts(css("header nav a")) == ["Board", "Report", "Shifts"]
+    tab.visit(each("/setup", "/people"))
+    expect tab.texts(css("h1")) == ["You don't have permission to do that."]
   })
 }

@@ -6,7 +6,24 @@ import extra/sortable { Sortable }
 import ../../share/line { Stage }
 import ../../src/stages
 
-pub view StageList(all_stages: List<Stage>) {
+pub view StageList(all_stages: List<Stage>, is_order_fixed: Bool) {
+  <section class="stack">
+    <hgroup>
+      <h2>"Stages"</h2>
+      <p>"After it arrives, every parcel passes these in order."</p>
+    </hgroup>
+    if is_order_fixed {
+      <ol class="list">
+        for stage in all_stages { <li><StageRow stage={stage} may_remove={false}/></li> }
+      </ol>
+      <p class="muted">"Tallies have been reported, so the stages can now only be renamed."</p>
+    } else {
+      <StageArranger all_stages={all_stages}/>
+    }
+  </section>
+}
+
+view StageArranger(all_stages: List<Stage>) {
   // A stage that's been dragged is drawn in its new place while the move is being saved.
   live in_order = {
     var moved = copy all_stages
@@ -19,35 +36,29 @@ pub view StageList(all_stages: List<Stage>) {
     moved
   }
 
-  <section class="stack">
-    <hgroup>
-      <h2>"Stages"</h2>
-      <p>"After it arrives, every parcel passes these in order. Drag a stage to move it."</p>
-    </hgroup>
-    <Sortable
-      items={@in_order}
-      id={stage => stage.id}
-      name={stage => stage.name}
-      label="Stages"
-      by_handle_only
-      on.move={Server.stages.move(value.id, value.before)}
-    >
-      view row(stage) { <StageRow stage={stage}/> }
-    </Sortable>
-    <form
-      class="row"
-      on.submit={
-        await Server.stages.add(form)
-        form.reset()
-      }
-    >
-      <div><input name="name" aria-label="New stage" placeholder="New stage" required/></div>
-      <button>"Add stage"</button>
-    </form>
-  </section>
+  <Sortable
+    items={@in_order}
+    id={stage => stage.id}
+    name={stage => stage.name}
+    label="Stages"
+    by_handle_only
+    on.move={Server.stages.move(value.id, value.before)}
+  >
+    view row(stage) { <StageRow stage={stage} may_remove/> }
+  </Sortable>
+  <form
+    class="row"
+    on.submit={
+      await Server.stages.add(form)
+      form.reset()
+    }
+  >
+    <div><input name="name" aria-label="New stage" placeholder="New stage" required/></div>
+    <button>"Add stage"</button>
+  </form>
 }
 
-view StageRow(stage: Stage) {
+view StageRow(stage: Stage, may_remove: Bool) {
   live decision = calls.deciding_on(stage)
   var is_renaming = false
 
@@ -59,13 +70,15 @@ view StageRow(stage: Stage) {
       <button class="ghost end" aria-label="Rename {stage.name}" on.click={@is_renaming = true}>
         "Rename"
       </button>
-      <button
-        class="ghost icon"
-        aria-label="Remove {stage.name}"
-        on.click={await Server.stages.remove(@decision.seen)}
-      >
-        <Icon name={icons.trash_2}/>
-      </button>
+      if may_remove {
+        <button
+          class="ghost icon"
+          aria-label="Remove {stage.name}"
+          on.click={await Server.stages.remove(@decision.seen)}
+        >
+          <Icon name={icons.trash_2}/>
+        </button>
+      }
     </div>
   }
 }
