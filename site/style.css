@@ -28,6 +28,7 @@ fieldset[name=code] { display: contents }
 
 /* The frame */
 .my-account { display: flex; align-items: center; gap: 0.5rem; color: inherit; text-decoration: none }
+.error-page { display: grid; justify-items: center; gap: 1rem; padding: 4rem 1rem; text-align: center }
 .short-form { max-width: 28rem }
 .stage-row { flex: 1 }
 

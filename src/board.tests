@@ -20,9 +20,9 @@ test "each card has its stage's backlog, and the shift that it's handling" {
     // It's 09:00. Parcel 1,001 is two thirds of the way through Early's 600, so it came just after
     // 08:00. Parcel 481 is 0.4 through Night, at 01:13, and 351 is 7/8 through Late, at 21:01.
     expect standings(tab) == [
-      "Oldest: under 1 h Handling arrivals of Mon Mar 1 · Early, up to 3 h ago",
-      "Oldest: about 8 h Handling arrivals of Sun Feb 28 · Night, 3 h to 11 h ago",
-      "Oldest: about 12 h Handling arrivals of Sun Feb 28 · Late, 11 h to 19 h ago",
+      "Oldest: under 1 h (up to 3 h) Handling arrivals of Mon Mar 1 · Early",
+      "Oldest: about 8 h (3 h to 11 h) Handling arrivals of Sun Feb 28 · Night",
+      "Oldest: about 12 h (11 h to 19 h) Handling arrivals of Sun Feb 28 · Late",
     ]
   })
 }
@@ -36,7 +36,7 @@ test "waits grow as time passes, and the board stops asking for an old tally" {
     wait(40h)
     tab = team[0].open_tab("/")
     expect standings(tab)[2]
-      == "Oldest: about 2 d 4 h Handling arrivals of Sun Feb 28 · Late, 2 d 3 h to 2 d 11 h ago"
+      == "Oldest: about 2 d 4 h (2 d 3 h to 2 d 11 h) Handling arrivals of Sun Feb 28 · Late"
     expect tab.count(css(".reminders li")) == 0
   })
 }
@@ -143,7 +143,7 @@ test "the chart draws the running totals, and a line for each wait" {
       == "0.00,100.00 42.11,66.67 84.21,50.00 100.00,0.00"
     expect tab.attribute(css(".curve.stage-3"), "points")
       == "0.00,100.00 42.11,95.83 84.21,95.83 100.00,70.83"
-    expect tab.texts(css(".wait-line > span")) == ["about 8 h", "about 12 h"]
+    expect tab.texts(css(".wait-line > span")) == ["under 1 h", "about 8 h", "about 12 h"]
 
     // Parcel 481 came at 01:13, which is 59% of the way along.
     style = tab.attribute(css(".wait-line.stage-2"), "style") else ""

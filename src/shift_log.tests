@@ -11,10 +11,10 @@ test "the table has each shift's counts and backlogs, and can be filtered and re
     report_shift(team, "2027-02-28 Early", [10, 30, 0, 0])
     tab = team[0].open_tab("/shifts")
     expect tab.texts(css("tbody tr")) == [
-      "Mon Mar 1 · Early On now 600 450 180 waiting 180 550 waiting 300 130 waiting",
-      "Sun Feb 28 · Night Tally missing 200 250 30 waiting 200 280 waiting No tally 250 waiting",
-      "Sun Feb 28 · Late Complete 400 300 80 waiting 100 230 waiting 50 50 waiting",
-      "Sun Feb 28 · Early Reporting gap 10 30 Gap of 20 0 30 waiting 0 0 waiting",
+      "Mon Mar 1 · Early 2027 · 06:00–14:00 On now 600 450 180 waiting 180 550 waiting 300 130 waiting",
+      "Sun Feb 28 · Night 2027 · 22:00–06:00 Tally missing 200 250 30 waiting 200 280 waiting No tally 250 waiting",
+      "Sun Feb 28 · Late 2027 · 14:00–22:00 Complete 400 300 80 waiting 100 230 waiting 50 50 waiting",
+      "Sun Feb 28 · Early 2027 · 06:00–14:00 Reporting gap 10 30 Gap of 20 0 30 waiting 0 0 waiting",
     ]
 
     tab.click(role(:button, "Shift"))

@@ -1,3 +1,5 @@
+.summary { display: grid; gap: 1rem }
+.summary > .alert { margin: 0 }
 .reminders { margin: 0; padding: 0; list-style: none }
 
 .first-steps { display: grid; gap: 0.75rem; max-width: 40rem; padding: 0; list-style: none; counter-reset: step }

@@ -59,9 +59,11 @@ fn headline(pools: [Pool]) -> Text {
 }
 
 view Figures(current: Board, edit span: Span) {
-  for gap in current.gaps key gap.pool.position { <GapNotice gap={gap}/> }
-  <PoolCards pools={current.pools}/>
-  if not current.unreported.is_empty() { <Reminders unreported={current.unreported}/> }
+  <div class="summary">
+    for gap in current.gaps key gap.pool.position { <GapNotice gap={gap}/> }
+    <PoolCards pools={current.pools}/>
+    if not current.unreported.is_empty() { <Reminders unreported={current.unreported}/> }
+  </div>
   <ChartSection board={current} span={edit @span}/>
   if not current.batches.is_empty() {
     <BatchBars batches={current.batches} pools={current.pools}/>
@@ -71,7 +73,7 @@ view Figures(current: Board, edit span: Span) {
 view GapNotice(gap: Gap) {
   live pool = gap.pool
 
-  <p class="alert danger">
+  <div class="alert danger">
     <span>
       <b>"Reporting gap. "</b>
       "{@pool.stage.name} has finished {words.parcels(-@pool.backlog.size)} more than {@pool.source.name} has reported. "
@@ -79,7 +81,7 @@ view GapNotice(gap: Gap) {
       <ShiftLink shift={gap.since}/>
       "."
     </span>
-  </p>
+  </div>
 }
 
 view Reminders(unreported: List<Unreported>) {

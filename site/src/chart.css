@@ -24,14 +24,14 @@ svg { inset: 0; width: 100%; height: 100%; overflow: visible }
   border-radius: 50%;
   background: var(--stage);
 }
-.wait-line > span { position: absolute; right: calc(100% + 0.7rem); translate: 0 -65%; white-space: nowrap; font-weight: 600 }
-.wait-line.cut > span { right: auto; left: 0.4rem; translate: 0 -110% }
+.wait-line > span { position: absolute; right: calc(100% + 0.5rem); translate: 0 -95%; white-space: nowrap; font-weight: 600 }
+.wait-line.long > span { right: auto; left: 0.6rem; translate: 0 -115% }
 
 .column { top: 0; bottom: 0 }
 .column.picked { background: color-mix(in srgb, var(--foreground) 7%, transparent); border-right: 1px solid var(--foreground) }
 
 .readout { display: flex; flex-direction: column; gap: 0.75rem }
-.readout h3 { font-size: 1rem }
+.readout h3 { margin: 0; font-size: 1rem }
 .readout ul { display: grid; grid-template-columns: repeat(auto-fill, minmax(9rem, 1fr)); gap: 0.6rem; margin: 0; padding: 0 }
 .readout li { display: grid; align-content: start; padding-inline-start: 0.65rem; border-inline-start: 4px solid var(--stage); font-size: 0.85rem; line-height: 1.35 }
 .readout input { width: 100% }

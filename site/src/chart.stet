@@ -85,10 +85,11 @@ view WaitLines(plot: Plot, pools: List<Pool>, now: Moment) {
     <span
       class="wait-line stage-{pool.position}"
       class.cut={left == 0.0}
+      class.long={left < 25.0}
       style.top="{plot.y(pool.backlog.total_out)}%"
       style.left="{left}%"
     >
-      if left < 88.0 and has_room(plot, pools, pool) { <span>{words.about(wait.likely_ms)}</span> }
+      if has_room(plot, pools, pool) { <span>{words.about(wait.likely_ms)}</span> }
     </span>
   }
 }

@@ -10,7 +10,7 @@ pub view ChartSection(board: Board, edit span: Span) {
   <section class="stack">
     <div class="row">
       <h2>"Flow through the stages"</h2>
-      <div class="segmented end" role="group" aria-label="What to draw">
+      <div class="segmented" role="group" aria-label="What to draw">
         for choice in Mode.all {
           <button aria-pressed={choice == @mode} on.click={@mode = choice}>{choice.label}</button>
         }

@@ -21,11 +21,12 @@
 .gap .tank { background: var(--gap-stripes) }
 
 .figures { flex: 1; min-width: 0 }
+.figures p { margin: 0.1rem 0 0 }
 h2 { font-size: 1rem; overflow-wrap: anywhere }
 .size { color: var(--muted-foreground) }
 .size strong { font-size: 2.25rem; line-height: 1.25; letter-spacing: -0.02em }
 .pool:not(.gap) .size strong { color: var(--foreground) }
 .sum, .standing .muted { font-size: 0.85rem }
 .standing { margin-top: 0.6rem; padding-top: 0.6rem; border-top: 1px solid var(--border) }
-.standing > :first-child { display: flex; align-items: center; gap: 0.4rem }
+.standing > :first-child { display: flex; flex-wrap: wrap; align-items: center; gap: 0 0.4rem }
 .standing :global(svg) { width: 1rem; height: 1rem }

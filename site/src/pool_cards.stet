@@ -37,10 +37,12 @@ pub view PoolCard(pool: Pool, deepest: Int) {
 view StandingLines(standing: Standing) {
   match standing {
     :waiting(arrived_in, wait) => {
-      <p><Icon name={icons.clock}/><b>"Oldest: {words.about(wait.likely_ms)}"</b></p>
-      <p class="muted">
-        "Handling arrivals of {words.shift_title(arrived_in)}, {words.limits(wait)}"
+      <p>
+        <Icon name={icons.clock}/>
+        <b>"Oldest: {words.about(wait.likely_ms)}"</b>
+        <span class="muted">"({words.limits(wait)})"</span>
       </p>
+      <p class="muted">"Handling arrivals of {words.shift_title(arrived_in)}"</p>
     }
     :clear => {
       <p class="success"><Icon name={icons.check}/><b>"Clear"</b></p>

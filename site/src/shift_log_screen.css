@@ -1,2 +1,2 @@
-.stage-cell { display: grid; padding-block: 0.15rem; line-height: 1.3 }
-.stage-cell b { font-weight: 600 }
+.two-lines { display: grid; padding-block: 0.15rem; line-height: 1.3 }
+.two-lines b { font-weight: 600 }

@@ -3,6 +3,7 @@ import icons { Icon }
 import locale
 import extra/data_table { Column, FilterOption, Query, column }
 import ../../share/line { Stage }
+import ../../share/shift { Shift }
 import ../../src/shift_log { Cell, Status }
 import ./layout { Shell }
 import ./shift_link { ShiftLink }
@@ -48,7 +49,7 @@ view ShiftLogScreen(
   <data_table.Table table={@table} label="Shifts" empty="No shift has been reported yet.">
     view cell(row, field) {
       match field {
-        "shift" => <ShiftLink shift={row.shift} class="row-link"/>
+        "shift" => <ShiftCell shift={row.shift}/>
         "status" => <StatusBadge status={row.status}/>
         else => if row.cells.get(field.to_int() else -1) is some(cell) { <StageCell cell={cell}/> }
       }
@@ -72,6 +73,13 @@ fn columns_for(stages: [Stage]) -> List<Column> {
   columns
 }
 
+view ShiftCell(shift: Shift) {
+  <div class="two-lines">
+    <ShiftLink shift={shift} class="row-link"/>
+    <small class="muted">"{shift.day.year} · {words.hours(shift)}"</small>
+  </div>
+}
+
 view StatusBadge(status: Status) {
   <span
     class="status"
@@ -85,7 +93,7 @@ view StatusBadge(status: Status) {
 }
 
 view StageCell(cell: Cell) {
-  <div class="stage-cell">
+  <div class="two-lines">
     if cell.count is some(count) {
       <b>{locale.number(count)}</b>
     } else {

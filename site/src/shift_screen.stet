@@ -19,7 +19,7 @@ view ShiftScreen(starts: Moment) at "/shifts/{starts}" in Shell {
     <hgroup>
       <h1>{@title}</h1>
       <p>
-        {words.hours(@detail.shift)}
+        "{locale.date(@detail.shift.day, :long)} · {words.hours(@detail.shift)}"
         if not @detail.sees_everyone { " · You can see each stage's total, and your own tally." }
       </p>
     </hgroup>

@@ -49,6 +49,7 @@ view TallyForm(slot: Slot, stage: Stage) {
   var draft = Draft.of(slot.own?.count)
 
   <form
+    class.reported={slot.own is not none}
     edits={edit @draft}
     key={slot.shift.starts}
     on.submit={

@@ -48,7 +48,7 @@ pub fn about(wait_ms: Int) -> Text {
 // The limits are rounded outward, so that the true wait stays between them.
 pub fn limits(wait: Wait) -> Text {
   (least, most) = (wait.at_least_ms / hour_ms, max(1, wait.at_most_ms.ceil_div(hour_ms)))
-  if least == 0 { "up to {length(most)} ago" } else { "{length(least)} to {length(most)} ago" }
+  if least == 0 { "up to {length(most)}" } else { "{length(least)} to {length(most)}" }
 }
 
 fn length(in_hours: Int) -> Text {
