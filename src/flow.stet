@@ -42,6 +42,13 @@ pub fn backlog(
     }
   }
 
+  // A wait is never negative, and never puts the parcel's arrival outside its shift.
+  claim if result.standing is :waiting(arrived_in, wait) {
+    wait.at_least_ms == max(0, now.ms() - arrived_in.ends.ms())
+      and wait.at_most_ms == max(0, now.ms() - arrived_in.starts.ms())
+      and wait.at_least_ms <= wait.likely_ms <= wait.at_most_ms
+  }
+
   (total_in, total_out) = (came_in.sum(), went_out.sum())
   size = total_in - total_out
   standing: Standing = if size < 0 {
@@ -85,10 +92,6 @@ fn place_after(arrived: [Size], passed: Int) -> Place? {
 
 fn wait_of(shift: Shift, ahead: Size, count: Size, now: Moment) -> Wait {
   require ahead < count
-
-  claim 0 <= result.at_least_ms <= result.likely_ms <= result.at_most_ms
-  claim result.at_most_ms == max(0, now.ms() - shift.starts.ms())
-  claim result.at_least_ms == max(0, now.ms() - shift.ends.ms())
 
   at_most_ms = max(0, now.ms() - shift.starts.ms())
   at_least_ms = max(0, now.ms() - shift.ends.ms())

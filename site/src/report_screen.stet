@@ -45,7 +45,9 @@ fn question(stage: Stage) -> Text {
 // These are the backlogs that the clerk's tallies change, so a slip shows up as soon as it's saved.
 view Effects(pools: List<Pool>, stage: Stage) {
   <aside aria-label="What your tallies change">
-    <PoolCards pools={pools.filter(pool => pool.stage.id == stage.id or pool.source.id == stage.id)}/>
+    <PoolCards
+      pools={pools.filter(pool => pool.stage.id == stage.id or pool.source.id == stage.id)}
+    />
   </aside>
 }
 
