@@ -27,7 +27,7 @@ view ShiftScreen(starts: Moment) at "/shifts/{starts}" in Shell {
   </header>
   <ul class="reports">
     for position, report in @detail.reports key report.stage.id {
-      <ReportCard report={report} position={position} may_strike={@detail.sees_everyone}/>
+      <ReportCard report={report} class="stage-{position}" may_strike={@detail.sees_everyone}/>
     }
   </ul>
   <section class="stack">
@@ -62,8 +62,8 @@ view Neighbors(earlier: Shift?, later: Shift?) {
   </nav>
 }
 
-view ReportCard(report: StageReport, position: Int, may_strike: Bool) {
-  <li class="card report stage-{position}">
+view ReportCard(report: StageReport, may_strike: Bool, ...li) {
+  <li class="card report" ...>
     <h2>{report.stage.name}</h2>
     if report.total is some(total) {
       <p class="total"><strong>{locale.number(total)}</strong>" {words.verb(report.stage)}"</p>
