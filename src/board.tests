@@ -59,6 +59,16 @@ test "a negative backlog is a gap with no waiting time, until the tally is corre
   })
 }
 
+test "a gap dates from when it last opened, and a stage that's clear has none" {
+  play(() => {
+    team = full_team()
+    report_shift(team, "2027-02-28 Late", [0, 5, 5, 5])
+    report_shift(team, last_shift, [5, 0, 0, 0])
+    report_shift(team, this_shift, [0, 1, 1, 1])
+    expect team[0].open_tab("/").texts(css(".alert.danger a")) == ["Mon Mar 1 · Early"]
+  })
+}
+
 test "parcels that were never seen to arrive have no waiting time" {
   play(() => {
     team = full_team()
@@ -184,4 +194,33 @@ test "a shorter period draws fewer shifts, and leaves the backlogs as they are" 
     tab.click("24 hours")
     expect tab.count(css(".column")) == 3 and tab.texts(css(".pool .size"))[0] == "270 waiting"
   })
+}
+
+test "the bands lie between their curves, and only a gap is red" {
+  play(() => {
+    team = full_team()
+    report_shift(team, this_shift, [100, 60, 80, 20])
+    tab = team[0].open_tab("/")
+    outline = css(".backlog.stage-1")
+    expect tab.attribute(outline, "points") == "0.00,100.00 100.00,0.00 100.00,40.00 0.00,100.00"
+    expect tab.attribute(css(".backlog.stage-2"), "points") == ""
+    expect tab.attribute(css("polygon.gap:not([points=''])"), "points")
+      == "0.00,100.00 100.00,20.00 100.00,40.00 0.00,100.00"
+  })
+}
+
+test "the tanks and the bars are drawn to scale" {
+  play(() => {
+    tab = busy_depot()[0].open_tab("/")
+    tanks = tab.bounding_boxes(css(".tank > div")).map(box => box.height)
+    expect percents_of(tanks[1], tanks) == [38, 100, 25]
+
+    // The last shift's 600 parcels fill the whole width.
+    parts = tab.bounding_boxes(css(".bar > span")).map(box => box.width)
+    expect percents_of(parts[4] + parts[5], parts) == [8, 58, 20, 13, 33, 67]
+  })
+}
+
+fn percents_of(whole: F64, parts: [F64]) -> List<Int> {
+  parts.map(part => (100.0 * part / whole).round().to_int() else -1)
 }

@@ -78,6 +78,11 @@ test "a supervisor assigns people, and is told which stages have nobody" with sc
 
     tab.type("Stage of ann", "No stage")
     expect sue.send(Server.people.list()).filter_map(person => person.stage_id) == [3]
+
+    sue.send(Server.people.set_disabled(invited("bo", stage_id: 2).1, true))
+    tab.reload()
+    expect tab.texts(css(".alert"))
+      == ["Nobody is assigned to Arrivals, Document checks, and Declaration."]
   })
 }
 
