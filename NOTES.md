@@ -49,4 +49,5 @@ The figures:
 - If a gap further up means that a stage's oldest parcel hasn't been reported as arriving, that stage has a backlog but no waiting time.
 - While any stage has a gap, the board doesn't say where each shift's arrivals are, or which stage has the most.
 - The board asks for a missing tally for 24 hours after its shift ends.
+- A shift whose tallies have all been removed leaves the board and the Shifts table. Its history stays at its address, and is linked again if it's reported again.
 - A disabled person's tallies still count.

@@ -1,5 +1,5 @@
 .chart { display: grid; grid-template-columns: minmax(0, 1fr) 13rem; gap: 1rem 2.5rem }
-.plot { position: relative; height: 23rem; margin: 0.75rem 0 2rem 3.5rem; direction: ltr; font-size: 0.75rem }
+.plot { position: relative; min-height: 23rem; margin: 0.75rem 0 2rem 3.5rem; direction: ltr; font-size: 0.75rem }
 .plot > * { position: absolute }
 
 svg { inset: 0; width: 100%; height: 100%; overflow: visible }
@@ -38,5 +38,5 @@ svg { inset: 0; width: 100%; height: 100%; overflow: visible }
 
 @media (width < 52rem) {
   .chart { grid-template-columns: minmax(0, 1fr) }
-  .plot { height: 16rem; margin-inline: 3rem 1rem }
+  .plot { min-height: 16rem; margin-inline: 3rem 1rem }
 }

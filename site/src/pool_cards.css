@@ -30,3 +30,4 @@ h2 { font-size: 1rem; overflow-wrap: anywhere }
 .standing { margin-top: 0.6rem; padding-top: 0.6rem; border-top: 1px solid var(--border) }
 .standing > :first-child { display: flex; flex-wrap: wrap; align-items: center; gap: 0 0.4rem }
 .standing :global(svg) { width: 1rem; height: 1rem }
+.shift { display: inline-block }
