@@ -42,7 +42,9 @@ view StandingLines(standing: Standing) {
         <b>"Oldest: {words.about(wait.likely_ms)}"</b>
         <span class="muted">"({words.limits(wait)})"</span>
       </p>
-      <p class="muted">"Handling arrivals of "<span class="shift">{words.shift_title(arrived_in)}</span></p>
+      <p class="muted">
+        "Handling arrivals of "<span class="shift">{words.shift_title(arrived_in)}</span>
+      </p>
     }
     :clear => {
       <p class="success"><Icon name={icons.check}/><b>"Clear"</b></p>
