@@ -43,7 +43,11 @@ export query made_up(_user: User, db: State, now: Now, span: Span) -> Board {
 }
 
 // An open board is sent again whenever it changes, which is then once a minute at most.
-pub fn to_the_minute(now: Moment) -> Moment { now - Duration.from_ms(now.ms().floor_mod(60_000)) }
+pub fn to_the_minute(now: Moment) -> Moment {
+  claim if now >= Moment.epoch() { result.micros() == now.micros() / 60_000_000 * 60_000_000 }
+
+  now.round_down(1m)
+}
 
 pub fn Board.new(ledger: Ledger, zone_name: Str, span: Span, now: Moment) -> Board {
   (pools, steps) = (ledger.pools(now), ledger.steps())

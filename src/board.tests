@@ -41,6 +41,12 @@ test "waits grow as time passes, and the board stops asking for an old tally" {
   })
 }
 
+test "the board's time is the same all through a minute, on a clock that counts microseconds" {
+  minute = Moment.from_seconds(1_803_891_600)
+  now = Moment.checked_from_micros(minute.micros() + each(0, 225, 30_000_567, 59_999_999))
+  expect to_the_minute(now else never) == minute
+}
+
 test "a negative backlog is a gap with no waiting time, until the tally is corrected" {
   play(() => {
     team = busy_depot()
