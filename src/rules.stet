@@ -70,6 +70,19 @@ pub State is saved_state.Stored {
     kept_recorded = tx.keeps_rule("every change to a tally is on record", are_recorded)
     proved require kept_recorded
 
+    // With the rule above, this gives each change exactly one revision, and nothing else gets one.
+    are_true = history.all_changes(before.history, (key, _, row) => {
+      stored = row else return true
+      (starts, clerk_id, number) = key
+      number == before.history.count_under((starts, clerk_id))
+        and stored.owner == clerk_id
+        and describes_change(inside(stored), before, after, starts, clerk_id)
+        and is_signed(inside(stored), tx.user_id, tx.now, is_supervisor)
+    })
+
+    kept_true = tx.keeps_rule("the record says only what happened", are_true)
+    proved require kept_true
+
     history_stays = history.all_old_rows(before.history, _ => false)
     kept_history = tx.keeps_rule("the record is never altered", history_stays)
     proved require kept_history
@@ -138,6 +151,36 @@ fn is_own_tally(row: Private<Tally>?, user_id: Str, assigned: Int?) -> Bool {
 fn records(revision: Revision, row: Private<Tally>?, user_id: Str) -> Bool {
   became = if row is some(stored) { some(inside(stored).count) } else { none }
   revision.became == became and revision.by.id == user_id
+}
+
+// Whether this clerk's tally for this shift has changed, in just the way that the revision says.
+fn describes_change(
+  revision: Revision,
+  before: State,
+  after: State,
+  starts: Moment,
+  clerk_id: Str,
+) -> Bool {
+  was = tally_in(before.tallies.get((starts, clerk_id)))
+  became = tally_in(after.tallies.get((starts, clerk_id)))
+  tally = became else was else return false
+  revision.was == was?.count
+    and revision.became == became?.count
+    and revision.was != revision.became
+    and revision.shift == (after.shifts.get(starts) else before.shifts.get(starts))
+    and after.line().has(Stage { id: tally.stage_id, name: revision.stage_name })
+}
+
+// A revision that has a reason is shown as a supervisor's strike, so nothing else may have one.
+fn is_signed(revision: Revision, user_id: Str, now: Moment, is_supervisor: Bool) -> Bool {
+  revision.by.id == user_id
+    and revision.by.at == now
+    and (revision.by.reason is none or (is_supervisor and revision.became is none))
+}
+
+fn tally_in(row: Private<Tally>?) -> Tally? {
+  stored = try row
+  copy inside(stored)
 }
 
 fn total_key(stored: Private<Tally>) -> (Moment, Int) {

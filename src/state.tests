@@ -10,7 +10,14 @@ fn tally_of(count: Count, stage_id: Int = 1, number: Int = 0) -> Tally {
   Tally { shift: shift_number(number).starts, stage_id, count }
 }
 
-fn by(user_id: Str) -> Author { Author { id: user_id, at: Moment.epoch(), reason: "Wrong" } }
+// Only "sue" is a supervisor, and she gives a reason.
+fn by(user_id: Str) -> Author {
+  Author {
+    id: user_id,
+    at: shift_number(1).starts,
+    reason: if user_id == "sue" { "Wrong" } else { none },
+  }
+}
 
 // Ann and Bo are at stage 1, and Ann has reported 10 for Early. So had Cy, who has since moved.
 fn sample_state() -> State {
@@ -26,14 +33,18 @@ fn sample_state() -> State {
   db
 }
 
-// Returns whether the rules let this person make the edit. Only "sue" is a supervisor.
-fn is_allowed(user_id: Str, make_edit: fn(edit State)) -> Bool {
+// Returns the name of the first rule that stops this person from making the edit.
+fn rule_against(user_id: Str, make_edit: fn(edit State)) -> Text? {
   (before, now) = (sample_state(), shift_number(1).starts)
   role = if user_id == "sue" { Role.supervisor } else { Role.clerk }
   var after = copy before, tx = saved_state.fake_tx(user_id, now, role.rank())
   make_edit(edit after)
   saved_state.run_rules(before, after, edit tx)
-  tx.broken_rule is none
+  tx.broken_rule.map(broken => "{broken.text()}")
+}
+
+fn is_allowed(user_id: Str, make_edit: fn(edit State)) -> Bool {
+  rule_against(user_id, make_edit) is none
 }
 
 test "only a supervisor sets someone else's name" {
@@ -115,6 +126,69 @@ test "every change to a tally is on record, and a strike has a reason" {
     db.put_tally(early, "ann", ten, tally_of(5), by("ann"))
     db.history.remove((early.starts, "ann", 1))
   })
+}
+
+const only_truth = "the record says only what happened"
+
+// What the record should say when Ann replaces her 10 with 5.
+fn anns_correction() -> Revision {
+  Revision {
+    shift: shift_number(0),
+    stage_name: "Document checks",
+    was: 10,
+    became: 5,
+    by: by("ann"),
+  }
+}
+
+// Ann makes that correction, and this is what's recorded of it.
+fn rule_against_recording(recorded: Private<Revision>) -> Text? {
+  rule_against("ann", db => {
+    db.put_tally(shift_number(0), "ann", tally_of(10), tally_of(5), by("ann"))
+    db.history.put((shift_number(0).starts, "ann", 1), recorded)
+  })
+}
+
+test "every part of a revision has to be true" {
+  truth = anns_correction()
+  expect rule_against_recording(Private("ann", truth)) is none
+
+  for lie in [
+    Revision { ..truth, was: 9 },
+    Revision { ..truth, was: none },
+    Revision { ..truth, shift: shift_number(1) },
+    Revision { ..truth, shift: Shift { ..truth.shift, name: "Dawn" } },
+    Revision { ..truth, stage_name: "Release" },
+    Revision { ..truth, by: Author { ..truth.by, at: truth.by.at - 1ms } },
+    Revision { ..truth, by: Author { ..truth.by, reason: "Struck" } },
+  ] {
+    expect rule_against_recording(Private("ann", lie)) == only_truth
+  }
+
+  // These would leave the real change with no record.
+  for lie in [Revision { ..truth, became: 6 }, Revision { ..truth, by: by("bo") }] {
+    expect rule_against_recording(Private("ann", lie)) == "every change to a tally is on record"
+  }
+}
+
+test "a revision belongs to the tally's clerk, so that it's opened for nobody else" {
+  expect rule_against_recording(Private("bo", anns_correction())) == only_truth
+}
+
+test "nothing is recorded unless a tally changes, and then just once" {
+  (early, ten) = (shift_number(0), tally_of(10))
+  strike = Revision { ..anns_correction(), became: none, by: by("sue") }
+  expect rule_against(each("bo", "sue"), db => db.record("ann", strike)) == only_truth
+  expect rule_against("ann", db => db.put_tally(early, "ann", ten, ten, by("ann"))) == only_truth
+  expect rule_against("ann", db => {
+    db.put_tally(early, "ann", ten, tally_of(5), by("ann"))
+    db.record("ann", anns_correction())
+  }) == only_truth
+}
+
+test "a clerk's own withdrawal isn't recorded as a strike" {
+  striking = Author { ..by("ann"), reason: "Wrong" }
+  expect rule_against("ann", db => db.remove_tally("ann", tally_of(10), striking)) == only_truth
 }
 
 test "the record is never altered" {

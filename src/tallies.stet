@@ -12,6 +12,10 @@ pub fn State.put_tally(
   by: Author,
 ) {
   if not @shifts.has(shift.starts) { @shifts.insert(shift.starts, shift) }
+  if @shifts.get(shift.starts) != shift {
+    panic("a reported shift is only offered as it was saved")
+  }
+
   @tallies.put((shift.starts, clerk_id), Private(clerk_id, tally))
   stage_name = @stage(tally.stage_id).name
   @record(clerk_id, Revision { shift, stage_name, was: previous?.count, became: tally.count, by })
