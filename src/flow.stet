@@ -30,24 +30,8 @@ pub fn backlog(
 ) -> Backlog {
   require shifts.size == arrived.size
 
-  claim result.total_in == came_in.sum() and result.total_out == went_out.sum()
-  claim result.size == came_in.sum() - went_out.sum()
-  claim (result.standing is :gap) == (result.size < 0)
-  claim (result.standing is :clear) == (result.size == 0)
-  claim (result.standing is :waiting(_, _)) == (result.size > 0 and went_out.sum() < arrived.sum())
-  claim if result.standing is :waiting(arrived_in, _) {
-    any i in 0..shifts.size {
-      identical(shifts[i], arrived_in)
-        and arrived[..i].sum() <= went_out.sum() < arrived[..i].sum() + arrived[i]
-    }
-  }
-
-  // A wait is never negative, and never puts the parcel's arrival outside its shift.
-  claim if result.standing is :waiting(arrived_in, wait) {
-    wait.at_least_ms == max(0, now.ms() - arrived_in.ends.ms())
-      and wait.at_most_ms == max(0, now.ms() - arrived_in.starts.ms())
-      and wait.at_least_ms <= wait.likely_ms <= wait.at_most_ms
-  }
+  claim result.is_in_minus_out(came_in, went_out)
+  claim result.has_wait_of_oldest(shifts, arrived, now)
 
   (total_in, total_out) = (came_in.sum(), went_out.sum())
   size = total_in - total_out
@@ -63,6 +47,49 @@ pub fn backlog(
   }
 
   Backlog { total_in, total_out, size, standing }
+}
+
+// A backlog is exactly the total in minus the total out, and is a gap just when it's negative.
+pub spec fn Backlog.is_in_minus_out(self, came_in: [Size], went_out: [Size]) -> Bool {
+  @total_in == came_in.sum()
+    and @total_out == went_out.sum()
+    and @size == came_in.sum() - went_out.sum()
+    and (@standing is :gap) == (@size < 0)
+    and (@standing is :clear) == (@size == 0)
+}
+
+// There's a wait just when the stage holds a parcel that was seen to arrive. It's that of the
+// parcel after the last that went out. It's never negative, and never puts its arrival outside its
+// shift.
+pub spec fn Backlog.has_wait_of_oldest(
+  self,
+  shifts: [Shift],
+  arrived: [Size],
+  now: Moment,
+) -> Bool {
+  is_held = @size > 0 and @total_out < arrived.sum()
+  :waiting(arrived_in, wait) = @standing else return not is_held
+  is_held
+    and wait.at_least_ms == max(0, now.ms() - arrived_in.ends.ms())
+    and wait.at_most_ms == max(0, now.ms() - arrived_in.starts.ms())
+    and wait.at_least_ms <= wait.likely_ms <= wait.at_most_ms
+    and any i in 0..shifts.size {
+      identical(shifts[i], arrived_in)
+        and brought(arrived, i, @total_out)
+        and is_evenly_paced(wait, @total_out - arrived[..i].sum(), arrived[i])
+    }
+}
+
+// Whether shift `i` brought the parcel that arrived after `passed` others.
+pub spec fn brought(arrived: [Size], i: Int, passed: Int) -> Bool {
+  arrived[..i].sum() <= passed < arrived[..i].sum() + arrived[i]
+}
+
+// If `count` parcels come evenly, the one that has `ahead` before it comes (ahead + ½) / count of
+// the way through the shift so far. This says that the likely wait puts it there, to within 1 ms.
+pub spec fn is_evenly_paced(wait: Wait, ahead: Int, count: Int) -> Bool {
+  (so_far, into_shift) = (wait.at_most_ms - wait.at_least_ms, wait.at_most_ms - wait.likely_ms)
+  into_shift * 2 * count <= so_far * (2 * ahead + 1) < (into_shift + 1) * 2 * count
 }
 
 // Which shift a parcel arrived in, and how many of that shift's parcels were ahead of it.
@@ -106,6 +133,10 @@ pub fn held_by_shift(arrived: [Size], total_in: Int, total_out: Int) -> List<Int
   claim result.size == arrived.size
   claim every i in 0..arrived.size { 0 <= result[i] <= arrived[i] }
 
+  // The stage holds the parcels that are numbered from `total_out` up to `total_in`, counting from
+  // 0 in the order that they arrived. Each shift is given as many of those as it brought.
+  claim every i in 0..arrived.size { result[i] == held_from(arrived, i, total_in, total_out) }
+
   // No parcel is lost or counted twice.
   claim if 0 <= total_out <= total_in <= arrived.sum() { result.sum() == total_in - total_out }
 
@@ -113,6 +144,7 @@ pub fn held_by_shift(arrived: [Size], total_in: Int, total_out: Int) -> List<Int
   for position, count in arrived {
     invariant before == arrived[..position].sum() and held.size == position
     invariant every i in 0..position { 0 <= held[i] <= arrived[i] }
+    invariant every i in 0..position { held[i] == held_from(arrived, i, total_in, total_out) }
     invariant held.sum() == max(0, min(before, total_in) - max(0, total_out))
 
     held.push(max(0, min(before + count, total_in) - max(before, total_out)))
@@ -122,8 +154,75 @@ pub fn held_by_shift(arrived: [Size], total_in: Int, total_out: Int) -> List<Int
   held
 }
 
-// A stage that has finished more parcels is never said to be handling older ones. So a parcel can't
-// seem to overtake another, and finishing parcels can't make the oldest one older.
+// How many of shift `i`'s arrivals are among the first `passed` parcels.
+pub spec fn among_first(arrived: [Size], i: Int, passed: Int) -> Int {
+  ahead = arrived[..i].sum()
+  if passed <= ahead {
+    0
+  } else if passed >= ahead + arrived[i] {
+    arrived[i]
+  } else {
+    passed - ahead
+  }
+}
+
+// How many of shift `i`'s arrivals have come into a stage, and haven't gone out.
+pub spec fn held_from(arrived: [Size], i: Int, total_in: Int, total_out: Int) -> Int {
+  max(0, among_first(arrived, i, total_in) - among_first(arrived, i, total_out))
+}
+
+// ## What follows from keeping parcels in order
+
+// No parcel overtakes another. If a stage has finished any of a shift's arrivals, it holds none
+// from an earlier shift.
+pub proof fn oldest_go_first(
+  arrived: [Size],
+  total_in: Size,
+  total_out: Size,
+  earlier: Size,
+  later: Size,
+) {
+  require earlier < later < arrived.size
+
+  claim if among_first(arrived, later, total_out) > 0 {
+    held_by_shift(arrived, total_in, total_out)[earlier] == 0
+  }
+}
+
+// The shift that a stage is said to be handling is the oldest of which it's said to hold any.
+pub proof fn handles_the_oldest_held(arrived: [Size], total_in: Size, total_out: Size, i: Size) {
+  require i < arrived.size and brought(arrived, i, total_out) and total_out < total_in
+
+  claim held_by_shift(arrived, total_in, total_out)[i] > 0
+  claim every earlier in 0..i { held_by_shift(arrived, total_in, total_out)[earlier] == 0 }
+}
+
+pub spec fn are_in_order(shifts: [Shift]) -> Bool {
+  every i in 0..shifts.size {
+    every j in i + 1..shifts.size { shifts[i].ends <= shifts[j].starts }
+  }
+}
+
+// Finishing parcels can't make the oldest one seem older, by any of its three figures.
+pub proof fn finishing_never_lengthens_a_wait(
+  shifts: [Shift],
+  arrived: [Size],
+  came_in: [Size],
+  fewer: [Size],
+  more: [Size],
+  now: Moment,
+) {
+  require shifts.size == arrived.size and are_in_order(shifts) and fewer.sum() <= more.sum()
+
+  claim if backlog(shifts, arrived, came_in, more, now).standing is :waiting(_, after) {
+    backlog(shifts, arrived, came_in, fewer, now).standing is :waiting(_, before)
+      and after.at_least_ms <= before.at_least_ms
+      and after.likely_ms <= before.likely_ms
+      and after.at_most_ms <= before.at_most_ms
+  }
+}
+
+// A stage that has finished more parcels is never said to be handling those of an earlier shift.
 pub proof fn parcels_stay_in_order(arrived: [Size], fewer: Size, more: Size) {
   require fewer <= more
 
