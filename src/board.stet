@@ -5,6 +5,7 @@ import ../share/line { Stage }
 import ../share/shift { Shift }
 import ./batches { Batch }
 import ./example
+import ./figures
 import ./ledger { Ledger, Pool }
 import ./state { State }
 
@@ -30,11 +31,20 @@ pub data Board {
 const reminder_time = 24h
 
 export query current(_user: User, db: State, now: Now, span: Span) -> Board {
-  Board(Ledger(db), db.rota.zone_name, span, to_the_minute(now))
+  claim succeeds and result.now == to_the_minute(now)
+  claim succeeds and figures.are_pools(result.pools, db, figures.reported_shifts(db), result.now)
+
+  saved = Ledger(db)
+  proof ledger.columns_are_saved_counts(saved, db, figures.reported_shifts(db))
+  Board(saved, db.rota.zone_name, span, to_the_minute(now))
 }
 
 export query backlogs(_user: User, db: State, now: Now) -> List<Pool> {
-  Ledger(db).pools(to_the_minute(now))
+  claim succeeds and figures.are_pools(result, db, figures.reported_shifts(db), to_the_minute(now))
+
+  saved = Ledger(db)
+  proof ledger.columns_are_saved_counts(saved, db, figures.reported_shifts(db))
+  saved.pools(to_the_minute(now))
 }
 
 export query made_up(_user: User, db: State, now: Now, span: Span) -> Board {
@@ -50,6 +60,9 @@ pub fn to_the_minute(now: Moment) -> Moment {
 }
 
 pub fn Board.new(ledger: Ledger, zone_name: Str, span: Span, now: Moment) -> Board {
+  claim result.now == now and result.pools.size == ledger.stages.size - 1
+  claim every i, pool in result.pools { ledger.has_pool(pool, i + 1, now) }
+
   (pools, steps) = (ledger.pools(now), ledger.steps())
   Board {
     now,

@@ -1,7 +1,8 @@
 // Every stage's total for every reported shift, which is all that the figures are worked out from.
 import ../share/curves { Step }
-import ../share/line { Stage }
+import ../share/line { Stage, arrivals }
 import ../share/shift { Shift }
+import ./figures
 import ./flow { Backlog }
 import ./state { State }
 
@@ -10,12 +11,15 @@ pub data Line { shift: Shift, counts: List<Size?> }
 
 // `stages` begins with Arrivals, and `lines` with the oldest shift.
 pub data Ledger { stages: List<Stage>, lines: List<Line> }
+  where stages.size > 0 and lines.all(line => line.counts.size == stages.size)
 
 // The parcels that have left `source` and haven't left `stage`. `position` is the stage's place in
 // the line, where Arrivals is 0.
 pub data Pool { key position: Int, stage: Stage, source: Stage, backlog: Backlog }
 
 pub fn Ledger.new(db: State) -> Ledger {
+  claim result.is_copy_of(db, figures.reported_shifts(db))
+
   stages = db.line()
   lines = db.shifts.all().values().map(shift => Line {
     shift,
@@ -27,17 +31,30 @@ pub fn Ledger.new(db: State) -> Ledger {
 
 // Returns the ledger as it would be if no later shift had been reported.
 pub fn Ledger.through(self, last: Shift) -> Ledger {
+  claim identical(result.stages, @stages)
+  claim identical(result.lines, @lines.filter(line => line.shift.starts <= last.starts))
+
   Ledger { stages: @stages, lines: @lines.filter(line => line.shift.starts <= last.starts) }
 }
 
 pub fn Ledger.counts_at(self, position: Int) -> List<Size> {
+  require 0 <= position < @stages.size
+
+  claim identical(result, @column(position))
+
   @lines.map(line => line.counts[position] else 0)
 }
 
 pub fn Ledger.pools(self, now: Moment) -> List<Pool> {
+  claim result.size == @stages.size - 1
+  claim every i in 0..result.size { @has_pool(result[i], i + 1, now) }
+
   (shifts, arrived) = (@lines.map(line => line.shift), @counts_at(0))
   var pools = List<Pool>()
   for position in 1..@stages.size {
+    invariant pools.size == position - 1
+    invariant every i in 0..pools.size { @has_pool(pools[i], i + 1, now) }
+
     backlog = flow.backlog(shifts, arrived, @counts_at(position - 1), @counts_at(position), now)
     pools.push(Pool { position, stage: @stages[position], source: @stages[position - 1], backlog })
   }
@@ -47,9 +64,23 @@ pub fn Ledger.pools(self, now: Moment) -> List<Pool> {
 
 // Returns a step for each line.
 pub fn Ledger.steps(self) -> List<Step> {
+  claim result.size == @lines.size
+  claim every i in 0..result.size { @has_step(result[i], i) }
+
   var totals = List.filled(@stages.size, 0), steps = List<Step>()
-  for line in @lines {
-    for position, count in line.counts { totals[position] += count else 0 }
+  for i, line in @lines {
+    invariant steps.size == i and totals.size == @stages.size
+    invariant every at in 0..totals.size { totals[at] == @column(at)[..i].sum() }
+    invariant every done in 0..i { @has_step(steps[done], done) }
+
+    for position, count in line.counts {
+      invariant totals.size == @stages.size
+      invariant every at in 0..position { totals[at] == @column(at)[..i + 1].sum() }
+      invariant every at in position..totals.size { totals[at] == @column(at)[..i].sum() }
+
+      totals[position] += count else 0
+    }
+
     steps.push(Step { shift: line.shift, totals })
   }
 
@@ -64,4 +95,51 @@ pub fn Ledger.missing_from(self, line: Line) -> List<Stage> {
   }
 
   missing
+}
+
+// ## What the claims above mean
+
+pub spec fn Ledger.shifts(self) -> [Shift] { @lines.map(line => line.shift) }
+
+pub spec fn Ledger.column(self, position: Int) -> [Size] {
+  @lines.map(line => if 0 <= position < line.counts.size {
+    line.counts[position] else 0
+  } else {
+    0
+  })
+}
+
+// Whether this has the saved totals of these shifts, and nothing else.
+pub spec fn Ledger.is_copy_of(self, db: State, shifts: [Shift]) -> Bool {
+  identical(@stages, [arrivals] + db.stages)
+    and identical(@shifts(), shifts)
+    and every line in @lines {
+      every position in 0..@stages.size {
+        line.counts[position] == figures.saved_count(db, line.shift, position)
+      }
+    }
+}
+
+pub proof fn columns_are_saved_counts(ledger: Ledger, db: State, shifts: [Shift]) {
+  require ledger.is_copy_of(db, shifts)
+
+  claim every position in 0..ledger.stages.size {
+    identical(ledger.column(position), figures.saved_counts(db, shifts, position))
+  }
+}
+
+pub spec fn Ledger.has_pool(self, pool: Pool, position: Int, now: Moment) -> Bool {
+  pool.position == position
+    and identical(pool.stage, @stages[position])
+    and identical(pool.source, @stages[position - 1])
+    and pool.backlog.is_in_minus_out(@column(position - 1), @column(position))
+    and pool.backlog.has_wait_of_oldest(@shifts(), @column(0), now)
+}
+
+pub spec fn Ledger.has_step(self, step: Step, i: Int) -> Bool {
+  identical(step.shift, @lines[i].shift)
+    and step.totals.size == @stages.size
+    and every position in 0..@stages.size {
+      step.totals[position] == @column(position)[..i + 1].sum()
+    }
 }

@@ -6,6 +6,7 @@ import ../share/shift { Shift }
 import ./access
 import ./account
 import ./board
+import ./figures
 import ./ledger { Ledger, Pool }
 import ./state { State }
 import ./strikes { SeenTally }
@@ -38,6 +39,18 @@ pub data ShiftDetail {
 }
 
 export query get(user: User, db: State, now: Now, starts: Moment) -> ShiftDetail {
+  // The backlogs count this shift and those before it, and the waits run to its end at the latest.
+  claim if succeeds {
+    figures.are_pools(
+      result.pools,
+      db,
+      figures.reported_through(db, result.shift),
+      min(board.to_the_minute(now), result.shift.ends),
+    )
+  }
+
+  claim if succeeds and db.shifts.row(starts) is some(saved) { identical(result.shift, saved) }
+
   // If all of a shift's tallies have been removed, only its history remembers it.
   revisions = access.revisions(db, user, starts)
   shift = db.shifts.get(starts)
@@ -55,7 +68,7 @@ export query get(user: User, db: State, now: Now, starts: Moment) -> ShiftDetail
     zone_name: db.rota.zone_name,
     earlier: copy db.shifts.all().before(starts).reversed().limit(1).values().first(),
     later: copy db.shifts.all().after(starts).limit(1).values().first(),
-    pools: Ledger(db).through(shift).pools(min(board.to_the_minute(now), shift.ends)),
+    pools: pools_after(db, shift, min(board.to_the_minute(now), shift.ends)),
     reports: db.line().map(stage => StageReport {
       stage,
       total: db.totals.get((starts, stage.id))?.parcels,
@@ -67,6 +80,14 @@ export query get(user: User, db: State, now: Now, starts: Moment) -> ShiftDetail
       .reversed(),
     sees_everyone: access.is_supervisor(user),
   }
+}
+
+fn pools_after(db: State, shift: Shift, at: Moment) -> List<Pool> {
+  claim figures.are_pools(result, db, figures.reported_through(db, shift), at)
+
+  so_far = Ledger(db).through(shift)
+  proof ledger.columns_are_saved_counts(so_far, db, figures.reported_through(db, shift))
+  so_far.pools(at)
 }
 
 fn event_of(db: State, clerk_id: Str, revision: state.Revision) -> Event {
