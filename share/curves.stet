@@ -18,6 +18,15 @@ pub data Curves { from: Moment, to: Moment, opening: List<Int>, steps: List<Step
 
 // Keeps the last `span` of the steps, and goes a little further back so as not to split a shift.
 pub fn Curves.new(steps: [Step], stage_count: Int, span: Span, now: Moment) -> Curves {
+  // Whatever the span, the steps are the latest ones, and the opening is where the others left off.
+  spec left_out = steps.count(step => step.shift.ends <= now - span.length)
+  claim identical(result.steps, steps[left_out..])
+  claim if left_out > 0 {
+    result.opening == steps[left_out - 1].totals
+  } else {
+    result.opening.size == stage_count and every total in result.opening { total == 0 }
+  }
+
   var from = now - span.length
   hidden = steps.count(step => step.shift.ends <= from)
   if steps.get(hidden) is some(first) {

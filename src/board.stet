@@ -33,6 +33,7 @@ const reminder_time = 24h
 export query current(_user: User, db: State, now: Now, span: Span) -> Board {
   claim succeeds and result.now == to_the_minute(now)
   claim succeeds and figures.are_pools(result.pools, db, figures.reported_shifts(db), result.now)
+  claim succeeds and figures.are_curves(result.curves, db, result.now - span.length)
 
   saved = Ledger(db)
   proof ledger.columns_are_saved_counts(saved, db, figures.reported_shifts(db))
@@ -62,6 +63,12 @@ pub fn to_the_minute(now: Moment) -> Moment {
 pub fn Board.new(ledger: Ledger, zone_name: Str, span: Span, now: Moment) -> Board {
   claim result.now == now and result.pools.size == ledger.stages.size - 1
   claim every i, pool in result.pools { ledger.has_pool(pool, i + 1, now) }
+  claim ledger.has_curves(result.curves, now - span.length)
+
+  // The cards and the chart work their backlogs out separately, and never disagree.
+  claim if result.curves.steps.last() is some(latest) {
+    every pool in result.pools { latest.backlog_at(pool.position) == pool.backlog.size }
+  }
 
   (pools, steps) = (ledger.pools(now), ledger.steps())
   Board {

@@ -1,8 +1,10 @@
 // What each figure should be, in terms of the saved totals. The queries claim to give these. None
 // of this is run, and it calls none of the code that it judges.
+import ../share/curves { Curves }
 import ../share/line { Stage, arrivals }
 import ../share/shift { Shift }
 import ./ledger { Pool }
+import ./shift_log { Row }
 import ./state { State }
 
 // The oldest is first.
@@ -38,4 +40,41 @@ pub spec fn are_pools(pools: [Pool], db: State, shifts: [Shift], now: Moment) ->
       and pool.backlog.is_in_minus_out(saved_counts(db, shifts, i), saved_counts(db, shifts, i + 1))
       and pool.backlog.has_wait_of_oldest(shifts, saved_counts(db, shifts, 0), now)
   }
+}
+
+// A stage's running total after the first `shift_count` of the reported shifts.
+pub spec fn running_total(db: State, position: Int, shift_count: Int) -> Int {
+  saved_counts(db, reported_shifts(db), position)[..shift_count].sum()
+}
+
+pub spec fn are_running_totals(totals: [Int], db: State, shift_count: Int) -> Bool {
+  totals.size == db.stages.size + 1
+    and every position, total in totals { total == running_total(db, position, shift_count) }
+}
+
+// Whether the curves open with the totals of the shifts that had ended by `from`, and go on through
+// all the rest.
+pub spec fn are_curves(curves: Curves, db: State, from: Moment) -> Bool {
+  left_out = reported_shifts(db).count(shift => shift.ends <= from)
+  curves.steps.size == reported_shifts(db).size - left_out
+    and are_running_totals(curves.opening, db, left_out)
+    and every i, step in curves.steps {
+      identical(step.shift, reported_shifts(db)[left_out + i])
+        and are_running_totals(step.totals, db, left_out + i + 1)
+    }
+}
+
+// Whether this row of the Shifts table has the counts and the backlogs of the `i`th reported shift.
+pub spec fn is_row(row: Row, db: State, i: Int) -> Bool {
+  identical(row.shift, reported_shifts(db)[i])
+    and row.cells.size == db.stages.size + 1
+    and row.cells[0].backlog is none
+    and every position, cell in row.cells { cell.count == saved_count(db, row.shift, position) }
+    and every position in 1..row.cells.size {
+      row.cells[position].backlog
+        == some(running_total(db, position - 1, i + 1) - running_total(db, position, i + 1))
+    }
+    and (row.status is :gap) == any position in 1..row.cells.size {
+      running_total(db, position - 1, i + 1) < running_total(db, position, i + 1)
+    }
 }

@@ -1,5 +1,5 @@
 // Every stage's total for every reported shift, which is all that the figures are worked out from.
-import ../share/curves { Step }
+import ../share/curves { Curves, Step }
 import ../share/line { Stage, arrivals }
 import ../share/shift { Shift }
 import ./figures
@@ -136,10 +136,18 @@ pub spec fn Ledger.has_pool(self, pool: Pool, position: Int, now: Moment) -> Boo
     and pool.backlog.has_wait_of_oldest(@shifts(), @column(0), now)
 }
 
+pub spec fn Ledger.has_totals(self, totals: [Int], line_count: Int) -> Bool {
+  totals.size == @stages.size
+    and every position, total in totals { total == @column(position)[..line_count].sum() }
+}
+
 pub spec fn Ledger.has_step(self, step: Step, i: Int) -> Bool {
-  identical(step.shift, @lines[i].shift)
-    and step.totals.size == @stages.size
-    and every position in 0..@stages.size {
-      step.totals[position] == @column(position)[..i + 1].sum()
-    }
+  identical(step.shift, @lines[i].shift) and @has_totals(step.totals, i + 1)
+}
+
+pub spec fn Ledger.has_curves(self, curves: Curves, from: Moment) -> Bool {
+  left_out = @shifts().count(shift => shift.ends <= from)
+  curves.steps.size == @lines.size - left_out
+    and @has_totals(curves.opening, left_out)
+    and every i, step in curves.steps { @has_step(step, left_out + i) }
 }

@@ -5,6 +5,7 @@ import extra/data_table { Query, ServerPage }
 import server/backend { Now, User }
 import ../share/line { Stage }
 import ../share/shift { Shift }
+import ./figures
 import ./ledger { Ledger }
 import ./state { State }
 
@@ -26,18 +27,31 @@ pub Row is fields.Fields
 pub data Log { stages: List<Stage>, page: ServerPage<Row> }
 
 export query list(_user: User, db: State, now: Now, query: Query) -> Log {
-  ledger = Ledger(db)
+  // However it's filtered, ordered and paged, each row's backlogs count every shift up to its own.
+  claim if succeeds {
+    every row in result.page.rows {
+      any i in 0..figures.reported_shifts(db).size { figures.is_row(row, db, i) }
+    }
+  }
+
   wanted = query.filter_values("status")
-  var rows = rows_of(ledger, now).filter(row => wanted.is_empty() or wanted.has(row.status.name))
+  var rows = rows_of(db, now).filter(row => wanted.is_empty() or wanted.has(row.status.name))
   if query.order("-shift").is_descending { rows.reverse() }
-  Log { stages: ledger.stages, page: query.page_of(rows) }
+  Log { stages: db.line(), page: query.page_of(rows) }
 }
 
-fn rows_of(ledger: Ledger, now: Moment) -> List<Row> {
+fn rows_of(db: State, now: Moment) -> List<Row> {
+  claim result.size == figures.reported_shifts(db).size
+  claim every i, row in result { figures.is_row(row, db, i) }
+
+  saved = Ledger(db)
+  proof ledger.columns_are_saved_counts(saved, db, figures.reported_shifts(db))
   var rows = List<Row>()
-  for i, step in ledger.steps() {
-    cells = List.filled_by(ledger.stages.size, position => Cell {
-      count: ledger.lines[i].counts[position],
+  for i, step in saved.steps() {
+    invariant rows.size == i and every done, row in rows { figures.is_row(row, db, done) }
+
+    cells = List.filled_by(saved.stages.size, position => Cell {
+      count: saved.lines[i].counts[position],
       backlog: if position > 0 { some(step.backlog_at(position)) } else { none },
     })
 
@@ -55,16 +69,15 @@ fn status_of(shift: Shift, cells: [Cell], now: Moment) -> Status {
 
 // The oldest shift is first. A count is blank if nobody reported it.
 pub fn spreadsheet(db: State, now: Moment) -> csv.Writer {
-  ledger = Ledger(db)
   var sheet = csv.Writer.for_people(',')
   for title in ["Day", "Shift", "Status", "Arrived"] { sheet.write_cell(title) }
-  for stage in ledger.stages[1..] {
+  for stage in db.stages {
     sheet.write_cell("{stage.name} finished")
     sheet.write_cell("{stage.name} backlog")
   }
 
   sheet.end_row()
-  for row in rows_of(ledger, now) {
+  for row in rows_of(db, now) {
     for text in ["{row.shift.day}", row.shift.name, row.status.label] { sheet.write_cell(text) }
     for cell in row.cells {
       sheet.write_cell(if cell.count is some(count) { "{count}" } else { "" })
