@@ -34,6 +34,8 @@ export query current(_user: User, db: State, now: Now, span: Span) -> Board {
   claim succeeds and result.now == to_the_minute(now)
   claim succeeds and figures.are_pools(result.pools, db, figures.reported_shifts(db), result.now)
   claim succeeds and figures.are_curves(result.curves, db, result.now - span.length)
+  claim succeeds and result.flags_every_gap()
+  claim succeeds and batches.add_up(result.batches, result.pools)
 
   saved = Ledger(db)
   proof ledger.columns_are_saved_counts(saved, db, figures.reported_shifts(db))
@@ -70,7 +72,14 @@ pub fn Board.new(ledger: Ledger, zone_name: Str, span: Span, now: Moment) -> Boa
     every pool in result.pools { latest.backlog_at(pool.position) == pool.backlog.size }
   }
 
+  claim result.flags_every_gap() and batches.add_up(result.batches, result.pools)
+  claim every batch in result.batches {
+    any i in 0..ledger.lines.size { batches.is_batch(batch, ledger, result.pools, i) }
+  }
+
   (pools, steps) = (ledger.pools(now), ledger.steps())
+  prove every pool in pools { ends_in_gap(steps, pool) == (pool.backlog.size < 0) }
+
   Board {
     now,
     zone_name,
@@ -79,15 +88,51 @@ pub fn Board.new(ledger: Ledger, zone_name: Str, span: Span, now: Moment) -> Boa
     curves: Curves(steps, ledger.stages.size, span, now),
     batches: batches.still_here(ledger, pools),
     latest_shift: ledger.lines.last()?.shift,
-    gaps: pools.filter_map(pool => gap_in(pool, steps)),
+    gaps: gaps_in(pools, steps),
     unreported: lately_unreported(ledger, now),
   }
 }
 
+// Every negative backlog is flagged, and nothing else is.
+spec fn Board.flags_every_gap(self) -> Bool {
+  identical(@gaps.map(gap => gap.pool), @pools.filter(pool => pool.backlog.size < 0))
+}
+
+fn gaps_in(pools: [Pool], steps: [Step]) -> List<Gap> {
+  proved require every pool in pools {
+    every step in steps { 0 < pool.position < step.totals.size }
+  }
+
+  claim identical(result.map(gap => gap.pool), pools.filter(pool => ends_in_gap(steps, pool)))
+
+  pools.filter_map(pool => gap_in(pool, steps))
+}
+
 fn gap_in(pool: Pool, steps: [Step]) -> Gap? {
+  proved require every step in steps { 0 < pool.position < step.totals.size }
+
+  claim (result is not none) == ends_in_gap(steps, pool)
+
+  // It dates from when the backlog last went negative.
+  claim if result is some(gap) {
+    identical(gap.pool, pool) and any first in 0..steps.size {
+      identical(gap.since, steps[first].shift)
+        and (first == 0 or not is_gap(steps[first - 1], pool))
+        and every i in first..steps.size { is_gap(steps[i], pool) }
+    }
+  }
+
   last_sound = steps.find_last_where(step => step.backlog_at(pool.position) >= 0)
   first_negative = try steps.get((last_sound else -1) + 1)
   Gap { pool, since: first_negative.shift }
+}
+
+spec fn is_gap(step: Step, pool: Pool) -> Bool {
+  step.totals[pool.position - 1] < step.totals[pool.position]
+}
+
+spec fn ends_in_gap(steps: [Step], pool: Pool) -> Bool {
+  steps.last() is some(latest) and is_gap(latest, pool)
 }
 
 fn lately_unreported(ledger: Ledger, now: Moment) -> List<Unreported> {
