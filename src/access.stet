@@ -21,6 +21,13 @@ pub fn open<T>(user: User, stored: Private<T>) -> read T? {
 // Returns a clerk's tally for a shift, or none if there isn't one that `user` may see.
 pub fn tally(db: State, user: User, shift: Moment, clerk_id: Str) -> Tally? {
   claim if clerk_id == user.id { (result is none) == (not db.tallies.has((shift, clerk_id))) }
+  claim if result is some(found) { found.shift == shift }
+  claim result
+    == if clerk_id == user.id or user.role >= Role.supervisor.rank() {
+      db.saved_tally(shift, clerk_id)
+    } else {
+      none
+    }
 
   stored = try db.tallies.get((shift, clerk_id))
   if stored.owner != clerk_id { panic("a tally is filed under its clerk") }

@@ -76,6 +76,21 @@ export mutation save(
   stage_id: Int,
   change: Edit<Count?>,
 ) -> Count? {
+  // A report is accepted just when it's fair, and has a count that was typed over the saved one.
+  spec had = (old db).saved_tally(shift.starts, user.id)
+  claim succeeds
+    == (is_fair(old db, user, now, shift, stage_id) and change.over(had?.count) returns some(_))
+
+  // That count is then the clerk's tally, whatever they had before.
+  claim if succeeds {
+    change.over(had?.count) returns some(typed)
+      and result == typed
+      and db.saved_tally(shift.starts, user.id)
+        == Tally { shift: shift.starts, stage_id, count: typed }
+  }
+
+  claim db.has_other_tallies_of(old db, shift.starts, user.id)
+
   access.check_may_report(db, user, stage_id)
   check_is_open(db, shift, now)
 
@@ -96,6 +111,22 @@ export mutation save(
   count
 }
 
+// Whether it's for the clerk's own stage, and for one of the depot's shifts that has begun, in
+// which they haven't reported for another stage.
+spec fn is_fair(db: State, user: User, now: Moment, shift: Shift, stage_id: Int) -> Bool {
+  db.assignments.row(user.id) == stage_id
+    and db.shifts_on(shift.day).has(shift)
+    and shift.starts <= now
+    and (db.saved_tally(shift.starts, user.id)?.stage_id else stage_id) == stage_id
+}
+
+// An edit gives back what was typed, unless the tally has changed since the clerk's screen showed
+// it.
+pub proof fn an_edit_is_what_was_typed(seen: Count?, typed: Count?, saved: Count?) {
+  claim if seen == saved { Edit.of(seen, typed).over(saved) returns _ }
+  claim if Edit.of(seen, typed).over(saved) returns count { count == typed }
+}
+
 fn check_is_open(db: State, shift: Shift, now: Moment) {
   if not db.shifts_on(shift.day).has(shift) {
     fail calls.invalid("The shifts have been changed. Choose yours again.")
@@ -106,6 +137,16 @@ fn check_is_open(db: State, shift: Shift, now: Moment) {
 
 // allow(mass-assignment): `seen` is only compared.
 export mutation withdraw(user: User, edit db: State, now: Now, seen: Seen<OwnTally>) {
+  spec starts = seen.value.shift
+  claim if (old db).saved_tally(starts, user.id) is some(had) {
+    succeeds
+      == ((old db).assignments.row(user.id) == had.stage_id
+        and seen.check_unchanged(shown(old db, had)) returns _)
+  }
+
+  claim if succeeds { db.saved_tally(starts, user.id) is none }
+  claim db.has_other_tallies_of(old db, starts, user.id)
+
   tally = access.tally(db, user, seen.value.shift, user.id) else return
   access.check_may_report(db, user, tally.stage_id)
   seen.check_unchanged(shown(db, tally))

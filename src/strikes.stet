@@ -17,6 +17,16 @@ export mutation strike(
   seen: Seen<SeenTally>,
   reason: Reason,
 ) {
+  // It removes the tally that the supervisor was looking at, and no other.
+  spec wanted = seen.value
+  claim if succeeds {
+    (old db).saved_tally(wanted.shift, wanted.clerk_id)
+        == state.Tally { shift: wanted.shift, stage_id: wanted.stage_id, count: wanted.count }
+      and db.saved_tally(wanted.shift, wanted.clerk_id) is none
+  }
+
+  claim db.has_other_tallies_of(old db, wanted.shift, wanted.clerk_id)
+
   SeenTally { shift, clerk_id, .. } = copy seen.value
   tally = access.tally(db, User.of_staff(staff), shift, clerk_id)
     else fail calls.not_found("That tally has already been removed.")

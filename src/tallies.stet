@@ -49,6 +49,18 @@ fn State.record(edit self, clerk_id: Str, revision: Revision) {
   @history.insert((starts, clerk_id, number), Private(clerk_id, revision))
 }
 
+// A clerk's tally as it's saved. Only claims can use this, so it shows nobody anything.
+pub spec fn State.saved_tally(self, shift: Moment, clerk_id: Str) -> Tally? {
+  tally_in(@tallies.row((shift, clerk_id)))
+}
+
+// Whether every tally but this one is as it was.
+pub spec fn State.has_other_tallies_of(self, was: State, shift: Moment, clerk_id: Str) -> Bool {
+  every key: (Moment, Text) {
+    (key.0 == shift and key.1 == clerk_id) or identical(@tallies.row(key), was.tallies.row(key))
+  }
+}
+
 pub fn State.has_tallies(self) -> Bool { @tallies.size() > 0 }
 
 // Returns the shifts that start on this day, earliest first. Those that have a tally stay as they
