@@ -9,17 +9,8 @@ pub State is saved_state.Stored {
 
   fn rules(before: State, after: State, edit tx: saved_state.Tx) {
     // A new table won't compile until it's listed here. The invariants cover the totals.
-    State {
-      names,
-      stages,
-      last_stage_id: _,
-      rota,
-      assignments,
-      shifts,
-      tallies,
-      totals: _,
-      history,
-    } = after
+    State { names, stages, last_stage_id, rota, assignments, shifts, tallies, totals: _, history } =
+      after
 
     is_supervisor = tx.role >= Role.supervisor.rank()
 
@@ -27,6 +18,7 @@ pub State is saved_state.Stored {
     tx.guard_rule("only a supervisor sets someone else's name", only_own_name or is_supervisor)
 
     same_setup = stages == before.stages
+      and last_stage_id == before.last_stage_id
       and rota == before.rota
       and assignments.all_changes(before.assignments, (_, _, _) => false)
     kept_setup = tx.keeps_rule("only a supervisor changes the setup", is_supervisor or same_setup)
@@ -35,6 +27,11 @@ pub State is saved_state.Stored {
     is_order_kept = not before.has_tallies() or have_same_order(stages, before.stages)
     kept_order = tx.keeps_rule("the stages keep their order while there are tallies", is_order_kept)
     proved require kept_order
+
+    ids_are_new = last_stage_id >= before.last_stage_id
+      and stages.all(stage => before.has_stage(stage.id) or stage.id > before.last_stage_id)
+    kept_ids = tx.keeps_rule("a removed stage's id is never used again", ids_are_new)
+    proved require kept_ids
 
     assigned = before.assignments.get(tx.user_id)
     only_own_tallies = tallies.all_changes(before.tallies, (key, old_row, new_row) => {
@@ -90,7 +87,14 @@ pub State is saved_state.Stored {
 
   // These are also tested on the rows that a new release starts with.
   fn invariants(before: State, after: State, edit checks: saved_state.Checks) {
-    State { assignments, shifts, tallies, totals, .. } = after
+    State { stages, last_stage_id, assignments, shifts, tallies, totals, .. } = after
+
+    checks.guard_rule("there are from one to eight stages", 1 <= stages.size <= max_stages)
+
+    // Two stages with one id would share their totals.
+    ids_differ = Set.of(stages.map(stage => stage.id)).size == stages.size
+      and stages.all(stage => arrivals.id < stage.id <= last_stage_id)
+    checks.guard_rule("each stage has an id of its own", ids_differ)
 
     stages_exist = assignments.all().values().all(id => after.has_stage(id))
     checks.guard_rule("people are only assigned to stages that exist", stages_exist)
@@ -102,7 +106,22 @@ pub State is saved_state.Stored {
         and after.has_stage(inside(stored).stage_id)
     })
 
-    checks.guard_rule("a tally is filed under its clerk, and its shift and stage exist", are_filed)
+    kept_filed = checks.keeps_rule(
+      "a tally is filed under its clerk, and its shift and stage exist",
+      are_filed,
+    )
+    proved require kept_filed
+
+    are_reported = shifts.all_changes(
+      before.shifts,
+      (starts, _, _) => after.is_listed_if_reported(starts),
+    ) and tallies.all_changes(before.tallies, (key, _, _) => after.is_listed_if_reported(key.0))
+    kept_reported = checks.keeps_rule("a shift is listed just while it has a tally", are_reported)
+    proved require kept_reported
+
+    // The board would show an empty total as a report of 0.
+    none_empty = totals.all_new_values(before.totals, total => total.tallies, count => count > 0)
+    checks.guard_rule("a total is only kept while it has a tally", none_empty)
 
     are_apart = shifts.all_changes(before.shifts, (starts, _, row) => {
       added = row else return true
@@ -135,6 +154,10 @@ pub State is saved_state.Stored {
     kept_tallies = checks.keeps_rule("a stage's total counts each tally once", tallies_add_up)
     proved require kept_tallies
   }
+}
+
+fn State.is_listed_if_reported(self, starts: Moment) -> Bool {
+  @shifts.has(starts) == (@tallies.count_under(starts) > 0)
 }
 
 fn have_same_order(first: [Stage], second: [Stage]) -> Bool {

@@ -8,7 +8,7 @@ import server/members
 import server/private_rows { Private }
 import server/saved_state
 import server/store
-import ../share/line { Count, Stage, StageName, arrivals, usual_stages }
+import ../share/line { Count, Stage, StageName, arrivals, max_stages, usual_stages }
 import ../share/shift { Shift }
 import ./roles { Role }
 import ./rota { Rota, round_the_clock }

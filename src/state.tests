@@ -35,7 +35,11 @@ fn sample_state() -> State {
 
 // Returns the name of the first rule that stops this person from making the edit.
 fn rule_against(user_id: Str, make_edit: fn(edit State)) -> Text? {
-  (before, now) = (sample_state(), shift_number(1).starts)
+  rule_against_from(sample_state(), user_id, make_edit)
+}
+
+fn rule_against_from(before: State, user_id: Str, make_edit: fn(edit State)) -> Text? {
+  now = shift_number(1).starts
   role = if user_id == "sue" { Role.supervisor } else { Role.clerk }
   var after = copy before, tx = saved_state.fake_tx(user_id, now, role.rank())
   make_edit(edit after)
@@ -65,7 +69,37 @@ test "people are only assigned to stages that exist" {
 
 test "the stages keep their order while there are tallies" {
   expect not is_allowed("sue", db => db.stages.swap(0, 1))
-  expect not is_allowed("sue", db => db.stages.push(Stage { id: 4, name: "Delivery" }))
+  expect not is_allowed("sue", db => {
+    db.last_stage_id = 4
+    db.stages.push(Stage { id: 4, name: "Delivery" })
+  })
+}
+
+test "each stage has an id of its own, and one that has been used is never used again" {
+  expect not is_allowed("ann", db => db.last_stage_id += 1)
+  expect rule_against_from(State { last_stage_id: 4 }, "sue", db => db.last_stage_id = 3)
+    is not none
+
+  // With no tallies, the order is open. Stage 2 has been removed.
+  var empty = State {}
+  _ = empty.stages.remove(1)
+  id = each(-1, 0, 1, 2, 3, 4, 5)
+  broken = rule_against_from(empty, "sue", db => {
+    db.last_stage_id = 4
+    db.stages.push(Stage { id, name: "X-ray" })
+  })
+
+  expect (broken is none) == (id == 4)
+}
+
+test "there are from one to eight stages" {
+  count = each(0, 1, 8, 9)
+  broken = rule_against_from(State {}, "sue", db => {
+    db.stages = List.filled_by(count, i => Stage { id: 4 + i, name: "Stage {i}" })
+    db.last_stage_id = 20
+  })
+
+  expect (broken is none) == (count is 1 | 8)
 }
 
 test "clerks change only their own tally, at their stage" {
@@ -99,7 +133,9 @@ test "a shift that has a tally never changes, and no other overlaps it" {
   expect not is_allowed("sue", db => db.shifts.remove(early.starts))
 
   starts = early.starts + each(-1, 1) * 1h
-  expect not is_allowed("sue", db => db.shifts.put(starts, Shift { ..early, starts }))
+  (overlapping, tally) = (Shift { ..early, starts }, Tally { ..tally_of(5), shift: starts })
+  expect rule_against("bo", db => db.put_tally(overlapping, "bo", none, tally, by("bo")))
+    == "reported shifts don't overlap"
 }
 
 test "a tally's shift exists" {
@@ -109,9 +145,26 @@ test "a tally's shift exists" {
   })
 }
 
+test "a tally is filed under its own shift, so nobody has two for one" {
+  expect rule_against("ann", db => {
+    db.put_tally(shift_number(1), "ann", none, tally_of(5, number: 0), by("ann"))
+  }) == "a tally is filed under its clerk, and its shift and stage exist"
+}
+
 test "a stage's total is the sum of its tallies, and counts each once" {
   wrong = each(Total { parcels: 21, tallies: 2 }, Total { parcels: 20, tallies: 3 })
   expect not is_allowed("sue", db => db.totals.put((shift_number(0).starts, 1), wrong))
+}
+
+// Either would be shown as a report that nobody made.
+test "no shift or total is kept without a tally" {
+  (early, late) = (shift_number(0), shift_number(1))
+  expect not is_allowed(each("bo", "sue"), db => db.shifts.put(late.starts, late))
+  expect not is_allowed("bo", db => db.totals.put((early.starts, 2), Total {}))
+  expect not is_allowed("sue", db => {
+    for id in ["ann", "cy"] { db.remove_tally(id, tally_of(10), by("sue")) }
+    db.shifts.put(early.starts, early)
+  })
 }
 
 test "every change to a tally is on record, and a strike has a reason" {
