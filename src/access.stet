@@ -38,13 +38,24 @@ pub fn tally(db: State, user: User, shift: Moment, clerk_id: Str) -> Tally? {
 
 // Returns the tallies for a shift that `user` may see, each with its clerk's id.
 pub fn tallies(db: State, user: User, shift: Moment) -> List<(Text, Tally)> {
-  visible(user, db.tallies.all().under(shift).values())
+  if is_supervisor(user) { return visible(user, db.tallies.all().under(shift).values()) }
+  own = db.tallies.get((shift, user.id)) else return []
+  visible(user, [own])
 }
 
 // Returns the changes to a shift's tallies that `user` may see, each with its clerk's id. One
 // clerk's are in the order that they were made.
 pub fn revisions(db: State, user: User, shift: Moment) -> List<(Text, Revision)> {
-  visible(user, db.history.all().under(shift).values())
+  if is_supervisor(user) { return visible(user, db.history.all().under(shift).values()) }
+  count = db.history.count_under((shift, user.id))
+  rows = List.filled_by(count, number => db.history.get((shift, user.id, number)))
+  visible(user, rows.filter_map(row => row))
+}
+
+// Returns the last change to the user's own tally for a shift.
+pub fn latest_revision(db: State, user: User, shift: Moment) -> Revision? {
+  stored = try db.history.get((shift, user.id, db.history.count_under((shift, user.id)) - 1))
+  copy try open(user, stored)
 }
 
 fn visible<T: Copy + Owned>(user: User, rows: [Private<T>]) -> List<(Text, T)> {

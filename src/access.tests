@@ -1,11 +1,13 @@
+import calls { Seen }
 import server/access_test { Customer }
 import server/scenarios { anonymous }
 import server/two_worlds
 import ./account { joined, signed_in }
 import ./helpers { clerk, reporting, send_tally, slot, this_shift }
 import ./main { play }
-import ./people { invited }
+import ./people { id_of, invited }
 import ./shift_detail
+import ./strikes { SeenTally }
 
 // This fails if a user can see or change what's another's, or use what's only for supervisors. It
 // finds each export by itself. What's meant to be shared is listed here.
@@ -14,7 +16,7 @@ test "each route keeps users apart" with scenarios {
   access_test.run(play, set_up_users, [
     :shared("/_calls/account/join"),
     :shared("/_calls/reset/*"),
-    // Everyone sees the totals. The third test shows that these give away no one clerk's tally.
+    // Everyone sees the totals. The tests below show that these give away no one clerk's tally.
     :shared_reply("/_calls/board/*"),
     :shared_reply("/_calls/shift_detail/get"),
     :shared_reply("/_calls/shift_log/list"),
@@ -56,6 +58,29 @@ test "a clerk can't tell how a stage's total is shared among their colleagues" w
     )
 
     _ = cy.send(Server.shift_detail.get(slot(cy, this_shift).shift.starts))
+  })
+}
+
+test "a clerk can't tell which colleague reported, or what they put right, or what was struck"
+    with scenarios {
+  set_time_limit(5m)
+  two_worlds.run(play, worlds => {
+    (ann, bo, cy, admin) = (clerk("ann", 1), clerk("bo", 1), clerk("cy", 1), signed_in("admin"))
+    (starts, ann_id) = (slot(cy, this_shift).shift.starts, id_of(admin, "ann"))
+    _ = worlds.secretly_either(
+      owner: ann,
+      outsiders: [cy, anonymous()],
+      () => ann.post_call(reporting(ann, this_shift, 70)),
+      () => {
+        send_tally(ann, this_shift, 9000)
+        for count in [7, 70] { send_tally(bo, this_shift, count) }
+        seen = Seen.of(SeenTally { shift: starts, clerk_id: ann_id, stage_id: 1, count: 9000 })
+        admin.post_call(Server.strikes.strike(seen, "Made up"))
+      },
+    )
+
+    _ = cy.send(Server.shift_detail.get(starts))
+    send_tally(cy, this_shift, 5)
   })
 }
 

@@ -6,7 +6,7 @@ import ../share/line { Count, Stage }
 import ../share/shift { Shift }
 import ./access
 import ./account
-import ./state { Author, State, Tally }
+import ./state { Author, Revision, State, Tally }
 
 pub data OwnTally { shift: Moment, stage: Stage, count: Count }
 
@@ -26,29 +26,52 @@ pub data Slot {
 pub data Sheet { stage: Stage?, day: Date, today: Date, slots: List<Slot> }
 
 export query sheet(user: User, db: State, now: Now, day: Date?) -> Sheet {
+  // A clerk reads back the count that's saved for them.
+  claim if succeeds {
+    every slot in result.slots {
+      slot.own?.count == db.saved_tally(slot.shift.starts, user.id)?.count
+    }
+  }
+
   today = db.rota.day_at(now)
   last_day = if day is some(chosen) and chosen < today { chosen } else { today }
-  shifts = [last_day.plus_days(-1), some(last_day)]
+  slots = begun_shifts(db, last_day, now).map(shift => {
+    own = access.tally(db, user, shift.starts, user.id)
+    slot_of(db, user, shift, own, access.latest_revision(db, user, shift.starts), now)
+  })
+
+  Sheet { stage: db.stage_of(user.id), day: last_day, today, slots }
+}
+
+fn begun_shifts(db: State, last_day: Date, now: Moment) -> List<Shift> {
+  [last_day.plus_days(-1), some(last_day)]
     .filter_map(it => it)
     .flat_map(it => db.shifts_on(it))
     .filter(it => it.starts <= now)
-
-  stage = db.stage_of(user.id)
-  slots = shifts.sorted_by(it => it.starts).reversed().map(it => Slot {
-    shift: it,
-    is_on_now: now < it.ends,
-    own: access.tally(db, user, it.starts, user.id).map(tally => shown(db, tally)),
-    strike: strike_in(db, user, it),
-    stage_total: stage_total(db, it, stage),
-    has_tallies: db.shifts.has(it.starts),
-  })
-
-  Sheet { stage, day: last_day, today, slots }
+    .sorted_by(it => it.starts)
+    .reversed()
 }
 
-fn strike_in(db: State, user: User, shift: Shift) -> Strike? {
-  own = access.revisions(db, user, shift.starts).filter(((clerk_id, _)) => clerk_id == user.id)
-  (_, latest) = try own.last()
+fn slot_of(
+  db: State,
+  user: User,
+  shift: Shift,
+  own: Tally?,
+  latest: Revision?,
+  now: Moment,
+) -> Slot {
+  Slot {
+    shift,
+    is_on_now: now < shift.ends,
+    own: own.map(tally => shown(db, tally)),
+    strike: strike_in(db, latest),
+    stage_total: stage_total(db, shift, db.stage_of(user.id)),
+    has_tallies: db.shifts.has(shift.starts),
+  }
+}
+
+fn strike_in(db: State, revision: Revision?) -> Strike? {
+  latest = try revision
   Strike {
     count: try latest.was,
     by: account.name_of(db, latest.by.id),

@@ -8,7 +8,7 @@ import ./account
 import ./board
 import ./figures
 import ./ledger { Ledger, Pool }
-import ./state { State }
+import ./state { Revision, State, Tally }
 import ./strikes { SeenTally }
 
 pub data ListedTally { tally: SeenTally, clerk: Text }
@@ -51,13 +51,25 @@ export query get(user: User, db: State, now: Now, starts: Moment) -> ShiftDetail
 
   claim if succeeds and db.shifts.row(starts) is some(saved) { identical(result.shift, saved) }
 
+  (tallies, revisions) = (access.tallies(db, user, starts), access.revisions(db, user, starts))
+  detail_of(db, user, now, starts, tallies, revisions)
+}
+
+// `visible` and `revisions` are the only tallies and history that this reads.
+fn detail_of(
+  db: State,
+  user: User,
+  now: Moment,
+  starts: Moment,
+  visible: [(Text, Tally)],
+  revisions: [(Text, Revision)],
+) -> ShiftDetail {
   // If all of a shift's tallies have been removed, only its history remembers it.
-  revisions = access.revisions(db, user, starts)
   shift = db.shifts.get(starts)
     else revisions.last()?.1.shift
     else fail calls.not_found("Nothing has been reported for that shift.")
 
-  tallies = access.tallies(db, user, starts).map(((clerk_id, tally)) => ListedTally {
+  tallies = visible.map(((clerk_id, tally)) => ListedTally {
     tally: SeenTally { shift: starts, clerk_id, stage_id: tally.stage_id, count: tally.count },
     clerk: account.name_of(db, clerk_id),
   })
@@ -90,7 +102,7 @@ fn pools_after(db: State, shift: Shift, at: Moment) -> List<Pool> {
   so_far.pools(at)
 }
 
-fn event_of(db: State, clerk_id: Str, revision: state.Revision) -> Event {
+fn event_of(db: State, clerk_id: Str, revision: Revision) -> Event {
   Event {
     at: revision.by.at,
     clerk: account.name_of(db, clerk_id),

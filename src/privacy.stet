@@ -1,0 +1,113 @@
+// Proves that what a clerk is sent doesn't depend on a colleague's tally or its history, other than
+// through the totals. Each function asks, changes a colleague's row, and asks again. Nothing calls
+// them. When you add a query that a clerk may call, add it here.
+import time { Date }
+import extra/data_table { Query }
+import server/backend { Now, User }
+import server/private_rows { Private }
+import ../share/curves { Span }
+import ./account
+import ./board
+import ./report
+import ./roles { Role }
+import ./shift_detail
+import ./shift_log
+import ./state { Revision, State, Tally }
+
+// A colleague's tally, or one of its revisions. It's added or replaced, or removed if it's none.
+pub data Secret { shift: Moment, clerk_id: Text, row: Row }
+pub type Row = tally(Tally?) | revision(number: Int, revision: Revision?)
+
+pub fn sheet_keeps_secret(
+  edit db: State,
+  user: User,
+  now: Now,
+  day: Date?,
+  secret: Secret,
+) -> ProofOnly<Bool> fails nothing {
+  claim result
+
+  if may_know(user, secret) { return proof_only(true) }
+  before = outcome(() => report.sheet(user, db, now, day))
+  change(edit db, secret)
+  after = outcome(() => report.sheet(user, db, now, day))
+  proof_only(identical(before, after))
+}
+
+pub fn shift_keeps_secret(
+  edit db: State,
+  user: User,
+  now: Now,
+  starts: Moment,
+  secret: Secret,
+) -> ProofOnly<Bool> fails nothing {
+  claim result
+
+  if may_know(user, secret) { return proof_only(true) }
+  before = outcome(() => shift_detail.get(user, db, now, starts))
+  change(edit db, secret)
+  after = outcome(() => shift_detail.get(user, db, now, starts))
+  proof_only(identical(before, after))
+}
+
+pub fn other_queries_keep_secret(
+  edit db: State,
+  user: User,
+  now: Now,
+  span: Span,
+  query: Query,
+  secret: Secret,
+) -> ProofOnly<Bool> fails nothing {
+  claim result
+
+  if may_know(user, secret) { return proof_only(true) }
+  before = (
+    outcome(() => account.me(user, db)),
+    outcome(() => board.current(user, db, now, span)),
+    outcome(() => board.made_up(user, db, now, span)),
+    outcome(() => board.backlogs(user, db, now)),
+    outcome(() => shift_log.list(user, db, now, query)),
+    shift_log.spreadsheet(db, now),
+  )
+
+  change(edit db, secret)
+  after = (
+    outcome(() => account.me(user, db)),
+    outcome(() => board.current(user, db, now, span)),
+    outcome(() => board.made_up(user, db, now, span)),
+    outcome(() => board.backlogs(user, db, now)),
+    outcome(() => shift_log.list(user, db, now, query)),
+    shift_log.spreadsheet(db, now),
+  )
+
+  proof_only(identical(before, after))
+}
+
+type Outcome<T, E> = replied(T) | refused(E)
+
+fn outcome<T, E>(ask: fn() -> T fails E) -> Outcome<T, E> {
+  :replied(ask() catch failure { return :refused(failure) })
+}
+
+// This doesn't ask access.stet, or a mistake there would change the rule along with the code.
+fn may_know(user: User, secret: Secret) -> Bool {
+  user.id == secret.clerk_id or user.role >= Role.supervisor.rank()
+}
+
+fn change(edit db: State, secret: Secret) {
+  claim every at: Moment {
+    every id: Text {
+      id == secret.clerk_id
+        or db.history.count_under((at, id)) == (old db).history.count_under((at, id))
+    }
+  }
+
+  Secret { shift, clerk_id, row } = secret
+  match row {
+    :tally(some(tally)) => db.tallies.put((shift, clerk_id), Private(clerk_id, tally))
+    :tally(none) => db.tallies.remove((shift, clerk_id))
+    :revision(number, some(revision)) =>
+      db.history.put((shift, clerk_id, number), Private(clerk_id, revision))
+    :revision(number, none) => db.history.remove((shift, clerk_id, number))
+  }
+}
