@@ -38,7 +38,8 @@ test "the second page's backlogs count the shifts that aren't on it" {
 
 test "the spreadsheet has the same figures, and is only for those who are signed in" {
   play(() => {
-    expect busy_depot()[0].get("/shifts.csv").body.lines()[1..] == [
+    expect busy_depot()[0].get("/shifts.csv").body.lines() == [
+      "Day,Shift,Status,Arrived,Document checks finished,Document checks backlog,Declaration finished,Declaration backlog,Release finished,Release backlog",
       "2027-02-28,Late,Complete,400,300,100,100,200,50,50",
       "2027-02-28,Night,Tally missing,200,250,50,200,250,,250",
       "2027-03-01,Early,On now,600,450,200,180,520,300,130",

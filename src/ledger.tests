@@ -1,0 +1,208 @@
+// The whole server is compared with a plain list of tallies, after each of some generated steps.
+// This covers what lies around the proofs: the routes, a restart, and the spreadsheet's text.
+import calls { Edit, Seen }
+import csv
+import server/scenarios { TestClient, kill, start }
+import ../share/line { Count, usual_stages }
+import ./account { signed_in }
+import ./board
+import ./helpers { last_shift, slot, this_shift }
+import ./main { play }
+import ./people { invited }
+import ./report { OwnTally }
+import ./shift_detail
+import ./strikes { SeenTally }
+
+// There are few of each, so that steps often meet. Stage 3 has nobody, and is always unreported.
+type Clerk = Int where 0 <= it < 3
+type StageId = Int where 0 <= it < 3
+type ShiftNumber = Int where 0 <= it < 3
+type Few = Int where 0 <= it <= 4
+
+type Action =
+  | report(Clerk, ShiftNumber, Few)
+  | report_for(Clerk, ShiftNumber, Few, StageId)
+  | withdraw(Clerk, ShiftNumber)
+  | strike(Clerk, ShiftNumber)
+  | assign(Clerk, StageId?)
+  | restart
+
+type Actions = List<Action> where it.size <= 24
+
+data Entry { clerk: Int, shift: Int, stage: Int, count: Int }
+
+// `changes` has each shift's history, oldest first.
+type Model {
+  posts: List<Int?> = [0, 1, 1],
+  entries: List<Entry> = [],
+  changes: List<List<Text>> = [[], [], []],
+}
+
+fn Model.entry(self, clerk: Int, shift: Int) -> Entry? {
+  copy @entries.first_where(it => it.clerk == clerk and it.shift == shift)
+}
+
+fn Model.set(edit self, clerk: Int, shift: Int, entry: Entry?, by: Str) {
+  was = @entry(clerk, shift)
+  if was == entry { return }
+  @changes[shift].push(change_text(names[clerk], was?.count, entry?.count, by))
+  @entries.retain(it => it.clerk != clerk or it.shift != shift)
+  if entry is some(added) { @entries.push(added) }
+}
+
+fn Model.total(self, stage: Int, through: Int = 2) -> Int {
+  @entries.filter(it => it.stage == stage and it.shift <= through).sum(it => it.count)
+}
+
+fn Model.backlog(self, stage: Int, through: Int = 2) -> Int {
+  @total(stage - 1, through: through) - @total(stage, through: through)
+}
+
+// Lines the parcels up in the order that they arrived, and looks at the first that isn't finished.
+fn Model.standing(self, stage: Int) -> Text {
+  if @backlog(stage) <= 0 {
+    return if @backlog(stage) < 0 { "gap" } else { "clear" }
+  }
+
+  arrivals_in = @entries.filter(it => it.stage == 0).flat_map(it => List.filled(it.count, it.shift))
+  oldest = copy arrivals_in.sorted().get(@total(stage)) else return "untraced"
+  titles[oldest]
+}
+
+fn Model.spreadsheet_row(self, shift: Int) -> List<Text>? {
+  if not @entries.any(it => it.shift == shift) { return none }
+  is_gap = [1, 2, 3].any(stage => @backlog(stage, through: shift) < 0)
+  status = if is_gap { "Reporting gap" } else if shift == 2 { "On now" } else { "Tally missing" }
+  var cells: List<Text> = [titles[shift][..10], titles[shift][11..], status]
+  for stage in 0..4 {
+    here = @entries.filter(it => it.shift == shift and it.stage == stage)
+    cells.push(if here.is_empty() { "" } else { "{here.sum(it => it.count)}" })
+    if stage > 0 { cells.push("{@backlog(stage, through: shift)}") }
+  }
+
+  cells
+}
+
+fn change_text(clerk: Str, was: Int?, became: Int?, by: Str) -> Text {
+  "{by} took {clerk} from {was else -1} to {became else -1}"
+}
+
+const names: List<Text> = ["ann", "bo", "cy"]
+const titles: List<Text> = ["2027-02-28 Late", last_shift, this_shift]
+
+type Depot { admin: TestClient, clerks: List<(TestClient, Text)>, shifts: List<Shift> }
+
+fn Depot.take_step(self, edit model: Model, action: Action) {
+  match action {
+    :report(clerk, shift, count) => {
+      @report(edit model, Entry { clerk, shift, stage: model.posts[clerk] else 0, count })
+    }
+    :report_for(clerk, shift, count, stage) => {
+      @report(edit model, Entry { clerk, shift, stage, count })
+    }
+    :withdraw(clerk, shift) => if model.entry(clerk, shift) is some(had) {
+      stage = ([arrivals] + usual_stages)[had.stage]
+      seen = Seen.of(OwnTally { shift: @shifts[shift].starts, stage, count: had.count })
+      is_fair = model.posts[clerk] == had.stage
+      status = @clerks[clerk].0.post_call(Server.report.withdraw(seen)).status()
+      expect status == if is_fair { 200 } else { 403 }
+      if is_fair { model.set(clerk, shift, none, names[clerk]) }
+    }
+    :strike(clerk, shift) => if model.entry(clerk, shift) is some(had) {
+      seen = SeenTally {
+        shift: @shifts[shift].starts,
+        clerk_id: @clerks[clerk].1,
+        stage_id: had.stage,
+        count: had.count,
+      }
+
+      @admin.send(Server.strikes.strike(Seen.of(seen), "Wrong"))
+      model.set(clerk, shift, none, "Admin")
+    }
+    :assign(clerk, stage) => {
+      @admin.send(Server.people.assign(@clerks[clerk].1, stage))
+      model.posts[clerk] = stage
+    }
+    :restart => {
+      kill()
+      start([])
+    }
+  }
+}
+
+fn Depot.report(self, edit model: Model, entry: Entry) {
+  Entry { clerk, shift, stage, count } = entry
+  had = model.entry(clerk, shift)
+  call = Server.report.save(@shifts[shift], stage, Edit<Count?>.of(had?.count, count))
+  status = @clerks[clerk].0.post_call(call).status()
+  if model.posts[clerk] != stage {
+    expect status == 403
+  } else if had is some(other) and other.stage != stage {
+    expect status == 400
+  } else {
+    expect status == 200
+    model.set(clerk, shift, entry, names[clerk])
+  }
+}
+
+fn Depot.compare_with(self, model: Model) {
+  board = @clerks[0].0.send(Server.board.current(:day))
+  expect board.pools.map(it => it.backlog.size) == [1, 2, 3].map(it => model.backlog(it))
+  expect board.pools.map(it => standing_text(it.backlog)) == [1, 2, 3].map(it => model.standing(it))
+
+  rows = csv.rows(@admin.get("/shifts.csv").body, ',')
+  expect rows[1..] == [0, 1, 2].filter_map(shift => model.spreadsheet_row(shift))
+
+  for shift, changes in model.changes {
+    if changes.is_empty() { continue }
+    events = @admin.send(Server.shift_detail.get(@shifts[shift].starts)).events
+    expect events.reversed().map(it => change_text(it.clerk, it.was, it.became, it.by)) == changes
+  }
+}
+
+fn standing_text(backlog: Backlog) -> Text {
+  match backlog.standing {
+    :waiting(shift, _) => "{shift.day} {shift.name}"
+    :gap => "gap"
+    :clear => "clear"
+    :untraced => "untraced"
+  }
+}
+
+fn compare_after_each(actions: [Action]) {
+  play(() => {
+    var model = Model {}
+    admin = signed_in("admin")
+    clerks = List.filled_by(3, i => invited(names[i], stage_id: model.posts[i]))
+    depot = Depot { admin, clerks, shifts: titles.map(title => slot(admin, title).shift) }
+    for action in actions {
+      depot.take_step(edit model, action)
+      depot.compare_with(model)
+    }
+  })
+}
+
+test "the server agrees with a plain list of tallies" (actions: Actions) with scenarios {
+  set_time_limit(2m)
+  compare_after_each(actions)
+}
+
+test "it agrees through a gap, a move, a strike and a restart" with scenarios {
+  compare_after_each([
+    :report(1, 2, 3),
+    :report(0, 0, 2),
+    :report(0, 1, 4),
+    :report(2, 2, 1),
+    :report(1, 2, 1),
+    :assign(2, 2),
+    :report(2, 2, 4),
+    :withdraw(2, 2),
+    :report(2, 1, 2),
+    :strike(2, 2),
+    :restart,
+    :report(2, 2, 0),
+    :withdraw(0, 0),
+    :assign(0, none),
+    :report(0, 1, 1),
+  ])
+}
