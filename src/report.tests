@@ -2,6 +2,7 @@ import tasks
 import test_tabs { css }
 import server/scenarios { TestClient, anonymous, becomes_true, kill, start, wait }
 import ./account { signed_in }
+import ./board
 import ./helpers { clerk, last_shift, reporting, send_tally, slot, this_shift }
 import ./main { play }
 import ./people { id_of, invited }
@@ -96,6 +97,36 @@ test "clerks who report at the same moment are all counted, and still are after 
     kill()
     start([])
     expect slot(clerks[0], this_shift).stage_total == 1111
+  })
+}
+
+test "of two devices that report one clerk's shift at once, just one is counted" {
+  play(() => {
+    ann = clerk("ann", 1)
+    reports = [10, 300].map(count => reporting(ann, this_shift, count))
+    saved = simulate(only: [], () => tasks.map_index(2, i => ann.post_call(reports[i]).status()))
+    expect saved.sorted() == [200, 400]
+    expect slot(ann, this_shift).stage_total == if saved[0] == 200 { 10 } else { 300 }
+  })
+}
+
+test "a first tally that meets a change of the setup is counted where it was meant, or refused" {
+  play(() => {
+    (ann, admin) = (clerk("ann", 1), signed_in("admin"))
+    (call, ann_id) = (reporting(ann, this_shift, 70), id_of(admin, "ann"))
+    statuses = simulate(only: [], () => tasks.map_index(3, i => match i {
+      0 => ann.post_call(call).status()
+      1 => admin.post_call(Server.people.assign(ann_id, 2)).status()
+      else => admin.post_call(Server.stages.move(1, none)).status()
+    }))
+
+    (is_saved, is_moved) = (statuses[0] == 200, statuses[2] == 200)
+    expect (is_saved or statuses[0] == 403) and statuses[1] == 200
+    expect is_moved or (is_saved and statuses[2] == 400)
+
+    finished = if is_saved { 70 } else { 0 }
+    expect ann.send(Server.board.backlogs()).map(it => (it.stage.id, it.backlog.total_out))
+      == if is_moved { [(2, 0), (3, 0), (1, finished)] } else { [(1, finished), (2, 0), (3, 0)] }
   })
 }
 

@@ -1,7 +1,8 @@
+import tasks
 import test_tabs { css }
 import server/scenarios { TestClient }
 import ./account { signed_in }
-import ./helpers { clerk, send_tally, slot, this_shift }
+import ./helpers { clerk, reporting, send_tally, slot, this_shift }
 import ./main { play }
 import ./people { id_of }
 
@@ -37,5 +38,22 @@ test "a clerk can't strike a tally, and nobody strikes one that has since been c
     expect admin.send(striking) fails e and e.code == "changed_elsewhere"
     admin.send(Server.strikes.strike(anns_tally(admin, 500), "Wrong shift"))
     expect admin.send(striking) fails e and e.message == "That tally has already been removed."
+  })
+}
+
+test "when a strike meets a correction, just one of them happens" {
+  play(() => {
+    (ann, admin) = (clerk("ann", 1), signed_in("admin"))
+    send_tally(ann, this_shift, 5000)
+    correcting = reporting(ann, this_shift, 500)
+    striking = Server.strikes.strike(anns_tally(admin, 5000), "Too many")
+    statuses = simulate(only: [], () => tasks.map_index(2, i => {
+      if i == 0 { ann.post_call(correcting).status() } else { admin.post_call(striking).status() }
+    }))
+
+    expect statuses.sorted() == [200, 400]
+    left = slot(ann, this_shift)
+    expect left.stage_total == if statuses[0] == 200 { some(500) } else { none }
+    expect (left.strike is none) == (statuses[0] == 200)
   })
 }
