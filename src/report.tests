@@ -78,6 +78,19 @@ test "a shift has to be a real one that has begun, however long ago" {
   })
 }
 
+test "the largest tally, in the calendar's first shift, is saved and shown" with test_tabs {
+  play(() => {
+    (ann, admin) = (clerk("ann", 0), signed_in("admin"))
+    seen = admin.send(Server.schedule.current())
+    zone_name = each("UTC", "Asia/Tokyo", "Pacific/Pago_Pago")
+    _ = admin.send(Server.schedule.save(Edit.of(seen, Schedule { ..seen, zone_name })))
+    send_tally(ann, "0000-01-01 Early", 1_000_000)
+    kill()
+    start([])
+    expect ann.open_tab("/").texts(css(".pool .size"))[0] == "1,000,000 waiting"
+  })
+}
+
 test "a tally from one device isn't overwritten or withdrawn from another that's behind" {
   play(() => {
     ann = clerk("ann", 1)

@@ -37,6 +37,17 @@ pub fn Rota.shifts_in(self, days: [Date]) -> List<Shift> {
 // Shortens a shift so that it overlaps none of `fixed`, or returns none if nothing is left of it.
 // That's only needed on the day when the rota changes.
 pub fn Rota.fit_around(self, planned: Shift, fixed: [Shift]) -> Shift? {
+  claim if result is some(fitted) {
+    planned.starts <= fitted.starts
+      and fitted.ends <= planned.ends
+      and every other in fixed { other.ends <= fitted.starts or fitted.ends <= other.starts }
+  }
+
+  // A shift that's in nobody's way is left alone.
+  claim if every other in fixed { other.ends <= planned.starts or planned.ends <= other.starts } {
+    result == planned
+  }
+
   var starts = planned.starts, ends = planned.ends
   for other in fixed.sorted_by(it => it.starts) {
     if other.ends <= starts or ends <= other.starts { continue }

@@ -1,5 +1,6 @@
 // These tests break each rule on purpose. The mutations never do, so nothing else would notice if a
 // rule were weakened or removed.
+import ../share/shift { ShiftPlan }
 
 const monday = Date { year: 2027, month: 3, day: 1 }
 
@@ -246,4 +247,57 @@ test "a clerk's own withdrawal isn't recorded as a strike" {
 
 test "the record is never altered" {
   expect not is_allowed("sue", db => db.history.remove((shift_number(0).starts, "ann", 0)))
+}
+
+// ## Reporting across changes of the rota
+
+type Hour = Int where 0 <= it < 24
+type Pick = Int where 0 <= it < 8
+type Depot = utc | berlin | kiritimati | pago_pago
+type Event = report(Pick) | new_rota(Depot, Hour, Hour, is_renamed: Bool)
+
+table zone_of(depot: Depot) -> Str {
+  :utc        => "UTC"
+  :berlin     => "Europe/Berlin"
+  :kiritimati => "Pacific/Kiritimati"
+  :pago_pago  => "Pacific/Pago_Pago"
+}
+
+// Two shifts that fill the day, or one if they'd start together.
+fn rota_of(depot: Depot, first: Hour, second: Hour, is_renamed: Bool) -> Rota {
+  (from, to) = (rota.hour(first), rota.hour(second))
+  var plans: List<ShiftPlan> = [
+    ShiftPlan { id: 1, name: if is_renamed { "Dawn" } else { "Early" }, from, to },
+  ]
+  if from != to {
+    plans.push(ShiftPlan { id: 2, name: "Late", from: to, to: from })
+  }
+
+  Rota { zone_name: zone_of(depot), plans }
+}
+
+// Berlin's clocks go forward in the middle of these days.
+fn on_offer(db: State) -> List<Shift> {
+  [26, 27, 28, 29].flat_map(day => db.shifts_on(Date { year: 2027, month: 3, day }))
+}
+
+test "whatever the rota becomes, reported shifts are still offered, and none overlap" (
+  events: List<Event>,
+) {
+  var db = State {}, reported = List<Shift>()
+  for event in events {
+    match event {
+      :report(pick) => if on_offer(db).get(pick) is some(shift) and not reported.has(shift) {
+        db.put_tally(shift, "ann", none, Tally { ..tally_of(1), shift: shift.starts }, by("ann"))
+        reported.push(shift)
+      }
+      :new_rota(depot, first, second, is_renamed) =>
+        db.rota = rota_of(depot, first, second, is_renamed)
+    }
+
+    offered = on_offer(db).sorted_by(it => it.starts)
+    expect reported.all(shift => offered.has(shift))
+    expect every i in 1..offered.size { offered[i - 1].ends <= offered[i].starts }
+    expect Set.of(offered.map(it => "{it.day} {it.name}")).size == offered.size
+  }
 }
