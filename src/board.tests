@@ -1,8 +1,12 @@
 import test_tabs { BrowserTab, css }
+import time { Date }
 import server/scenarios { anonymous, becomes_true, wait }
+import ../share/line { arrivals, usual_stages }
 import ./account { signed_in }
 import ./helpers { busy_depot, clerk, full_team, last_shift, report_shift, send_tally, this_shift }
+import ./ledger { Line }
 import ./main { play }
+import ./rota { round_the_clock }
 
 with scenarios, test_tabs
 
@@ -38,6 +42,30 @@ test "waits grow as time passes, and the board stops asking for an old tally" {
     expect standings(tab)[2]
       == "Oldest: about 2 d 4 h (2 d 3 h to 2 d 11 h) Handling arrivals of Sun Feb 28 · Late"
     expect tab.count(css(".reminders li")) == 0
+  })
+}
+
+test "a missing tally is asked for from the end of its shift for 24 hours, and 0 isn't missing" {
+  shifts = round_the_clock.shifts_on(Date { year: 2027, month: 3, day: 1 })
+  lines: List<Line> = [
+    Line { shift: shifts[0], counts: [0, none, 0, none] },
+    Line { shift: shifts[1], counts: [0, 0, 0, 0] },
+    Line { shift: shifts[2], counts: [none, 0, 0, 0] },
+  ]
+
+  saved = Ledger { stages: [arrivals] + usual_stages, lines }
+  (early, night) = ("Early: Document checks, Release", "Night: Arrivals")
+  ends = shifts[0].ends
+  expect reminders_at(saved, ends - 1m).is_empty()
+  expect reminders_at(saved, ends) == [early]
+  expect reminders_at(saved, ends + 24h - 1m) == [night, early]
+  expect reminders_at(saved, ends + 24h) == [night]
+}
+
+fn reminders_at(saved: Ledger, now: Moment) -> List<Text> {
+  Board(saved, "UTC", :day, now).unreported.map(it => {
+    names = it.stages.map(stage => Text(stage.name)).join(", ")
+    "{it.shift.name}: {names}"
   })
 }
 

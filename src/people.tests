@@ -99,3 +99,13 @@ test "nobody is left assigned to a stage that isn't there" with scenarios {
     expect admin.send(Server.people.assign("nobody", 1)) fails e and e.kind is :not_found
   })
 }
+
+test "a withdrawn invitation doesn't keep its stage from being removed" with scenarios {
+  play(() => {
+    admin = signed_in("admin")
+    admin.send(Server.people.invite("ann", "ann@example.com", :clerk, stage_id: 3))
+    admin.send(Server.people.withdraw(id_of(admin, "ann")))
+    admin.send(Server.stages.remove(Seen.of(admin.send(Server.stages.list())[2])))
+    expect admin.send(Server.stages.list()).size == 2
+  })
+}

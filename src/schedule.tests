@@ -50,3 +50,15 @@ test "a schedule that makes no sense is refused, and so is one from an old scree
     }))) fails e and e.code == "changed_elsewhere"
   })
 }
+
+test "a day has up to six shifts" {
+  plans = List.filled_by(7, i => ShiftPlan {
+    id: i,
+    name: "Shift {i}",
+    from: rota.hour(i),
+    to: rota.hour(i + 1),
+  })
+
+  expect check_plans(plans[..6]) succeeds
+  expect check_plans(plans) fails e and e.message == "A day needs from 1 to 6 shifts."
+}

@@ -1,7 +1,9 @@
 import test_tabs { css, role }
+import time { Date }
 import server/scenarios { anonymous }
 import ./helpers { busy_depot, clerk, report_shift, send_tally }
 import ./main { play }
+import ./rota { round_the_clock }
 
 with scenarios, test_tabs
 
@@ -24,6 +26,14 @@ test "the table has each shift's counts and backlogs, and can be filtered and re
     tab.click("Sun Feb 28 · Night")
     expect tab.is_visible("Backlogs when the shift ended")
   })
+}
+
+test "a shift is on until the moment that it ends, and a tally of 0 is a report" {
+  early = round_the_clock.shifts_on(Date { year: 2027, month: 3, day: 1 })[0]
+  zeros = [Cell { count: 0, backlog: none }, Cell { count: 0, backlog: 0 }]
+  expect status_of(early, zeros, early.ends - 1ms) is :on_now
+  expect status_of(early, zeros, early.ends) is :complete
+  expect status_of(early, [zeros[0], Cell { count: none, backlog: 0 }], early.ends) is :unreported
 }
 
 test "the second page's backlogs count the shifts that aren't on it" {
