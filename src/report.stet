@@ -33,6 +33,13 @@ export query sheet(user: User, db: State, now: Now, day: Date?) -> Sheet {
     }
   }
 
+  // The total beside it is that of the stage that they're assigned to.
+  claim if succeeds and db.assignments.row(user.id) is some(stage_id) {
+    every slot in result.slots {
+      slot.stage_total == db.totals.row((slot.shift.starts, stage_id))?.parcels
+    }
+  }
+
   today = db.rota.day_at(now)
   last_day = if day is some(chosen) and chosen < today { chosen } else { today }
   slots = begun_shifts(db, last_day, now).map(shift => {

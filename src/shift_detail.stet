@@ -50,6 +50,12 @@ export query get(user: User, db: State, now: Now, starts: Moment) -> ShiftDetail
   }
 
   claim if succeeds and db.shifts.row(starts) is some(saved) { identical(result.shift, saved) }
+  claim if succeeds {
+    result.reports.size == db.stages.size + 1 and every position, report in result.reports {
+      identical(report.stage, figures.stage_at(db, position))
+        and report.total == db.totals.row((starts, report.stage.id))?.parcels
+    }
+  }
 
   (tallies, revisions) = (access.tallies(db, user, starts), access.revisions(db, user, starts))
   detail_of(db, user, now, starts, tallies, revisions)
