@@ -21,7 +21,7 @@ Reporting:
 2. I have at most one tally for a shift. Reporting again replaces it, and never adds to it or moves it to another stage.
 3. Nobody reports for a shift that hasn't begun.
 4. Only I can change my tally. A supervisor can strike it, with a reason.
-5. Every change to a tally is on record, and that record is never altered.
+5. Every change to a tally is on record. That record says only what happened, and is never altered.
 6. Another clerk can't see my tally, though they can see my stage's total.
 
 Setting up:
@@ -42,10 +42,11 @@ The figures:
 - A stage can't be removed while someone is assigned to it.
 - A shift belongs to the day on which it starts, in the depot's time zone.
 - Any shift that has begun can be reported or corrected, however long ago it was, so that an old gap can be closed.
-- New shift times apply at once, to every shift that has no tally. One that would overlap a reported shift is shortened to fit.
+- New shift times apply at once, to every shift that has no tally. One that would overlap a reported shift is shortened to fit, and keeps its day even if it then starts after midnight.
 - A clerk who is moved during a shift that they've already reported can't report it again at the new stage.
 - A tally of 0 is a report. A stage is called unreported when a shift has ended with tallies from other stages and none from it. A shift with no tallies at all is taken not to have been worked.
 - A wait runs from the parcel's arrival in the building until now. The estimate assumes that a shift's parcels arrived evenly through it.
+- Waits are measured to the last whole minute.
 - If a gap further up means that a stage's oldest parcel hasn't been reported as arriving, that stage has a backlog but no waiting time.
 - While any stage has a gap, the board doesn't say where each shift's arrivals are, or which stage has the most.
 - The board asks for a missing tally for 24 hours after its shift ends.
