@@ -36,6 +36,9 @@ export query current(_user: User, db: State, now: Now, span: Span) -> Board {
   claim succeeds and figures.are_curves(result.curves, db, result.now - span.length)
   claim succeeds and result.flags_every_gap()
   claim succeeds and batches.add_up(result.batches, result.pools)
+  claim succeeds and every batch in result.batches {
+    any i in 0..Ledger(db).lines.size { batches.is_batch(batch, Ledger(db), result.pools, i) }
+  }
 
   saved = Ledger(db)
   proof ledger.columns_are_saved_counts(saved, db, figures.reported_shifts(db))

@@ -6,6 +6,7 @@ import extra/data_table { Query }
 import server/backend { Now, User }
 import server/private_rows { Private }
 import ../share/curves { Span }
+import ./access
 import ./account
 import ./board
 import ./report
@@ -45,7 +46,13 @@ pub fn shift_keeps_secret(
 
   if may_know(user, secret) { return proof_only(true) }
   before = outcome(() => shift_detail.get(user, db, now, starts))
+
+  // The rest of the reply is made from these, so the proof shows first that they are unchanged.
+  rows_before = (access.tallies(db, user, starts), access.revisions(db, user, starts))
   change(edit db, secret)
+  rows_after = (access.tallies(db, user, starts), access.revisions(db, user, starts))
+  prove identical(rows_before.0, rows_after.0)
+  prove identical(rows_before.1, rows_after.1)
   after = outcome(() => shift_detail.get(user, db, now, starts))
   proof_only(identical(before, after))
 }
