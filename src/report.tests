@@ -1,5 +1,5 @@
 import tasks
-import test_tabs { css }
+import test_tabs { BrowserTab, css }
 import server/scenarios { TestClient, anonymous, becomes_true, kill, start, wait }
 import ./account { signed_in }
 import ./board
@@ -272,5 +272,23 @@ test "a clerk who is moved or taken off their stage is told so" with test_tabs {
     expect tab.is_visible("You reported 100 for Document checks.")
     admin.send(Server.people.assign(id_of(admin, "ann"), none))
     expect becomes_true(15s, () => tab.has_text(css("main"), "You aren't assigned to a stage."))
+  })
+}
+
+// The keys go to the month, the day and the year in turn.
+fn type_day(tab: BrowserTab, day: Date) {
+  tab.focus("Day")
+  for digit in "{day.month.zero_pad(2)}{day.day.zero_pad(2)}{day.year}".chars {
+    tab.press("{digit}")
+    wait(200ms)
+  }
+}
+
+test "a clerk who types a day in last December is given that day" with test_tabs {
+  play(() => {
+    tab = clerk("ann", 1).open_tab("/report")
+    type_day(tab, Date { year: 2026, month: 12, day: 15 })
+    expect tab.value("Day") == "2026-12-15"
+    expect tab.texts(css(".slot h2"))[0] == "Tue Dec 15 · Night"
   })
 }
