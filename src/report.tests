@@ -292,3 +292,33 @@ test "a clerk who types a day in last December is given that day" with test_tabs
     expect tab.texts(css(".slot h2"))[0] == "Tue Dec 15 · Night"
   })
 }
+
+test "whatever a date passes through as it's typed, the clerk is given the day that they typed"
+    with test_tabs {
+  set_time_limit(2m)
+  play(() => {
+    tab = clerk("ann", 1).open_tab("/report")
+    tab.set_network(:late_reply(each(1ms, 300ms)), only: "report/sheet")
+
+    // Each starts from the one before. On the way they're blank, in the future, and not a date.
+    for text in ["2026-10-31", "2027-02-09", "2024-02-29", "2027-03-01", "2025-03-20"] {
+      day = Date.parse(text) else never
+      type_day(tab, day)
+      tab.focus("Earlier shifts")
+      wait(2s)
+      expect tab.value("Day") == text
+      expect tab.address() == if text == "2027-03-01" { "/report" } else { "/report?day={text}" }
+    }
+  })
+}
+
+test "the Day field goes back to the day that's shown, if it's left in the future" with test_tabs {
+  play(() => {
+    tab = clerk("ann", 1).open_tab("/report")
+    tab.click("Earlier shifts")
+    expect tab.value("Day") == "2027-02-28"
+    tab.type("Day", "2027-06-01")
+    tab.focus("Earlier shifts")
+    expect tab.value("Day") == "2027-03-01" and tab.address() == "/report"
+  })
+}
