@@ -52,6 +52,22 @@ view Effects(pools: List<Pool>, stage: Stage) {
 }
 
 view DayPicker(sheet: Sheet) {
+  // A date that's half typed may be any day, so the field is left alone until the clerk moves on.
+  var typed = sheet.day
+  var is_typing = false
+
+  task follow_sheet {
+    run while not @is_typing
+    restart on sheet.day
+
+    @typed = sheet.day
+  }
+
+  fn leave_field() {
+    @is_typing = false
+    if @typed > sheet.today { show(sheet.today) }
+  }
+
   fn show(day: Date?) {
     if day is some(chosen) and chosen < sheet.today {
       router.replace("/report?day={chosen}")
@@ -68,8 +84,10 @@ view DayPicker(sheet: Sheet) {
       type="date"
       aria-label="Day"
       max={sheet.today}
-      value={sheet.day}
-      on.change={show(value)}
+      value={edit @typed}
+      on.change={if @typed <= sheet.today { show(@typed) }}
+      on.focus={@is_typing = true}
+      on.blur={leave_field()}
     />
     <button
       class="icon"
