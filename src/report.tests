@@ -167,6 +167,22 @@ test "new shift times leave a reported shift alone, and don't overlap it" {
   })
 }
 
+test "a tally can still be corrected after the time zone is moved back into yesterday" {
+  play(() => {
+    (ann, admin) = (clerk("ann", 1), signed_in("admin"))
+    send_tally(ann, this_shift, 4000)
+    seen = admin.send(Server.schedule.current())
+    in_hawaii = Schedule { ..seen, zone_name: "Pacific/Honolulu" }
+    _ = admin.send(Server.schedule.save(Edit.of(seen, in_hawaii)))
+
+    // It's 23:00 on Sunday there, and Monday's Early shift is still on.
+    newest = copy ann.send(Server.report.sheet(none)).slots[0]
+    expect newest.own?.count == 4000 and newest.is_on_now
+    send_tally(ann, this_shift, 400)
+    expect slot(ann, this_shift).stage_total == 400
+  })
+}
+
 test "while there's a tally, the stages can only be renamed" {
   play(() => {
     (ann, admin) = (clerk("ann", 0), signed_in("admin"))
