@@ -1,11 +1,13 @@
 import tasks
 import test_tabs { BrowserTab, css }
 import server/scenarios { TestClient, anonymous, becomes_true, kill, start, wait }
+import ../share/shift { ShiftPlan }
 import ./account { signed_in }
 import ./board
 import ./helpers { clerk, last_shift, reporting, send_tally, slot, this_shift }
 import ./main { play }
 import ./people { id_of, invited }
+import ./rota
 import ./schedule { Schedule }
 import ./stages
 
@@ -167,19 +169,63 @@ test "new shift times leave a reported shift alone, and don't overlap it" {
   })
 }
 
+fn move_depot(admin: TestClient, zone_name: Str) {
+  seen = admin.send(Server.schedule.current())
+  _ = admin.send(Server.schedule.save(Edit.of(seen, Schedule { ..seen, zone_name })))
+}
+
 test "a tally can still be corrected after the time zone is moved back into yesterday" {
   play(() => {
     (ann, admin) = (clerk("ann", 1), signed_in("admin"))
     send_tally(ann, this_shift, 4000)
-    seen = admin.send(Server.schedule.current())
-    in_hawaii = Schedule { ..seen, zone_name: "Pacific/Honolulu" }
-    _ = admin.send(Server.schedule.save(Edit.of(seen, in_hawaii)))
+    move_depot(admin, "Pacific/Honolulu")
 
     // It's 23:00 on Sunday there, and Monday's Early shift is still on.
     newest = copy ann.send(Server.report.sheet(none)).slots[0]
     expect newest.own?.count == 4000 and newest.is_on_now
     send_tally(ann, this_shift, 400)
     expect slot(ann, this_shift).stage_total == 400
+  })
+}
+
+// These go from 11 hours behind UTC to 14 hours ahead.
+const far_zones: List<Text> = [
+  "Pacific/Pago_Pago", "America/New_York", "UTC", "Asia/Kolkata", "Pacific/Kiritimati",
+]
+
+type Hours = Int where 0 <= it < 24
+
+test "however the time zone changes, a clerk finds each tally by asking for its day" (
+  pause: Hours,
+) {
+  set_time_limit(2m)
+  play(() => {
+    (ann, admin) = (clerk("ann", 1), signed_in("admin"))
+    for (from, to) in far_zones.flat_map(from => far_zones.map(to => (copy from, copy to))) {
+      move_depot(admin, from)
+      newest = copy ann.send(Server.report.sheet(none)).slots[0]
+      _ = ann.send(Server.report.save(newest.shift, 1, Edit<Count?>.of(newest.own?.count, 7)))
+
+      move_depot(admin, to)
+      slots = ann.send(Server.report.sheet(newest.shift.day)).slots
+      expect slots.any(it => it.shift == newest.shift and it.own?.count == 7)
+      wait(1h * pause)
+    }
+  })
+}
+
+test "a tally is still on the sheet if the calendar goes back by two days" {
+  // A shift starts at midnight on Tuesday in Kiritimati, when it's 23:00 on Sunday in Pago Pago.
+  play(() => {
+    (ann, admin) = (clerk("ann", 1), signed_in("admin"))
+    seen = admin.send(Server.schedule.current())
+    all_day = ShiftPlan { id: 1, name: "Day", from: rota.hour(0), to: rota.hour(0) }
+    east = Schedule { zone_name: "Pacific/Kiritimati", plans: [all_day] }
+    _ = admin.send(Server.schedule.save(Edit.of(seen, east)))
+    wait(1h)
+    send_tally(ann, "2027-03-02 Day", 7)
+    move_depot(admin, "Pacific/Pago_Pago")
+    expect ann.send(Server.report.sheet(none)).slots[0].own?.count == 7
   })
 }
 
