@@ -22,7 +22,8 @@ pub data Slot {
   has_tallies: Bool,  // Whether anybody has reported, at any stage.
 }
 
-// `slots` are the shifts that have begun on `day` and on the day before, newest first.
+// `slots` are the shifts that have begun on `day` and on the day before, newest first. Today's
+// sheet also has any that are dated later.
 pub data Sheet { stage: Stage?, day: Date, today: Date, slots: List<Slot> }
 
 export query sheet(user: User, db: State, now: Now, day: Date?) -> Sheet {
@@ -42,7 +43,7 @@ export query sheet(user: User, db: State, now: Now, day: Date?) -> Sheet {
 
   today = db.rota.day_at(now)
   last_day = if day is some(chosen) and chosen < today { chosen } else { today }
-  slots = begun_shifts(db, last_day, now).map(shift => {
+  slots = begun_shifts(db, last_day, today, now).map(shift => {
     own = access.tally(db, user, shift.starts, user.id)
     slot_of(db, user, shift, own, access.latest_revision(db, user, shift.starts), now)
   })
@@ -50,9 +51,11 @@ export query sheet(user: User, db: State, now: Now, day: Date?) -> Sheet {
   Sheet { stage: db.stage_of(user.id), day: last_day, today, slots }
 }
 
-fn begun_shifts(db: State, last_day: Date, now: Moment) -> List<Shift> {
-  [last_day.plus_days(-1), some(last_day)]
-    .filter_map(it => it)
+fn begun_shifts(db: State, day: Date, today: Date, now: Moment) -> List<Shift> {
+  // A reported shift keeps its day, which a change of time zone can put up to two days after today.
+  offsets: List<Int> = if day == today { [-1, 0, 1, 2] } else { [-1, 0] }
+  offsets
+    .filter_map(offset => day.plus_days(offset))
     .flat_map(it => db.shifts_on(it))
     .filter(it => it.starts <= now)
     .sorted_by(it => it.starts)
