@@ -169,6 +169,21 @@ test "new shift times leave a reported shift alone, and don't overlap it" {
   })
 }
 
+test "a new shift that surrounds a reported one keeps the part that's still being worked" {
+  play(() => {
+    (ann, admin) = (clerk("ann", 1), signed_in("admin"))
+    send_tally(ann, this_shift, 40)
+    wait(6h)
+    seen = admin.send(Server.schedule.current())
+    long_day = ShiftPlan { id: 1, name: "Day", from: rota.hour(5), to: rota.hour(18) }
+    _ = admin.send(Server.schedule.save(Edit.of(seen, Schedule { ..seen, plans: [long_day] })))
+
+    // It's 15:00, and Early ran from 06:00 to 14:00.
+    day = slot(ann, "2027-03-01 Day")
+    expect (day.shift.from, day.shift.to) == (rota.hour(14), rota.hour(18)) and day.is_on_now
+  })
+}
+
 fn move_depot(admin: TestClient, zone_name: Str) {
   seen = admin.send(Server.schedule.current())
   _ = admin.send(Server.schedule.save(Edit.of(seen, Schedule { ..seen, zone_name })))
