@@ -48,6 +48,13 @@ pub fn Rota.fit_around(self, planned: Shift, fixed: [Shift]) -> Shift? {
     result == planned
   }
 
+  // A reported shift has begun, so whatever is still to be worked comes after them all. It's kept.
+  claim every at: Moment {
+    if planned.starts <= at < planned.ends and every other in fixed { other.ends <= at } {
+      result is some(fitted) and fitted.starts <= at < fitted.ends
+    }
+  }
+
   var starts = planned.starts, ends = planned.ends
   for other in fixed.sorted_by(it => it.starts) {
     if other.ends <= starts or ends <= other.starts { continue }
