@@ -34,8 +34,8 @@ pub fn Rota.shifts_in(self, days: [Date]) -> List<Shift> {
   shifts.sorted_by(it => it.starts)
 }
 
-// Shortens a shift so that it overlaps none of `fixed`, or returns none if nothing is left of it.
-// That's only needed on the day when the rota changes.
+// Shortens a shift to its last stretch that overlaps none of `fixed`, or returns none if nothing is
+// left of it. That's only needed after the rota has changed.
 pub fn Rota.fit_around(self, planned: Shift, fixed: [Shift]) -> Shift? {
   claim if result is some(fitted) {
     planned.starts <= fitted.starts
@@ -55,10 +55,26 @@ pub fn Rota.fit_around(self, planned: Shift, fixed: [Shift]) -> Shift? {
     }
   }
 
+  // A shift is only dropped if the others cover all of it.
+  claim every at: Moment {
+    if result is none and planned.starts <= at < planned.ends {
+      any other in fixed { other.starts <= at < other.ends }
+    }
+  }
+
   var starts = planned.starts, ends = planned.ends
-  for other in fixed.sorted_by(it => it.starts) {
+  in_order = fixed.sorted_by(it => it.ends)
+  for i, other in reverse in_order {
+    invariant starts == planned.starts
+      or (starts < ends and every earlier in in_order[..i + 1] { earlier.ends <= starts })
+    invariant every at: Moment {
+      if ends <= at < planned.ends {
+        any it in fixed { it.starts <= at < it.ends }
+      }
+    }
+
     if other.ends <= starts or ends <= other.starts { continue }
-    if other.starts <= starts { starts = other.ends } else { ends = other.starts }
+    if ends <= other.ends { ends = other.starts } else { starts = other.ends }
   }
 
   if starts >= ends { return none }
