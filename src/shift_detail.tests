@@ -1,10 +1,11 @@
-import calls { Seen }
+import calls { Edit, Seen }
 import test_tabs { BrowserTab, css }
-import server/scenarios { TestClient }
+import server/scenarios { TestClient, wait }
 import ./account { signed_in }
 import ./helpers { busy_depot, clerk, last_shift, send_tally, slot, this_shift }
 import ./main { play }
 import ./report
+import ./schedule
 
 with scenarios, test_tabs
 
@@ -72,6 +73,27 @@ test "a supervisor strikes a shift's only tally, and its history stays" {
       "ann reported 50 for Document checks",
     ]
   })
+}
+
+test "an emptied shift keeps the name that it was last reported under, whoever reported it" {
+  play(() => {
+    (clerks, admin) = ([clerk("ann", 1), clerk("bo", 1)], signed_in("admin"))
+    (first, starts) = (each(0, 1), slot(admin, this_shift).shift.starts)
+    report_and_withdraw(clerks[first], this_shift)
+
+    seen = admin.send(Server.schedule.current())
+    var renamed = copy seen
+    renamed.plans[0].name = "Morning"
+    _ = admin.send(Server.schedule.save(Edit.of(seen, renamed)))
+    wait(1m)
+    report_and_withdraw(clerks[1 - first], "2027-03-01 Morning")
+    expect admin.send(Server.shift_detail.get(starts)).shift.name == "Morning"
+  })
+}
+
+fn report_and_withdraw(client: TestClient, shift: Str) {
+  send_tally(client, shift, 5)
+  client.send(Server.report.withdraw(Seen.of(slot(client, shift).own else never)))
 }
 
 test "a shift that nobody has reported says so" {
