@@ -72,7 +72,7 @@ fn detail_of(
 ) -> ShiftDetail {
   // If all of a shift's tallies have been removed, only its history remembers it.
   shift = db.shifts.get(starts)
-    else revisions.last()?.1.shift
+    else revisions.max_by(((_, revision)) => revision.by.at)?.1.shift
     else fail calls.not_found("Nothing has been reported for that shift.")
 
   tallies = visible.map(((clerk_id, tally)) => ListedTally {
