@@ -93,6 +93,46 @@ test "the largest tally, in the calendar's first shift, is saved and shown" with
   })
 }
 
+// Reports this many Early shifts, a day apart, going back from yesterday's.
+fn report_old_shifts(client: TestClient, count: Int) {
+  latest = slot(client, this_shift).shift
+  for back in 1..=count {
+    (day, ago) = (latest.day.plus_days(-back) else never, 24h * back)
+    shift = Shift { ..latest, day, starts: latest.starts - ago, ends: latest.ends - ago }
+    _ = client.send(Server.report.save(shift, 1, Edit<Count?>.of(none, 5)))
+  }
+}
+
+test "a clerk can save 500 tallies in a day, and no more until the next" {
+  set_time_limit(2m)
+  play(() => {
+    (ann, bo) = (clerk("ann", 1), clerk("bo", 1))
+    report_old_shifts(ann, 499)
+    send_tally(ann, "2027-02-28 Early", 6)
+    kill()
+    start([])
+    for shift in [this_shift, "2027-02-28 Early"] {
+      expect send_tally(ann, shift, 7) fails e and e.message.contains("500 tallies today")
+    }
+
+    withdraw_from(ann, "2027-02-28 Early")
+    expect send_tally(ann, this_shift, 7) fails e and e.message.contains("500 tallies today")
+    send_tally(bo, this_shift, 30)
+    wait(15h)
+    send_tally(ann, this_shift, 7)
+    expect slot(ann, this_shift).stage_total == 37
+  })
+}
+
+test "a supervisor can type in any number of old tallies" {
+  set_time_limit(2m)
+  play(() => {
+    (sue, _) = invited("sue", :supervisor, stage_id: 1)
+    report_old_shifts(sue, 501)
+    expect sue.send(Server.board.backlogs())[0].backlog.total_out == 2505
+  })
+}
+
 test "a tally from one device isn't overwritten or withdrawn from another that's behind" {
   play(() => {
     ann = clerk("ann", 1)
