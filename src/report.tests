@@ -109,8 +109,6 @@ test "a clerk can save 500 tallies in a day, and no more until the next" {
     (ann, bo) = (clerk("ann", 1), clerk("bo", 1))
     report_old_shifts(ann, 499)
     send_tally(ann, "2027-02-28 Early", 6)
-    kill()
-    start([])
     for shift in [this_shift, "2027-02-28 Early"] {
       expect send_tally(ann, shift, 7) fails e and e.message.contains("500 tallies today")
     }

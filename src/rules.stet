@@ -9,8 +9,18 @@ pub State is saved_state.Stored {
 
   fn rules(before: State, after: State, edit tx: saved_state.Tx) {
     // A new table won't compile until it's listed here. The invariants cover the totals.
-    State { names, stages, last_stage_id, rota, assignments, shifts, tallies, totals: _, history } =
-      after
+    State {
+      names,
+      stages,
+      last_stage_id,
+      rota,
+      assignments,
+      shifts,
+      tallies,
+      totals: _,
+      history,
+      saves,
+    } = after
 
     is_supervisor = tx.role >= Role.supervisor.rank()
 
@@ -83,6 +93,17 @@ pub State is saved_state.Stored {
     history_stays = history.all_old_rows(before.history, _ => false)
     kept_history = tx.keeps_rule("the record is never altered", history_stays)
     proved require kept_history
+
+    // Removing a tally isn't counted, since there can't be more removals than saves.
+    are_counted = tallies.all_changes(before.tallies, (key, _, row) => {
+      row is none or counts_one_save(before, after, key.1, tx.now, is_supervisor)
+    })
+      and saves.all_changes(before.saves, (id, _, _) => {
+        id == tx.user_id and counts_one_save(before, after, id, tx.now, is_supervisor)
+      })
+
+    kept_limit = tx.keeps_rule("a clerk saves tallies at most 500 times a day", are_counted)
+    proved require kept_limit
   }
 
   // These are also tested on the rows that a new release starts with.
@@ -199,6 +220,17 @@ fn is_signed(revision: Revision, user_id: Str, now: Moment, is_supervisor: Bool)
   revision.by.id == user_id
     and revision.by.at == now
     and (revision.by.reason is none or (is_supervisor and revision.became is none))
+}
+
+fn counts_one_save(
+  before: State,
+  after: State,
+  user_id: Str,
+  now: Moment,
+  is_supervisor: Bool,
+) -> Bool {
+  count = after.saves_today(user_id, now)
+  count - 1 == before.saves_today(user_id, now) and (is_supervisor or count <= max_saves_a_day)
 }
 
 fn tally_in(row: Private<Tally>?) -> Tally? {

@@ -33,6 +33,12 @@ pub data Author { id: Text, at: Moment, reason: Reason? = none }
 // its own copy of the shift and of the stage's name, since it may outlast them.
 pub data Revision { shift: Shift, stage_name: StageName, was: Count?, became: Count?, by: Author }
 
+// How many times someone saved a tally, on the last day that they saved any.
+pub data Saves { day: Date, count: Size }
+
+// Each one is kept for good, so with no limit a single clerk could swamp the board.
+pub const max_saves_a_day = 500
+
 pub type State {
   // By user id. These are shown to others, and email addresses aren't.
   pub names: store.Table<Text, UserName> = store.Table(),
@@ -59,6 +65,9 @@ pub type State {
 
   // By shift, clerk and number, which counts from 0. A revision belongs to the tally's clerk.
   pub history: store.Table<(Moment, Text, Int), Private<Revision>> = store.Table(),
+
+  // By user id. A restart empties this, which a clerk can't bring about.
+  saves: store.Table<Text, Saves, store.Unsaved> = store.Table(),
 }
 
 pub State is store.Tables
@@ -87,3 +96,8 @@ pub fn State.stage(self, id: Int) -> Stage {
 }
 
 pub fn State.stage_of(self, user_id: Str) -> Stage? { @stage(try @assignments.get(user_id)) }
+
+pub fn State.saves_today(self, user_id: Str, now: Moment) -> Size {
+  latest = @saves.get(user_id) else return 0
+  if latest.day == @rota.day_at(now) { latest.count } else { 0 }
+}

@@ -249,6 +249,23 @@ test "the record is never altered" {
   expect not is_allowed("sue", db => db.history.remove((shift_number(0).starts, "ann", 0)))
 }
 
+test "a clerk's saves are limited each day, and can't go uncounted" {
+  (early, user_id, so_far) = (shift_number(0), each("bo", "sue"), each(499, 500))
+  var before = sample_state()
+  before.saves.put(user_id, Saves { day: monday, count: so_far })
+  broken = rule_against_from(before, user_id, db => {
+    db.put_tally(early, user_id, none, tally_of(5), Author { ..by(user_id), reason: none })
+  })
+
+  expect (broken is none) == (so_far == 499 or user_id == "sue")
+  expect rule_against_from(before, user_id, db => db.saves.remove(user_id)) is not none
+  expect not is_allowed("bo", db => db.saves.put("di", Saves { day: monday, count: 1 }))
+  expect not is_allowed("bo", db => {
+    db.put_tally(early, "bo", none, tally_of(5), by("bo"))
+    db.saves.remove("bo")
+  })
+}
+
 // ## Reporting across changes of the rota
 
 type Hour = Int where 0 <= it < 24
