@@ -4,7 +4,7 @@ import calls
 import server/backend { User }
 import server/private_rows { Private }
 import ./roles { Role }
-import ./state { Revision, State, Tally }
+import ./state { Revision, State, Tally, max_saves_a_day }
 
 pub fn is_supervisor(user: User) -> Bool { user.role >= Role.supervisor.rank() }
 pub fn is_admin(user: User) -> Bool { user.role >= Role.admin.rank() }
@@ -70,6 +70,15 @@ pub fn check_may_report(db: State, user: User, stage_id: Int) {
   if assigned != stage_id {
     fail calls.forbidden(
       "You're assigned to {db.stage(assigned).name}, and can only report for that."
+    )
+  }
+}
+
+// A supervisor has no limit, so that they can type in old records.
+pub fn check_has_saves_left(db: State, user: User, now: Moment) {
+  if not is_supervisor(user) and db.saves_today(user.id, now) >= max_saves_a_day {
+    fail calls.invalid(
+      "You've saved {max_saves_a_day} tallies today, which is the limit. You can go on tomorrow."
     )
   }
 }

@@ -6,6 +6,7 @@ import ../share/line { Count, Stage }
 import ../share/shift { Shift }
 import ./access
 import ./account
+import ./roles { Role }
 import ./state { Author, Revision, State, Tally }
 
 pub data OwnTally { shift: Moment, stage: Stage, count: Count }
@@ -125,6 +126,7 @@ export mutation save(
   claim db.has_other_tallies_of(old db, shift.starts, user.id)
 
   access.check_may_report(db, user, stage_id)
+  access.check_has_saves_left(db, user, now)
   check_is_open(db, shift, now)
 
   previous = access.tally(db, user, shift.starts, user.id)
@@ -145,12 +147,13 @@ export mutation save(
 }
 
 // Whether it's for the clerk's own stage, and for one of the depot's shifts that has begun, in
-// which they haven't reported for another stage.
+// which they haven't reported for another stage. A clerk also has to be within the day's limit.
 spec fn is_fair(db: State, user: User, now: Moment, shift: Shift, stage_id: Int) -> Bool {
   db.assignments.row(user.id) == stage_id
     and db.shifts_on(shift.day).has(shift)
     and shift.starts <= now
     and (db.saved_tally(shift.starts, user.id)?.stage_id else stage_id) == stage_id
+    and (user.role >= Role.supervisor.rank() or db.saves_today(user.id, now) < 500)
 }
 
 // An edit gives back what was typed, unless the tally has changed since the clerk's screen showed

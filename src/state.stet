@@ -92,6 +92,8 @@ pub fn State.has_stage(self, id: Int) -> Bool {
 }
 
 pub fn State.stage(self, id: Int) -> Stage {
+  claim @has_stage(id) and result.id == id and @line().has(result)
+
   copy (@line().first_where(stage => stage.id == id) else panic("a stage that's in use stays"))
 }
 

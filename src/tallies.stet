@@ -1,5 +1,5 @@
-// The only code that changes tallies. It keeps the totals, the history and the reported shifts in
-// step with them.
+// The only code that changes tallies. It keeps the totals, the history, the reported shifts and the
+// day's count of saves in step with them.
 part of state
 
 // Saves a clerk's tally. `previous` is the one that it replaces, if they had one for this shift.
@@ -19,6 +19,8 @@ pub fn State.put_tally(
   @tallies.put((shift.starts, clerk_id), Private(clerk_id, tally))
   stage_name = @stage(tally.stage_id).name
   @record(clerk_id, Revision { shift, stage_name, was: previous?.count, became: tally.count, by })
+
+  @saves.put(clerk_id, Saves { day: @rota.day_at(by.at), count: @saves_today(clerk_id, by.at) + 1 })
 
   key = (shift.starts, tally.stage_id)
   total = @totals.get(key) else Total {}
