@@ -34,6 +34,8 @@ export query current(_user: User, db: State, now: Now, span: Span) -> Board {
   claim succeeds and result.now == to_the_minute(now)
   claim succeeds and figures.are_pools(result.pools, db, figures.reported_shifts(db), result.now)
   claim succeeds and figures.are_curves(result.curves, db, result.now - span.length)
+  claim succeeds and figures.are_stages(result.stages, db)
+  claim succeeds and result.latest_shift == figures.reported_shifts(db).last()
   claim succeeds and result.flags_every_gap()
   claim succeeds and batches.add_up(result.batches, result.pools)
   claim succeeds and every batch in result.batches {
@@ -67,6 +69,7 @@ pub fn to_the_minute(now: Moment) -> Moment {
 
 pub fn Board.new(ledger: Ledger, zone_name: Str, span: Span, now: Moment) -> Board {
   claim result.now == now and result.pools.size == ledger.stages.size - 1
+  claim identical(result.stages, ledger.stages) and result.latest_shift == ledger.shifts().last()
   claim every i, pool in result.pools { ledger.has_pool(pool, i + 1, now) }
   claim ledger.has_curves(result.curves, now - span.length)
 

@@ -19,6 +19,12 @@ pub spec fn stage_at(db: State, position: Int) -> Stage {
   if position == 0 { arrivals } else { db.stages[position - 1] }
 }
 
+// Whether these are the names to put on figures that go by position.
+pub spec fn are_stages(stages: [Stage], db: State) -> Bool {
+  stages.size == db.stages.size + 1
+    and every position, stage in stages { identical(stage, stage_at(db, position)) }
+}
+
 pub spec fn saved_count(db: State, shift: Shift, position: Int) -> Size? {
   db.totals.row((shift.starts, stage_at(db, position).id))?.parcels
 }

@@ -11,6 +11,11 @@ pub table Role.rank(self) -> Int {
   :admin      => 5
 }
 
+// The claims about who may do what compare ranks, so they'd all still hold if these were equal.
+pub proof fn a_new_account_is_only_a_clerk() {
+  claim 0 == Role.clerk.rank() < Role.supervisor.rank() < Role.admin.rank()
+}
+
 pub fn with_rank(rank: Int) -> Role {
   Role.all.filter(role => role.rank() <= rank).max_by(role => role.rank()) else :clerk
 }

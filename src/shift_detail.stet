@@ -49,7 +49,7 @@ export query get(user: User, db: State, now: Now, starts: Moment) -> ShiftDetail
     )
   }
 
-  claim if succeeds and db.shifts.row(starts) is some(saved) { identical(result.shift, saved) }
+  claim if db.shifts.row(starts) is some(saved) { succeeds and identical(result.shift, saved) }
   claim if succeeds {
     result.reports.size == db.stages.size + 1 and every position, report in result.reports {
       identical(report.stage, figures.stage_at(db, position))

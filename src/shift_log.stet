@@ -34,6 +34,14 @@ export query list(_user: User, db: State, now: Now, query: Query) -> Log {
     }
   }
 
+  claim succeeds and figures.are_stages(result.stages, db)
+
+  // With no filter, every reported shift is counted, and a page is empty only if there are none.
+  claim if succeeds and query.filter_values("status").is_empty() {
+    result.page.total == figures.reported_shifts(db).size
+      and result.page.rows.is_empty() == (result.page.total == 0)
+  }
+
   wanted = query.filter_values("status")
   var rows = rows_of(db, now).filter(row => wanted.is_empty() or wanted.has(row.status.name))
   if query.order("-shift").is_descending { rows.reverse() }

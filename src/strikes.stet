@@ -3,6 +3,7 @@ import calls { Seen }
 import server/backend { Staff, Tx, User }
 import ../share/line { Count }
 import ./access
+import ./roles { Role }
 import ./state { State }
 
 pub type Reason = state.Reason
@@ -23,6 +24,13 @@ export mutation strike(
     (old db).saved_tally(wanted.shift, wanted.clerk_id)
         == state.Tally { shift: wanted.shift, stage_id: wanted.stage_id, count: wanted.count }
       and db.saved_tally(wanted.shift, wanted.clerk_id) is none
+  }
+
+  // A supervisor can always strike a tally that hasn't changed since they saw it.
+  claim if staff.role >= Role.supervisor.rank()
+      and (old db).saved_tally(wanted.shift, wanted.clerk_id) is some(had)
+      and (had.stage_id, had.count) == (wanted.stage_id, wanted.count) {
+    succeeds
   }
 
   claim db.has_other_tallies_of(old db, wanted.shift, wanted.clerk_id)
