@@ -37,6 +37,9 @@ export query current(_user: User, db: State, now: Now, span: Span) -> Board {
   claim succeeds and figures.are_stages(result.stages, db)
   claim succeeds and result.latest_shift == figures.reported_shifts(db).last()
   claim succeeds and result.flags_every_gap()
+  claim succeeds
+    and every gap in result.gaps { figures.is_gap_since(db, gap.pool.position, gap.since) }
+
   claim succeeds and batches.add_up(result.batches, result.pools)
   claim succeeds and every batch in result.batches {
     any i in 0..Ledger(db).lines.size { batches.is_batch(batch, Ledger(db), result.pools, i) }
@@ -44,7 +47,12 @@ export query current(_user: User, db: State, now: Now, span: Span) -> Board {
 
   saved = Ledger(db)
   proof ledger.columns_are_saved_counts(saved, db, figures.reported_shifts(db))
-  Board(saved, db.rota.zone_name, span, to_the_minute(now))
+  shown = Board(saved, db.rota.zone_name, span, to_the_minute(now))
+  prove every gap in shown.gaps { figures.is_gap_since(db, gap.pool.position, gap.since) } by {
+    date_is_that_of_saved_totals(gap, saved.steps(), db)
+  }
+
+  shown
 }
 
 export query backlogs(_user: User, db: State, now: Now) -> List<Pool> {
@@ -79,6 +87,7 @@ pub fn Board.new(ledger: Ledger, zone_name: Str, span: Span, now: Moment) -> Boa
   }
 
   claim result.flags_every_gap() and batches.add_up(result.batches, result.pools)
+  claim every gap in result.gaps { gap.is_dated_by(ledger.steps()) }
   claim every batch in result.batches {
     any i in 0..ledger.lines.size { batches.is_batch(batch, ledger, result.pools, i) }
   }
@@ -110,6 +119,7 @@ fn gaps_in(pools: [Pool], steps: [Step]) -> List<Gap> {
   }
 
   claim identical(result.map(gap => gap.pool), pools.filter(pool => ends_in_gap(steps, pool)))
+  claim every gap in result { gap.is_dated_by(steps) }
 
   pools.filter_map(pool => gap_in(pool, steps))
 }
@@ -118,19 +128,35 @@ fn gap_in(pool: Pool, steps: [Step]) -> Gap? {
   proved require every step in steps { 0 < pool.position < step.totals.size }
 
   claim (result is not none) == ends_in_gap(steps, pool)
-
-  // It dates from when the backlog last went negative.
-  claim if result is some(gap) {
-    identical(gap.pool, pool) and any first in 0..steps.size {
-      identical(gap.since, steps[first].shift)
-        and (first == 0 or not is_gap(steps[first - 1], pool))
-        and every i in first..steps.size { is_gap(steps[i], pool) }
-    }
-  }
+  claim if result is some(gap) { identical(gap.pool, pool) and gap.is_dated_by(steps) }
 
   last_sound = steps.find_last_where(step => step.backlog_at(pool.position) >= 0)
   first_negative = try steps.get((last_sound else -1) + 1)
   Gap { pool, since: first_negative.shift }
+}
+
+// A gap dates from when the backlog last went negative.
+spec fn Gap.is_dated_by(self, steps: [Step]) -> Bool {
+  any first in 0..steps.size {
+    identical(@since, steps[first].shift)
+      and (first == 0 or not is_gap(steps[first - 1], @pool))
+      and every i in first..steps.size { is_gap(steps[i], @pool) }
+  }
+}
+
+proof fn date_is_that_of_saved_totals(gap: Gap, steps: [Step], db: State) {
+  require gap.is_dated_by(steps) and 0 < gap.pool.position <= db.stages.size
+  require steps.size == figures.reported_shifts(db).size
+  require every i, step in steps {
+    identical(step.shift, figures.reported_shifts(db)[i])
+      and figures.are_running_totals(step.totals, db, i + 1)
+  }
+
+  claim figures.is_gap_since(db, gap.pool.position, gap.since)
+
+  prove every i, step in steps {
+    is_gap(step, gap.pool) == figures.has_gap_after(db, gap.pool.position, i)
+  }
 }
 
 spec fn is_gap(step: Step, pool: Pool) -> Bool {

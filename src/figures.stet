@@ -70,6 +70,19 @@ pub spec fn are_curves(curves: Curves, db: State, from: Moment) -> Bool {
     }
 }
 
+// Whether a stage's backlog went negative in this shift, and has been so after every one since.
+pub spec fn is_gap_since(db: State, position: Int, since: Shift) -> Bool {
+  any first in 0..reported_shifts(db).size {
+    identical(since, reported_shifts(db)[first])
+      and (first == 0 or not has_gap_after(db, position, first - 1))
+      and every i in first..reported_shifts(db).size { has_gap_after(db, position, i) }
+  }
+}
+
+pub spec fn has_gap_after(db: State, position: Int, i: Int) -> Bool {
+  running_total(db, position - 1, i + 1) < running_total(db, position, i + 1)
+}
+
 // Whether this row of the Shifts table has the counts and the backlogs of the `i`th reported shift.
 pub spec fn is_row(row: Row, db: State, i: Int) -> Bool {
   identical(row.shift, reported_shifts(db)[i])
