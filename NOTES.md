@@ -1,13 +1,7 @@
 # Notes
 
 ## Open questions for the owner
-- **May the stages change once reporting has begun?** The brief says that their order is fixed, and a stage that was added later would owe every parcel that had ever passed. So while any tally exists, stages can be renamed, but not added, removed or moved.
-- **Who counts arrivals?** Here Arrivals is a post of its own, ahead of the first stage, and clerks are assigned to it as to any stage.
-- **What about parcels that are already in the building on the first day?** A backlog is exactly in minus out, so there's no opening balance. They're counted in the first shift's tallies, and their wait runs from that shift.
-- **May a clerk who has moved correct a tally at their old stage?** Here they may not, since clerks report only for their assigned stage. A supervisor can move them back, or strike the tally.
-- **Should a clerk's figures be secret from other clerks?** Their tallies aren't shown, but the stage totals are, and follow each save. So a stage's only clerk has no privacy, and anyone who watches a total can read off each tally as it's made. Hiding that would mean keeping the totals from clerks, or showing them late.
-- **How far back may a clerk report?** Here there's no limit, so a slip in the year is accepted, and gives waits of years until it's withdrawn or struck. A clerk can save 500 tallies a day, which is a guess at more than anyone needs, and wrong ones are struck one at a time. The alternative is to close shifts after some days.
-- **May two shifts on one day have the same name?** Here they may not, so that new hours or a new time zone don't offer a reported shift a second time. But if a supervisor gives a reported shift's name to other hours, those hours can't be reported on that day, unless they're given another name. Offering both would risk the same parcels being counted twice.
+There are none.
 
 ## Rules that must always hold
 Who may see and do what:
@@ -42,6 +36,10 @@ The figures:
 
 ## Other rules that a user would notice
 - There are 1 to 8 stages after Arrivals, with different names, and 1 to 6 shifts in a day. A tally is from 0 to 1,000,000.
+- While any tally exists, stages can be renamed, but not added, removed or moved.
+- Arrivals is a post of its own, ahead of the first stage, and clerks are assigned to it as to any stage.
+- There's no opening balance. Parcels that are already in the building are counted in the first shift's tallies, and their wait runs from that shift.
+- Clerks see the stage totals at once, even where that gives away a colleague's tally.
 - A clerk can report or replace a tally 500 times in one of the depot's days. Withdrawing isn't limited, and nor are supervisors. A restart of the server begins the count again.
 - A stage can't be removed while someone is assigned to it.
 - A shift belongs to the day on which it starts, in the depot's time zone.
@@ -49,11 +47,13 @@ The figures:
 - New shift times apply at once, to every shift that has no tally. One that would overlap a reported shift is shortened to its last free stretch, and keeps its day even if it then starts after midnight. One whose name has already been reported on a day isn't offered on that day.
 - If a change of time zone dates a reported shift after today, it's on today's report screen.
 - A clerk who is moved during a shift that they've already reported can't report it again at the new stage.
+- A clerk who has moved can't correct a tally at their old stage. A supervisor can move them back, or strike it.
 - A tally of 0 is a report. A stage is called unreported when a shift has ended with tallies from other stages and none from it. A shift with no tallies at all is taken not to have been worked.
 - A wait runs from the parcel's arrival in the building until now. The estimate assumes that a shift's parcels arrived evenly through it.
 - Waits are measured to the last whole minute.
 - If a gap further up means that a stage's oldest parcel hasn't been reported as arriving, that stage has a backlog but no waiting time.
 - While any stage has a gap, the board doesn't say where each shift's arrivals are, or which stage has the most.
+- The board keeps every shift whose arrivals haven't been cleared, however many there are.
 - The board asks for a missing tally for 24 hours after its shift ends.
 - A shift whose tallies have all been removed leaves the board and the Shifts table. Its history stays at its address, and is linked again if it's reported again.
 - A clerk reads of a strike beside that shift on their report screen, and in its history. Nothing tells them to look at an older day.
