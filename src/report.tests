@@ -227,6 +227,58 @@ fn move_depot(admin: TestClient, zone_name: Str) {
   _ = admin.send(Server.schedule.save(Edit.of(seen, Schedule { ..seen, zone_name })))
 }
 
+// Returns the day's shifts on a clerk's sheet, earliest first, each with any tally of theirs.
+fn offered_on(client: TestClient, day: Str) -> List<Text> {
+  slots = client.send(Server.report.sheet(Date.parse(day))).slots
+  slots.reversed().filter(it => Date.parse(day) == it.shift.day).map(it => {
+    (from, to) = ("{it.shift.from}", "{it.shift.to}")
+    tally = if it.own is some(own) { " with {own.count}" } else { "" }
+    "{it.shift.name} {from[..5]}-{to[..5]}{tally}"
+  })
+}
+
+// Early, Late and Night become Early, Middle and Late.
+fn rename_shifts(admin: TestClient) {
+  seen = admin.send(Server.schedule.current())
+  var renamed = copy seen
+  renamed.plans[1].name = "Middle"
+  renamed.plans[2].name = "Late"
+  _ = admin.send(Server.schedule.save(Edit.of(seen, renamed)))
+}
+
+test "the night can still be reported after it's given a reported shift's name" {
+  play(() => {
+    ann = clerk("ann", 1)
+    send_tally(ann, "2027-02-28 Late", 100)
+    rename_shifts(signed_in("admin"))
+    expect offered_on(ann, "2027-02-28")
+      == ["Early 06:00-14:00", "Late 14:00-22:00 with 100", "Late 22:00-06:00"]
+
+    // This goes to the later of the two.
+    send_tally(ann, "2027-02-28 Late", 40)
+    expect offered_on(ann, "2027-02-28")[1..]
+      == ["Late 14:00-22:00 with 100", "Late 22:00-06:00 with 40"]
+    expect ann.get("/shifts.csv").body.lines()[1..] == [
+      "2027-02-28,Late,Reporting gap,,100,-100,,100,,0",
+      "2027-02-28,Late,Reporting gap,,40,-140,,140,,0",
+    ]
+
+    expect ann.send(Server.board.backlogs())[0].backlog.total_out == 140
+  })
+}
+
+test "a new time zone doesn't offer a reported shift a second time" {
+  play(() => {
+    ann = clerk("ann", 1)
+    send_tally(ann, "2027-02-28 Early", 100)
+    move_depot(signed_in("admin"), "Asia/Tokyo")
+
+    // Her Early ran from 15:00 to 23:00 in Tokyo.
+    expect offered_on(ann, "2027-02-28")
+      == ["Late 14:00-15:00", "Early 06:00-14:00 with 100", "Night 23:00-06:00"]
+  })
+}
+
 test "a tally can still be corrected after the time zone is moved back into yesterday" {
   play(() => {
     (ann, admin) = (clerk("ann", 1), signed_in("admin"))
