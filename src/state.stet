@@ -3,7 +3,7 @@
 part rules
 part tallies
 
-import time { Date }
+import time { Date, TimeOfDay }
 import server/members
 import server/private_rows { Private }
 import server/saved_state

@@ -1,5 +1,6 @@
 // These tests break each rule on purpose. The mutations never do, so nothing else would notice if a
 // rule were weakened or removed.
+import zone { Zone }
 import ../share/shift { ShiftPlan }
 
 const monday = Date { year: 2027, month: 3, day: 1 }
@@ -294,13 +295,34 @@ fn rota_of(depot: Depot, first: Hour, second: Hour, is_renamed: Bool) -> Rota {
 }
 
 // Berlin's clocks go forward in the middle of these days.
-fn on_offer(db: State) -> List<Shift> {
-  [26, 27, 28, 29].flat_map(day => db.shifts_on(Date { year: 2027, month: 3, day }))
+const spring_days: List<Date> = [26, 27, 28, 29].map(day => Date { year: 2027, month: 3, day })
+
+fn on_offer(db: State) -> List<Shift> { spring_days.flat_map(day => db.shifts_on(day)) }
+
+// These count on past midnight, so 22:00 to 01:00 is 22, 23 and 24.
+fn clock_hours(from: TimeOfDay, to: TimeOfDay) -> List<Int> {
+  List.filled_by((to.hour - from.hour + 23) % 24 + 1, i => from.hour + i)
 }
 
-test "whatever the rota becomes, reported shifts are still offered, and none overlap" (
-  events: List<Event>,
-) {
+// Works out, an hour at a time, when a plan's shift should start and end, if it's offered at all.
+fn expected_span(plan: ShiftPlan, day: Date, clocks: Zone, reported: [Shift]) -> (Moment, Moment)? {
+  hours = clock_hours(plan.from, plan.to)
+  for namesake in reported.filter(it => it.day == day and it.name == plan.name) {
+    for taken in clock_hours(namesake.from, namesake.to) {
+      if hours.any(hour => hour % 24 == taken % 24) { return none }
+    }
+  }
+
+  free = List.filled_by(96, i => day.start_of_day() + 1h * (i - 24)).filter(at => {
+    local = clocks.to_local(at)
+    hours.has(24 * time.days_between(day, local.date) + local.time.hour)
+      and not reported.any(it => it.starts <= at < it.ends)
+  })
+
+  (try free.last_where(at => not free.has(at - 1h)), (try free.last()) + 1h)
+}
+
+fn check_offers_after_each(events: [Event]) {
   var db = State {}, reported = List<Shift>()
   for event in events {
     match event {
@@ -315,6 +337,29 @@ test "whatever the rota becomes, reported shifts are still offered, and none ove
     offered = on_offer(db).sorted_by(it => it.starts)
     expect reported.all(shift => offered.has(shift))
     expect every i in 1..offered.size { offered[i - 1].ends <= offered[i].starts }
-    expect Set.of(offered.map(it => "{it.day} {it.name}")).size == offered.size
+
+    (unreported, clocks) = (offered.filter(it => not reported.has(it)), db.rota.zone())
+    expected = spring_days.flat_map(day => db.rota.plans.filter_map(plan => {
+      some((try expected_span(plan, day, clocks, reported), "{day} {plan.name}"))
+    }))
+
+    expect unreported.map(it => ((it.starts, it.ends), "{it.day} {it.name}")) == expected.sorted()
+  }
+}
+
+test "whatever the rota becomes, the reported shifts stay, and the planned ones fill the rest" (
+  events: List<Event>,
+) {
+  check_offers_after_each(events)
+}
+
+// Drawn hours seldom meet exactly, so this tries every way for them to match, touch or cross.
+test "they do so for every pair of new hours, around a day shift and around a night" {
+  set_time_limit(2m)
+  (pick, depot, is_renamed) = (each(3, 5), each(Depot.utc, :kiritimati), each(false, true))
+  for first in 0..24 {
+    for second in 0..24 {
+      check_offers_after_each([:report(pick), :new_rota(depot, first, second, is_renamed)])
+    }
   }
 }

@@ -68,6 +68,15 @@ pub fn State.has_tallies(self) -> Bool { @tallies.size() > 0 }
 // Returns the shifts that start on this day, earliest first. Those that have a tally stay as they
 // were when it was reported, and the rota fills the time around them.
 pub fn State.shifts_on(self, day: Date) -> List<Shift> {
+  // Unless its name holds it back, a planned shift is only dropped if reported ones cover it all.
+  claim every plan in @rota.shifts_on(day) {
+    every at: Moment {
+      if plan.starts <= at < plan.ends and not @is_held_back(plan) and not @is_reported(at) {
+        any offered in result { is_part_of(offered, plan) }
+      }
+    }
+  }
+
   // No zone is a whole day from UTC, and no shift lasts two.
   midnight = day.start_of_day()
   nearby = @shifts.all().from(midnight - 72h).before(midnight + 96h).values()
@@ -77,4 +86,27 @@ pub fn State.shifts_on(self, day: Date) -> List<Shift> {
     .filter_map(plan => @rota.fit_around(plan, nearby))
 
   (reported + planned).sorted_by(it => it.starts)
+}
+
+spec fn State.is_held_back(self, plan: Shift) -> Bool {
+  any shift in @shifts.all().values() {
+    shift.day == plan.day
+      and shift.name == plan.name
+      and any at: TimeOfDay { is_in_hours(at, shift) and is_in_hours(at, plan) }
+  }
+}
+
+spec fn is_in_hours(at: TimeOfDay, shift: Shift) -> Bool {
+  shift.from <= at < shift.to or at < shift.to <= shift.from or shift.to <= shift.from <= at
+}
+
+spec fn State.is_reported(self, at: Moment) -> Bool {
+  any shift in @shifts.all().values() { shift.starts <= at < shift.ends }
+}
+
+spec fn is_part_of(shift: Shift, plan: Shift) -> Bool {
+  shift.day == plan.day
+    and shift.name == plan.name
+    and plan.starts <= shift.starts
+    and shift.ends <= plan.ends
 }
