@@ -25,7 +25,7 @@ Setting up:
 
 7. Only a supervisor changes the stages, the shifts, or who works where.
 8. The stages keep their order for as long as any tally exists.
-9. A shift that has a tally keeps its name and its hours, and no two such shifts overlap.
+9. A shift that has a tally keeps its name and its hours, and no two shifts on offer overlap.
 
 The figures:
 
@@ -44,7 +44,8 @@ The figures:
 - A stage can't be removed while someone is assigned to it.
 - A shift belongs to the day on which it starts, in the depot's time zone.
 - Any shift that has begun can be reported or corrected, however long ago it was, so that an old gap can be closed.
-- New shift times apply at once, to every shift that has no tally. One that would overlap a reported shift is shortened to its last free stretch, and keeps its day even if it then starts after midnight. One whose name has already been reported on a day isn't offered on that day.
+- New shift times apply at once, to every shift that has no tally. One that would overlap a reported shift is shortened to its last free stretch, and keeps its day even if it then starts after midnight.
+- A reported shift holds back a planned one of that day that has its name only if they also share some hours as they read on the clock, whatever the time zone was. Hours that only touch share nothing. Otherwise both are offered, under the same name. README.md gives this rule's limit.
 - If a change of time zone dates a reported shift after today, it's on today's report screen.
 - A clerk who is moved during a shift that they've already reported can't report it again at the new stage.
 - A clerk who has moved can't correct a tally at their old stage. A supervisor can move them back, or strike it.

@@ -1,3 +1,4 @@
+import csv
 import tasks
 import test_tabs { BrowserTab, css }
 import server/scenarios { TestClient, anonymous, becomes_true, kill, start, wait }
@@ -258,7 +259,7 @@ test "the night can still be reported after it's given a reported shift's name" 
     send_tally(ann, "2027-02-28 Late", 40)
     expect offered_on(ann, "2027-02-28")[1..]
       == ["Late 14:00-22:00 with 100", "Late 22:00-06:00 with 40"]
-    expect ann.get("/shifts.csv").body.lines()[1..] == [
+    expect csv.rows(ann.get("/shifts.csv").body, ',')[1..].map(row => row.join(",")) == [
       "2027-02-28,Late,Reporting gap,,100,-100,,100,,0",
       "2027-02-28,Late,Reporting gap,,40,-140,,140,,0",
     ]

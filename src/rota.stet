@@ -25,7 +25,11 @@ pub fn Rota.zone(self) -> Zone {
 
 pub fn Rota.day_at(self, moment: Moment) -> Date { @zone().to_local(moment).date }
 
-pub fn Rota.shifts_on(self, day: Date) -> List<Shift> { @shifts_in([day]) }
+pub fn Rota.shifts_on(self, day: Date) -> List<Shift> {
+  claim every shift in result { shift.day == day }
+
+  @shifts_in([day])
+}
 
 // Returns the shifts that start on these days, earliest first.
 pub fn Rota.shifts_in(self, days: [Date]) -> List<Shift> {
@@ -38,7 +42,9 @@ pub fn Rota.shifts_in(self, days: [Date]) -> List<Shift> {
 // left of it. That's only needed after the rota has changed.
 pub fn Rota.fit_around(self, planned: Shift, fixed: [Shift]) -> Shift? {
   claim if result is some(fitted) {
-    planned.starts <= fitted.starts
+    fitted.day == planned.day
+      and fitted.name == planned.name
+      and planned.starts <= fitted.starts
       and fitted.ends <= planned.ends
       and every other in fixed { other.ends <= fitted.starts or fitted.ends <= other.starts }
   }
@@ -110,13 +116,19 @@ fn moment_at(date: Date, time_of_day: TimeOfDay, clocks: Zone) -> Moment {
 pub fn find_clash(plans: [ShiftPlan]) -> (ShiftPlan, ShiftPlan)? {
   for position, first in plans {
     for second in plans[position + 1..] {
-      if covers(first, second.from) or covers(second, first.from) { return (first, second) }
+      if share_hours((first.from, first.to), (second.from, second.to)) { return (first, second) }
     }
   }
 
   none
 }
 
-fn covers(plan: ShiftPlan, at: TimeOfDay) -> Bool {
-  if plan.from < plan.to { plan.from <= at < plan.to } else { at >= plan.from or at < plan.to }
+// Whether some time on the clock is in both, each being a start and an end.
+pub fn share_hours(first: (TimeOfDay, TimeOfDay), second: (TimeOfDay, TimeOfDay)) -> Bool {
+  covers(first, second.0) or covers(second, first.0)
+}
+
+fn covers(hours: (TimeOfDay, TimeOfDay), at: TimeOfDay) -> Bool {
+  (from, to) = hours
+  if from < to { from <= at < to } else { at >= from or at < to }
 }

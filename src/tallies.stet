@@ -66,7 +66,8 @@ pub spec fn State.has_other_tallies_of(self, was: State, shift: Moment, clerk_id
 pub fn State.has_tallies(self) -> Bool { @tallies.size() > 0 }
 
 // Returns the shifts that start on this day, earliest first. Those that have a tally stay as they
-// were when it was reported, and the rota fills the time around them.
+// were when it was reported, and the rota fills the time around them. A planned shift that has a
+// reported one's name and some of its hours is taken to be the same work, and isn't offered again.
 pub fn State.shifts_on(self, day: Date) -> List<Shift> {
   // Unless its name holds it back, a planned shift is only dropped if reported ones cover it all.
   claim every plan in @rota.shifts_on(day) {
@@ -81,19 +82,56 @@ pub fn State.shifts_on(self, day: Date) -> List<Shift> {
   midnight = day.start_of_day()
   nearby = @shifts.all().from(midnight - 72h).before(midnight + 96h).values()
   reported = nearby.filter(it => it.day == day)
-  planned = @rota.shifts_on(day)
-    .filter(plan => not reported.any(it => it.name == plan.name))
-    .filter_map(plan => @rota.fit_around(plan, nearby))
+  wanted = @rota.shifts_on(day).filter(plan => not reported.any(it => is_same_work(it, plan)))
+  planned = wanted.filter_map(plan => @rota.fit_around(plan, nearby))
+  prove every shift in nearby {
+    any starts: Moment { identical(@shifts.row(starts), some(shift)) }
+  }
 
-  (reported + planned).sorted_by(it => it.starts)
+  prove every plan in @rota.shifts_on(day) { @is_held_back(plan) or wanted.has(plan) }
+  prove every plan in wanted {
+    if @rota.fit_around(plan, nearby) is some(fitted) {
+      planned.has(fitted) and is_part_of(fitted, plan)
+    }
+  }
+
+  prove every plan in wanted {
+    every at: Moment {
+      if plan.starts <= at < plan.ends and not @is_reported(at) {
+        @rota.fit_around(plan, nearby) is not none
+      }
+    }
+  }
+
+  spec unreported = planned
+  in_order = (reported + planned).sorted_by(it => it.starts)
+  prove every shift in unreported { in_order.has(shift) }
+  prove every plan in wanted {
+    if @rota.fit_around(plan, nearby) is not none {
+      any offered in in_order { is_part_of(offered, plan) }
+    }
+  }
+
+  in_order
+}
+
+fn is_same_work(shift: Shift, plan: Shift) -> Bool {
+  claim result == (shift.name == plan.name and have_a_time_in_common(shift, plan))
+
+  shift.name == plan.name and rota.share_hours((shift.from, shift.to), (plan.from, plan.to))
 }
 
 spec fn State.is_held_back(self, plan: Shift) -> Bool {
-  any shift in @shifts.all().values() {
-    shift.day == plan.day
+  any starts: Moment {
+    @shifts.row(starts) is some(shift)
+      and shift.day == plan.day
       and shift.name == plan.name
-      and any at: TimeOfDay { is_in_hours(at, shift) and is_in_hours(at, plan) }
+      and have_a_time_in_common(shift, plan)
   }
+}
+
+spec fn have_a_time_in_common(first: Shift, second: Shift) -> Bool {
+  any at: TimeOfDay { is_in_hours(at, first) and is_in_hours(at, second) }
 }
 
 spec fn is_in_hours(at: TimeOfDay, shift: Shift) -> Bool {
@@ -101,7 +139,9 @@ spec fn is_in_hours(at: TimeOfDay, shift: Shift) -> Bool {
 }
 
 spec fn State.is_reported(self, at: Moment) -> Bool {
-  any shift in @shifts.all().values() { shift.starts <= at < shift.ends }
+  any starts: Moment {
+    @shifts.row(starts) is some(shift) and shift.starts <= at < shift.ends
+  }
 }
 
 spec fn is_part_of(shift: Shift, plan: Shift) -> Bool {
