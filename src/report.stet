@@ -42,6 +42,13 @@ export query sheet(user: User, db: State, now: Now, day: Date?) -> Sheet {
     }
   }
 
+  // No shift that's on offer on its day, and has begun, is left out.
+  claim if succeeds {
+    every shift in db.shifts_on(result.day) {
+      now < shift.starts or any slot in result.slots { slot.shift == shift }
+    }
+  }
+
   today = db.rota.day_at(now)
   last_day = if day is some(chosen) and chosen < today { chosen } else { today }
   slots = begun_shifts(db, last_day, today, now).map(shift => {
@@ -53,14 +60,16 @@ export query sheet(user: User, db: State, now: Now, day: Date?) -> Sheet {
 }
 
 fn begun_shifts(db: State, day: Date, today: Date, now: Moment) -> List<Shift> {
+  claim every shift in db.shifts_on(day) { now < shift.starts or result.has(shift) }
+
   // A reported shift keeps its day, which a change of time zone can put up to two days after today.
   offsets: List<Int> = if day == today { [-1, 0, 1, 2] } else { [-1, 0] }
-  offsets
-    .filter_map(offset => day.plus_days(offset))
-    .flat_map(it => db.shifts_on(it))
-    .filter(it => it.starts <= now)
-    .sorted_by(it => it.starts)
-    .reversed()
+  days = offsets.filter_map(offset => day.plus_days(offset))
+  prove offsets[1] == 0 and day.plus_days(0) == day
+  prove days.has(day)
+  offered = days.flat_map(it => db.shifts_on(it))
+  prove every shift in db.shifts_on(day) { offered.has(shift) }
+  offered.filter(it => it.starts <= now).sorted_by(it => it.starts).reversed()
 }
 
 fn slot_of(

@@ -268,6 +268,19 @@ test "the night can still be reported after it's given a reported shift's name" 
   })
 }
 
+test "a longer shift that starts with a reported one keeps the afternoon" {
+  play(() => {
+    (ann, admin) = (clerk("ann", 1), signed_in("admin"))
+    send_tally(ann, this_shift, 40)
+    wait(6h)
+    seen = admin.send(Server.schedule.current())
+    long_day = ShiftPlan { id: 1, name: "Day", from: rota.hour(6), to: rota.hour(18) }
+    _ = admin.send(Server.schedule.save(Edit.of(seen, Schedule { ..seen, plans: [long_day] })))
+    expect offered_on(ann, "2027-03-01") == ["Early 06:00-14:00 with 40", "Day 14:00-18:00"]
+    expect slot(ann, "2027-03-01 Day").is_on_now
+  })
+}
+
 test "a new time zone doesn't offer a reported shift a second time" {
   play(() => {
     ann = clerk("ann", 1)
