@@ -396,6 +396,24 @@ test "a clerk reports, replaces and withdraws a tally" with test_tabs {
   })
 }
 
+test "two shifts with one name are told apart by their hours" with test_tabs {
+  play(() => {
+    (ann, late) = (clerk("ann", 1), "Sun Feb 28 · Late")
+    send_tally(ann, "2027-02-28 Late", 100)
+    rename_shifts(signed_in("admin"))
+    tab = ann.open_tab("/report")
+    tab.type("Parcels in {late} 22:00–06:00", "40")
+    tab.click("Report {late} 22:00–06:00")
+    expect tab.is_visible("Your tally for {late} 22:00–06:00 is saved.")
+    expect tab.texts(css(".slot .about"))[1..3]
+      == ["{late} 22:00–06:00 · Stage total 40", "{late} 14:00–22:00 · Stage total 100"]
+
+    tab.visit("/shifts")
+    expect tab.texts(css("tbody tr > :first-child"))
+      == ["{late} 2027 · 22:00–06:00", "{late} 2027 · 14:00–22:00"]
+  })
+}
+
 test "a clerk sees at once what their tally does to the backlogs on either side" with test_tabs {
   play(() => {
     send_tally(clerk("cy", 0), this_shift, 100)

@@ -3,12 +3,14 @@ import icons { Icon }
 import router
 import time { Date }
 import ../../share/line { Stage, arrivals }
+import ../../share/shift { Shift }
 import ../../src/board
 import ../../src/ledger { Pool }
 import ../../src/report { Sheet }
 import ./layout { Shell }
 import ./pool_cards { PoolCards }
 import ./tally_row { TallyRow }
+import ./words
 
 view ReportScreen(day: Date? = none) at "/report" in Shell {
   live sheet = await Server.report.sheet(day)
@@ -27,7 +29,9 @@ view ReportScreen(day: Date? = none) at "/report" in Shell {
     </header>
     <div class="sheet">
       <ul class="slots">
-        for slot in @sheet.slots key slot.shift.starts { <TallyRow slot={slot} stage={stage}/> }
+        for slot in @sheet.slots key slot.shift.starts {
+          <TallyRow slot={slot} stage={stage} title={title_on(@sheet, slot.shift)}/>
+        }
       </ul>
       <Effects pools={@pools} stage={stage}/>
     </div>
@@ -35,6 +39,13 @@ view ReportScreen(day: Date? = none) at "/report" in Shell {
     <h1>"Report"</h1>
     <p class="empty">"You aren't assigned to a stage. A supervisor can assign you, under Team."</p>
   }
+}
+
+// If two shifts have the same day and name, their hours tell them apart.
+fn title_on(sheet: Sheet, shift: Shift) -> Text {
+  title = words.shift_title(shift)
+  alike = sheet.slots.count(it => it.shift.day == shift.day and it.shift.name == shift.name)
+  if alike > 1 { "{title} {words.hours(shift)}" } else { title }
 }
 
 fn question(stage: Stage) -> Text {

@@ -9,7 +9,8 @@ import ../../src/report { OwnTally, Slot }
 import ./shift_link { ShiftLink }
 import ./words
 
-pub view TallyRow(slot: Slot, stage: Stage) {
+// `title` is what the controls and their messages call the shift.
+pub view TallyRow(slot: Slot, stage: Stage, title: Str) {
   <li class="card slot" class.now={slot.is_on_now}>
     <div class="about">
       <h2>
@@ -34,7 +35,7 @@ pub view TallyRow(slot: Slot, stage: Stage) {
     if slot.own is some(own) and own.stage.id != stage.id {
       <p class="muted">"You reported {locale.number(own.count)} for {own.stage.name}."</p>
     } else {
-      <TallyForm slot={slot} stage={stage} key={stage.id}/>
+      <TallyForm slot={slot} stage={stage} title={title} key={stage.id}/>
     }
   </li>
 }
@@ -44,8 +45,7 @@ fn progress(slot: Slot) -> Text {
   "Stage total {locale.number(total)}"
 }
 
-view TallyForm(slot: Slot, stage: Stage) {
-  live title = words.shift_title(slot.shift)
+view TallyForm(slot: Slot, stage: Stage, title: Str) {
   var draft = Draft.of(slot.own?.count)
 
   <form
@@ -54,12 +54,12 @@ view TallyForm(slot: Slot, stage: Stage) {
     key={slot.shift.starts}
     on.submit={
       await Server.report.save(slot.shift, stage.id, form)
-      toasts.show("Your tally for {@title} is saved.", kind: :success)
+      toasts.show("Your tally for {title} is saved.", kind: :success)
     }
   >
     <div class="count">
       <input
-        aria-label="Parcels in {@title}"
+        aria-label="Parcels in {title}"
         placeholder="Parcels {words.verb(stage)}"
         inputmode="numeric"
         autocomplete="off"
@@ -68,10 +68,10 @@ view TallyForm(slot: Slot, stage: Stage) {
       />
     </div>
     if slot.own is some(own) {
-      <button aria-label="Replace {@title}">"Replace"</button>
-      <WithdrawButton own={own} title={@title}/>
+      <button aria-label="Replace {title}">"Replace"</button>
+      <WithdrawButton own={own} title={title}/>
     } else {
-      <button class.primary={slot.is_on_now} aria-label="Report {@title}">"Report"</button>
+      <button class.primary={slot.is_on_now} aria-label="Report {title}">"Report"</button>
     }
   </form>
 }
