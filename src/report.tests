@@ -81,6 +81,33 @@ test "a shift has to be a real one that has begun, however long ago" {
   })
 }
 
+const needs_supervisor =
+  "This shift is more than 14 days old, so a supervisor has to report it first."
+
+test "a clerk can't be the first to report a shift that's more than 14 days old" {
+  play(() => {
+    ann = clerk("ann", 1)
+    send_tally(ann, "2027-02-15 Early", 5)
+    expect send_tally(ann, "2027-02-14 Night", 5) fails e and e.message == needs_supervisor
+    expect send_tally(ann, "2026-03-01 Early", 500) fails e and e.message == needs_supervisor
+    expect ann.send(Server.board.backlogs())[0].backlog.total_out == 5
+  })
+}
+
+test "an old shift is open to clerks for just as long as it has a tally" {
+  play(() => {
+    (ann, (sue, _)) = (clerk("ann", 1), invited("sue", :supervisor, stage_id: 0))
+    old_shift = "2027-01-05 Late"
+    send_tally(sue, old_shift, 50)
+    for count in [30, 35] { send_tally(ann, old_shift, count) }
+    withdraw_from(sue, old_shift)
+    send_tally(ann, old_shift, 36)
+    expect slot(ann, old_shift).stage_total == 36
+    withdraw_from(ann, old_shift)
+    expect send_tally(ann, old_shift, 36) fails e and e.message == needs_supervisor
+  })
+}
+
 test "the largest tally, in the calendar's first shift, is saved and shown" with test_tabs {
   play(() => {
     (ann, admin) = (clerk("ann", 0), signed_in("admin"))
