@@ -59,6 +59,16 @@ pub State is saved_state.Stored {
     kept_begun = tx.keeps_rule("nobody reports for a shift that hasn't begun", have_begun)
     proved require kept_begun
 
+    // A shift is listed by the change that gives it its first tally, as the invariants show.
+    are_recent = shifts.all_changes(before.shifts, (_, _, row) => {
+      added = row else return true
+      is_supervisor or time.days_between(added.day, rota.day_at(tx.now)) <= 14
+    })
+
+    kept_recent =
+      tx.keeps_rule("only a supervisor opens a shift that's over 14 days old", are_recent)
+    proved require kept_recent
+
     shifts_stay = shifts.all_changes(before.shifts, (starts, old_shift, new_shift) => {
       old_shift is none or (new_shift is none and tallies.count_under(starts) == 0)
     })

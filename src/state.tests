@@ -129,6 +129,19 @@ test "nobody reports for a shift that hasn't begun" {
     == (number == 1)
 }
 
+test "only a supervisor gives the first tally to a shift that's over 14 days old" {
+  (user_id, age, has_tally) = (each("bo", "sue"), each(14, 15, 365), each(false, true))
+  shift = copy round_the_clock.shifts_on(monday.plus_days(-age) else never)[2]
+  tally = Tally { ..tally_of(5), shift: shift.starts }
+  var before = sample_state()
+  if has_tally { before.put_tally(shift, "ann", none, tally, by("ann")) }
+  broken = rule_against_from(before, user_id, db => {
+    db.put_tally(shift, user_id, none, tally, Author { ..by(user_id), reason: none })
+  })
+
+  expect (broken is none) == (age == 14 or has_tally or user_id == "sue")
+}
+
 test "a shift that has a tally never changes, and no other overlaps it" {
   early = shift_number(0)
   expect not is_allowed("sue", db => db.shifts.put(early.starts, Shift { ..early, name: "Dawn" }))
