@@ -16,7 +16,7 @@ Who may see and do what:
 Reporting:
 1. I can report only for the stage that I'm assigned to, and only in my own name.
 2. I have at most one tally for a shift. Reporting again replaces it, and never adds to it or moves it to another stage.
-3. Nobody reports for a shift that hasn't begun.
+3. Nobody reports for a shift that hasn't begun, and a clerk never gives the first tally to one whose day is more than 14 days before the depot's today.
 4. Only I can change my tally. A supervisor can strike it, with a reason.
 5. Every change to a tally is on record. That record says only what happened, and is never altered.
 6. Another clerk isn't shown my tally, though they may work it out from my stage's total.
@@ -43,7 +43,7 @@ The figures:
 - A clerk can report or replace a tally 500 times in one of the depot's days. Withdrawing isn't limited, and nor are supervisors. A restart of the server begins the count again.
 - A stage can't be removed while someone is assigned to it.
 - A shift belongs to the day on which it starts, in the depot's time zone.
-- Any shift that has begun can be reported or corrected, however long ago it was, so that an old gap can be closed.
+- While a shift has any tally, it stays open to clerks however old it is, so that an old gap can be closed. If it's more than 14 days old and has none, even because the last was withdrawn or struck, their screen has no field for it, and says that a supervisor has to report it first. Supervisors and admins have no such limit, and a tally counts however late it was saved.
 - New shift times apply at once, to every shift that has no tally. One that would overlap a reported shift is shortened to its last free stretch, and keeps its day even if it then starts after midnight.
 - A reported shift holds back a planned one of that day that has its name only if they also share some hours as they read on the clock, whatever the time zone was. Hours that only touch share nothing. Otherwise both are offered, under the same name. README.md gives this rule's limit.
 - If a change of time zone dates a reported shift after today, it's on today's report screen.

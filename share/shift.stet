@@ -24,4 +24,10 @@ pub Shift is Json
 
 pub const max_shifts_a_day = 6
 
+// A clerk can't be the first to report a shift whose day is further back than this.
+pub const max_days_back = 14
+
+pub const too_old_message: Text =
+  "This shift is more than {max_days_back} days old, so a supervisor has to report it first."
+
 pub fn Shift.overlaps(self, other: Shift) -> Bool { @starts < other.ends and other.starts < @ends }

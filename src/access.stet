@@ -1,8 +1,10 @@
 // Who may see and do what. Queries and mutations ask these functions, and don't test the user
 // themselves. An export that only supervisors may call takes `Staff`.
 import calls
+import time
 import server/backend { User }
 import server/private_rows { Private }
+import ../share/shift { Shift, max_days_back }
 import ./roles { Role }
 import ./state { Revision, State, Tally, max_saves_a_day }
 
@@ -81,4 +83,11 @@ pub fn check_has_saves_left(db: State, user: User, now: Moment) {
       "You've saved {max_saves_a_day} tallies today, which is the limit. You can go on tomorrow."
     )
   }
+}
+
+// A slip in the date would otherwise add its whole length to every wait.
+pub fn needs_supervisor(db: State, user: User, shift: Shift, today: time.Date) -> Bool {
+  not is_supervisor(user)
+    and not db.shifts.has(shift.starts)
+    and time.days_between(shift.day, today) > max_days_back
 }

@@ -6,6 +6,7 @@ import ./account { signed_in }
 import ./helpers { busy_depot, clerk, full_team, last_shift, report_shift, send_tally, this_shift }
 import ./ledger { Line }
 import ./main { play }
+import ./people { invited }
 import ./rota { round_the_clock }
 
 with scenarios, test_tabs
@@ -164,7 +165,7 @@ test "each shift's arrivals are shared among the stages, unless there's a gap" {
 
 test "a long list of arrivals shows the oldest, and the rest on request" {
   play(() => {
-    ann = clerk("ann", 0)
+    ann = invited("ann", :supervisor, stage_id: 0).0
     for day in 10..20 { send_tally(ann, "2027-02-{day} Early", 5) }
     tab = ann.open_tab("/")
     expect tab.count(css(".batch")) == 8 and tab.texts(css(".batch b"))[0] == "Wed Feb 10 · Early"

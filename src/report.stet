@@ -3,7 +3,7 @@ import calls { Edit, Seen }
 import time { Date }
 import server/backend { Now, User }
 import ../share/line { Count, Stage }
-import ../share/shift { Shift }
+import ../share/shift { Shift, too_old_message }
 import ./access
 import ./account
 import ./roles { Role }
@@ -19,8 +19,9 @@ pub data Slot {
   is_on_now: Bool,
   own: OwnTally?,
   strike: Strike?,
-  stage_total: Int?,  // This is none if nobody has reported for the clerk's stage.
-  has_tallies: Bool,  // Whether anybody has reported, at any stage.
+  stage_total: Int?,       // This is none if nobody has reported for the clerk's stage.
+  has_tallies: Bool,       // Whether anybody has reported, at any stage.
+  needs_supervisor: Bool,  // Whether it's too old for this clerk to be the first to report it.
 }
 
 // `slots` are the shifts that have begun on `day` and on the day before, newest first. Today's
@@ -49,11 +50,18 @@ export query sheet(user: User, db: State, now: Now, day: Date?) -> Sheet {
     }
   }
 
+  // A shift is shown as too old just when a report would be refused for that.
+  claim if succeeds {
+    every slot in result.slots {
+      slot.needs_supervisor == is_too_old(db, user, now, slot.shift)
+    }
+  }
+
   today = db.rota.day_at(now)
   last_day = if day is some(chosen) and chosen < today { chosen } else { today }
   slots = begun_shifts(db, last_day, today, now).map(shift => {
     own = access.tally(db, user, shift.starts, user.id)
-    slot_of(db, user, shift, own, access.latest_revision(db, user, shift.starts), now)
+    slot_of(db, user, shift, own, access.latest_revision(db, user, shift.starts), now, today)
   })
 
   Sheet { stage: db.stage_of(user.id), day: last_day, today, slots }
@@ -79,6 +87,7 @@ fn slot_of(
   own: Tally?,
   latest: Revision?,
   now: Moment,
+  today: Date,
 ) -> Slot {
   Slot {
     shift,
@@ -87,6 +96,7 @@ fn slot_of(
     strike: strike_in(db, latest),
     stage_total: stage_total(db, shift, db.stage_of(user.id)),
     has_tallies: db.shifts.has(shift.starts),
+    needs_supervisor: access.needs_supervisor(db, user, shift, today),
   }
 }
 
@@ -136,7 +146,7 @@ export mutation save(
 
   access.check_may_report(db, user, stage_id)
   access.check_has_saves_left(db, user, now)
-  check_is_open(db, shift, now)
+  check_is_open(db, user, shift, now)
 
   previous = access.tally(db, user, shift.starts, user.id)
   if previous is some(other) and other.stage_id != stage_id {
@@ -156,13 +166,21 @@ export mutation save(
 }
 
 // Whether it's for the clerk's own stage, and for one of the depot's shifts that has begun, in
-// which they haven't reported for another stage. A clerk also has to be within the day's limit.
+// which they haven't reported for another stage. A clerk also has to be within the day's limit, and
+// the shift mustn't be too old for them.
 spec fn is_fair(db: State, user: User, now: Moment, shift: Shift, stage_id: Int) -> Bool {
   db.assignments.row(user.id) == stage_id
     and db.shifts_on(shift.day).has(shift)
     and shift.starts <= now
     and (db.saved_tally(shift.starts, user.id)?.stage_id else stage_id) == stage_id
     and (user.role >= Role.supervisor.rank() or db.saves_today(user.id, now) < 500)
+    and not is_too_old(db, user, now, shift)
+}
+
+spec fn is_too_old(db: State, user: User, now: Moment, shift: Shift) -> Bool {
+  user.role < Role.supervisor.rank()
+    and db.shifts.row(shift.starts) is none
+    and shift.day.day_number() < db.rota.day_at(now).day_number() - 14
 }
 
 // An edit gives back what was typed, unless the tally has changed since the clerk's screen showed
@@ -172,12 +190,15 @@ pub proof fn an_edit_is_what_was_typed(seen: Count?, typed: Count?, saved: Count
   claim if Edit.of(seen, typed).over(saved) returns count { count == typed }
 }
 
-fn check_is_open(db: State, shift: Shift, now: Moment) {
+fn check_is_open(db: State, user: User, shift: Shift, now: Moment) {
   if not db.shifts_on(shift.day).has(shift) {
     fail calls.invalid("The shifts have been changed. Choose yours again.")
   }
 
   if now < shift.starts { fail calls.invalid("That shift hasn't begun yet.") }
+  if access.needs_supervisor(db, user, shift, db.rota.day_at(now)) {
+    fail calls.invalid(too_old_message)
+  }
 }
 
 // allow(mass-assignment): `seen` is only compared.

@@ -64,7 +64,7 @@ test "a clerk who is moved keeps their one tally, and can't change it from the n
   })
 }
 
-test "a shift has to be a real one that has begun, however long ago" {
+test "a shift has to be a real one that has begun" {
   play(() => {
     ann = clerk("ann", 1)
     early = slot(ann, this_shift).shift
@@ -76,7 +76,7 @@ test "a shift has to be a real one that has begun, however long ago" {
     expect ann.send(Server.report.save(Shift { ..early, name: "Mine" }, 1, saving)) fails e
       and e.message.contains("Choose yours again")
 
-    send_tally(ann, "2026-01-05 Late", 5)
+    send_tally(invited("sue", :supervisor, stage_id: 1).0, "2026-01-05 Late", 5)
     for edge in ["0000-01-01", "9999-12-31"] { _ = ann.send(Server.report.sheet(Date.parse(edge))) }
   })
 }
@@ -91,6 +91,38 @@ test "a clerk can't be the first to report a shift that's more than 14 days old"
     expect send_tally(ann, "2027-02-14 Night", 5) fails e and e.message == needs_supervisor
     expect send_tally(ann, "2026-03-01 Early", 500) fails e and e.message == needs_supervisor
     expect ann.send(Server.board.backlogs())[0].backlog.total_out == 5
+  })
+}
+
+test "the 14 days end at the depot's midnight, even on a screen that's open, but not for an admin" {
+  play(() => {
+    (ann, admin) = (clerk("ann", 1), invited("al", :admin, stage_id: 1).0)
+    move_depot(admin, "Asia/Tokyo")
+    from_old_screen = reporting(ann, "2027-02-15 Late", 7)
+
+    // Midnight in Tokyo is at 15:00 UTC.
+    wait(5h + 59m)
+    send_tally(ann, "2027-02-15 Early", 5)
+    wait(1m)
+    expect ann.send(from_old_screen) fails e and e.message == needs_supervisor
+    expect admin.send(from_old_screen) == 7
+  })
+}
+
+test "when a report meets the withdrawal of an old shift's last tally, it's saved or refused" {
+  play(() => {
+    (ann, (sue, _)) = (clerk("ann", 1), invited("sue", :supervisor, stage_id: 0))
+    send_tally(sue, "2027-01-05 Late", 50)
+    (own, call) =
+      (slot(sue, "2027-01-05 Late").own else never, reporting(ann, "2027-01-05 Late", 30))
+    withdrawing = Server.report.withdraw(Seen.of(own))
+    statuses = simulate(only: [], () => tasks.map_index(2, i => {
+      if i == 0 { ann.post_call(call).status() } else { sue.post_call(withdrawing).status() }
+    }))
+
+    expect statuses == [200, 200] or statuses == [400, 200]
+    expect slot(ann, "2027-01-05 Late").stage_total
+      == if statuses[0] == 200 { some(30) } else { none }
   })
 }
 
@@ -114,6 +146,7 @@ test "the largest tally, in the calendar's first shift, is saved and shown" with
     seen = admin.send(Server.schedule.current())
     zone_name = each("UTC", "Asia/Tokyo", "Pacific/Pago_Pago")
     _ = admin.send(Server.schedule.save(Edit.of(seen, Schedule { ..seen, zone_name })))
+    send_tally(invited("sue", :supervisor, stage_id: 0).0, "0000-01-01 Early", 0)
     send_tally(ann, "0000-01-01 Early", 1_000_000)
     kill()
     start([])
@@ -135,6 +168,7 @@ test "a clerk can save 500 tallies in a day, and no more until the next" {
   set_time_limit(2m)
   play(() => {
     (ann, bo) = (clerk("ann", 1), clerk("bo", 1))
+    report_old_shifts(invited("sue", :supervisor, stage_id: 1).0, 499)
     report_old_shifts(ann, 499)
     send_tally(ann, "2027-02-28 Early", 6)
     for shift in [this_shift, "2027-02-28 Early"] {
@@ -438,6 +472,21 @@ test "two shifts with one name are told apart by their hours" with test_tabs {
     tab.visit("/shifts")
     expect tab.texts(css("tbody tr > :first-child"))
       == ["{late} 2027 · 22:00–06:00", "{late} 2027 · 14:00–22:00"]
+  })
+}
+
+test "a shift that's too old has no field, and says why, until a supervisor reports it"
+    with test_tabs {
+  play(() => {
+    tab = clerk("ann", 1).open_tab("/report?day=2027-02-15")
+    expect tab.count(css(".slot input")) == 3 and tab.is_visible("Parcels in Mon Feb 15 · Early")
+    tab.click("Earlier shifts")
+    expect tab.count(css(".slot input")) == 0
+    expect tab.texts(css(".slot > p")) == List.filled(6, Text(needs_supervisor))
+
+    send_tally(invited("sue", :supervisor, stage_id: 0).0, "2027-02-14 Night", 50)
+    expect becomes_true(15s, () => tab.is_visible("Parcels in Sun Feb 14 · Night"))
+    expect tab.count(css(".slot input")) == 1
   })
 }
 

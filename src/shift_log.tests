@@ -1,8 +1,9 @@
 import test_tabs { css, role }
 import time { Date }
 import server/scenarios { anonymous }
-import ./helpers { busy_depot, clerk, report_shift, send_tally }
+import ./helpers { busy_depot, report_shift, send_tally }
 import ./main { play }
+import ./people { invited }
 import ./rota { round_the_clock }
 
 with scenarios, test_tabs
@@ -38,7 +39,7 @@ test "a shift is on until the moment that it ends, and a tally of 0 is a report"
 
 test "the second page's backlogs count the shifts that aren't on it" {
   play(() => {
-    ann = clerk("ann", 0)
+    ann = invited("ann", :supervisor, stage_id: 0).0
     expect ann.open_tab("/shifts").is_visible("No shift has been reported yet.")
     for day in 10..23 { send_tally(ann, "2027-02-{day} Early", 5) }
     page = ann.send(Server.shift_log.list(Query { page: 2, page_size: 10 })).page

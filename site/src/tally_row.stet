@@ -5,6 +5,7 @@ import locale
 import widgets/dialog
 import widgets/toasts
 import ../../share/line { Stage }
+import ../../share/shift { too_old_message }
 import ../../src/report { OwnTally, Slot }
 import ./shift_link { ShiftLink }
 import ./words
@@ -34,6 +35,8 @@ pub view TallyRow(slot: Slot, stage: Stage, title: Str) {
     </div>
     if slot.own is some(own) and own.stage.id != stage.id {
       <p class="muted">"You reported {locale.number(own.count)} for {own.stage.name}."</p>
+    } else if slot.needs_supervisor {
+      <p class="muted">{too_old_message}</p>
     } else {
       <TallyForm slot={slot} stage={stage} title={title} key={stage.id}/>
     }
