@@ -1,6 +1,6 @@
 import tasks
-import test_tabs { css }
-import server/scenarios { TestClient }
+import test_tabs { css, in_row }
+import server/scenarios { TestClient, kill, start, wait }
 import ./account { signed_in }
 import ./helpers { clerk, reporting, send_tally, slot, this_shift }
 import ./main { play }
@@ -56,4 +56,61 @@ test "when a strike meets a correction, just one of them happens" {
     expect left.stage_total == if statuses[0] == 200 { some(500) } else { none }
     expect (left.strike is none) == (statuses[0] == 200)
   })
+}
+
+// ## Strikes on other days
+
+// Has the admin strike a clerk's tally.
+fn strike_from(client: TestClient, name: Str, shift: Str, reason: Reason) {
+  (admin, own) = (signed_in("admin"), slot(client, shift).own else panic("no tally"))
+  clerk_id = id_of(admin, name)
+  seen = SeenTally { shift: own.shift, clerk_id, stage_id: own.stage.id, count: own.count }
+  admin.send(Server.strikes.strike(Seen.of(seen), reason))
+}
+
+test "today's screen begins with a strike on an older day, until it's reported again"
+    with test_tabs {
+  play(() => {
+    (ann, bo) = (clerk("ann", 1), clerk("bo", 1))
+    send_tally(ann, "2027-02-25 Early", 1800)
+    strike_from(ann, "ann", "2027-02-25 Early", "Did you mean 180?")
+    if each(false, true) {
+      kill()
+      start([])
+    }
+
+    (tab, title) = (ann.open_tab("/report"), "Thu Feb 25 · Early")
+    notice = "Admin struck your tally of 1,800: Did you mean 180?"
+    expect tab.texts(css("main > :first-child li")) == ["{title} 2027 · 06:00–14:00 {notice}"]
+    expect not bo.open_tab("/report").screen().contains("struck")
+
+    tab.click(title)
+    expect tab.texts(css(".strike")) == [notice] and tab.is_visible(in_row(title, css(".strike")))
+    expect tab.count(css(".strikes")) == 0
+    tab.type("Parcels in {title}", "180")
+    tab.click("Report {title}")
+    tab.visit("/report")
+    expect not tab.screen().contains("struck")
+  })
+}
+
+test "the latest strike is listed first, and each for 168 hours" with test_tabs {
+  play(() => {
+    ann = clerk("ann", 1)
+    for shift in ["2027-02-25 Early", "2027-02-24 Early"] {
+      wait(1h)
+      send_tally(ann, shift, 1800)
+      strike_from(ann, "ann", shift, "Too many")
+    }
+
+    expect listed_for(ann) == ["Wed Feb 24 · Early", "Thu Feb 25 · Early"]
+    wait(167h + 30m)
+    expect listed_for(ann) == ["Wed Feb 24 · Early"]
+    wait(1h)
+    expect listed_for(ann).is_empty()
+  })
+}
+
+fn listed_for(client: TestClient) -> List<Text> {
+  client.open_tab("/report").texts(css(".strikes a"))
 }
