@@ -1,5 +1,5 @@
 // What the scenes share. They start on Monday 2027-03-01 just after 09:00, in the Early shift.
-import calls { Edit, ExportCall }
+import calls { Edit, ExportCall, Seen }
 import time { Date }
 import server/scenarios { TestClient }
 import ../share/line { Count }
@@ -25,6 +25,10 @@ pub fn reporting(client: TestClient, shift: Str, count: Count) -> ExportCall<Cou
 
 pub fn send_tally(client: TestClient, shift: Str, count: Count) {
   _ = client.send(reporting(client, shift, count))
+}
+
+pub fn withdraw_from(client: TestClient, shift: Str) {
+  client.send(Server.report.withdraw(Seen.of(slot(client, shift).own else panic("no tally"))))
 }
 
 pub const this_shift = "2027-03-01 Early"

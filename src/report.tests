@@ -5,7 +5,7 @@ import server/scenarios { TestClient, anonymous, becomes_true, kill, start, wait
 import ../share/shift { ShiftPlan }
 import ./account { signed_in }
 import ./board
-import ./helpers { clerk, last_shift, reporting, send_tally, slot, this_shift }
+import ./helpers { clerk, last_shift, reporting, send_tally, slot, this_shift, withdraw_from }
 import ./main { play }
 import ./people { id_of, invited }
 import ./rota
@@ -13,10 +13,6 @@ import ./schedule { Schedule }
 import ./stages
 
 with scenarios
-
-fn withdraw_from(client: TestClient, shift: Str) {
-  client.send(Server.report.withdraw(Seen.of(slot(client, shift).own else panic("no tally"))))
-}
 
 test "a second report replaces the first, and colleagues' tallies add up" {
   play(() => {

@@ -2,9 +2,9 @@ import tasks
 import test_tabs { css, in_row }
 import server/scenarios { TestClient, kill, start, wait }
 import ./account { signed_in }
-import ./helpers { clerk, reporting, send_tally, slot, this_shift }
+import ./helpers { clerk, reporting, send_tally, slot, this_shift, withdraw_from }
 import ./main { play }
-import ./people { id_of }
+import ./people { id_of, invited }
 
 with scenarios
 
@@ -113,4 +113,93 @@ test "the latest strike is listed first, and each for 168 hours" with test_tabs 
 
 fn listed_for(client: TestClient) -> List<Text> {
   client.open_tab("/report").texts(css(".strikes a"))
+}
+
+type Clerk = Int where 0 <= it < 2
+type DayNumber = Int where 0 <= it < 4
+
+// To strike a tally that isn't there, the clerk reports it first.
+type Step =
+  | strike(Clerk, DayNumber)
+  | report(Clerk, DayNumber, is_withdrawn: Bool)
+  | assign(Clerk, has_stage: Bool)
+  | wait_half_a_week
+
+type Steps = List<Step> where it.size <= 10
+
+data Notice { clerk: Int, day: Int, hour: Int, text: Text }
+
+const names: List<Text> = ["ann", "bo"]
+const days: List<Text> = ["2027-03-01", "2027-02-25", "2027-02-24", "2025-06-01"]
+
+fn check_screens_after_each(steps: [Step]) {
+  play(() => {
+    // Sue's tallies keep the shifts open, however old they get.
+    (sue, _) = invited("sue", :supervisor, stage_id: 0)
+    for day in days { send_tally(sue, "{day} Early", 1) }
+    for name in names { _ = clerk(name, 1) }
+
+    var unanswered = List<Notice>(), hour = 0, has_stage = [true, true]
+    for number, step in steps {
+      match step {
+        :strike(who, day) => if has_stage[who] {
+          (client, shift) = (signed_in(names[who]), "{days[day]} Early")
+          send_tally(client, shift, number)
+          strike_from(client, names[who], shift, "Step {number}")
+          unanswered.retain(it => it.clerk != who or it.day != day)
+          text = "Admin struck your tally of {number}: Step {number}"
+          unanswered.push(Notice { clerk: who, day, hour, text })
+        }
+        :report(who, day, is_withdrawn) => if has_stage[who] {
+          (client, shift) = (signed_in(names[who]), "{days[day]} Early")
+          send_tally(client, shift, number)
+          if is_withdrawn { withdraw_from(client, shift) }
+          unanswered.retain(it => it.clerk != who or it.day != day)
+        }
+        :assign(who, is_assigned) => {
+          admin = signed_in("admin")
+          admin.send(
+            Server.people.assign(id_of(admin, names[who]), if is_assigned { 1 } else { none })
+          )
+          has_stage[who] = is_assigned
+        }
+        :wait_half_a_week => {
+          wait(84h)
+          hour += 84
+        }
+      }
+
+      // Until time has passed, the first day's shift is on the screen of a clerk who has a stage.
+      for who, name in names {
+        own = unanswered.filter(it => it.clerk == who and hour - it.hour < 168).reversed()
+        beside = own.filter(it => it.day == 0 and hour == 0 and has_stage[who])
+        tab = signed_in(name).open_tab("/report")
+        expect tab.texts(css(".slot .strike")) == beside.map(it => copy it.text)
+        expect tab.texts(css(".strikes .strike"))
+          == own.filter(it => not beside.has(it)).map(it => copy it.text)
+        tab.close()
+      }
+    }
+  })
+}
+
+test "each clerk sees just their own unanswered strikes of the last week, each once" (steps: Steps)
+    with test_tabs {
+  set_time_limit(2m)
+  check_screens_after_each(steps)
+}
+
+test "they do so through a second strike, a withdrawal and the loss of their stage" with test_tabs {
+  check_screens_after_each([
+    :strike(0, 0),
+    :strike(0, 1),
+    :strike(1, 1),
+    :assign(0, false),
+    :assign(0, true),
+    :wait_half_a_week,
+    :strike(0, 3),
+    :strike(0, 1),
+    :report(1, 1, true),
+    :wait_half_a_week,
+  ])
 }
