@@ -19,7 +19,7 @@ Reporting:
 3. Nobody reports for a shift that hasn't begun, and a clerk never gives the first tally to one whose day is more than 14 days before the depot's today.
 4. Only I can change my tally. A supervisor can strike it, with a reason.
 5. Every change to a tally is on record. That record says only what happened, and is never altered.
-6. Another clerk isn't shown my tally, though they may work it out from my stage's total.
+6. Another clerk isn't shown my tally or a strike on it, though they may work the tally out from my stage's total.
 
 Setting up:
 
@@ -57,5 +57,6 @@ The figures:
 - The board keeps every shift whose arrivals haven't been cleared, however many there are.
 - The board asks for a missing tally for 24 hours after its shift ends.
 - A shift whose tallies have all been removed leaves the board and the Shifts table. Its history stays at its address, and is linked again if it's reported again.
-- A clerk reads of a strike beside that shift on their report screen, and in its history. Nothing tells them to look at an older day.
+- Whichever day it shows, and even if they have no stage, a clerk's report screen begins with their own tallies that were struck less than 168 hours ago and that they haven't reported again, latest strike first. Each gives the shift, the count, who struck it and why, and links to that day. One whose shift is on the screen is only shown beside that shift, however long ago it was struck.
+- Reporting a shift again ends its strike's notice, even if that tally is then withdrawn. A shift is known by its start, so if new times have moved that, the notice stays for its 168 hours.
 - A disabled person's tallies still count.

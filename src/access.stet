@@ -60,6 +60,17 @@ pub fn latest_revision(db: State, user: User, shift: Moment) -> Revision? {
   copy try open(user, stored)
 }
 
+// Returns the strikes on the user's own tallies that they haven't reported again.
+pub fn unanswered_strikes(db: State, user: User) -> List<Revision> {
+  keys = db.history.all_with_key(it => it.strikes, user.id).keys()
+  keys.map(key => revision_if_latest(db, user, key.0, key.2)).filter_map(it => it)
+}
+
+pub fn revision_if_latest(db: State, user: User, shift: Moment, number: Int) -> Revision? {
+  if number != db.history.count_under((shift, user.id)) - 1 { return none }
+  latest_revision(db, user, shift)
+}
+
 fn visible<T: Copy + Owned>(user: User, rows: [Private<T>]) -> List<(Text, T)> {
   rows.filter_map(stored => some((copy stored.owner, copy try open(user, stored))))
 }

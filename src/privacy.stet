@@ -35,6 +35,31 @@ pub fn sheet_keeps_secret(
   proof_only(identical(before, after))
 }
 
+pub fn strikes_keep_secret(edit db: State, user: User, now: Now, secret: Secret) -> ProofOnly<Bool> fails nothing {
+  claim result
+
+  if may_know(user, secret) { return proof_only(true) }
+  before = outcome(() => report.recent_strikes(user, db, now))
+
+  // The list of strikes is made from these, so the proof shows first that they are unchanged.
+  spec rows_before = db.history.rows_with(it => it.strikes, user.id)
+  keys_before = db.history.all_with_key(it => it.strikes, user.id).keys()
+  latest_before = keys_before.map(key => access.revision_if_latest(db, user, key.0, key.2))
+  strikes_before = access.unanswered_strikes(db, user)
+  change(edit db, secret)
+  prove every key: (Moment, Text, Int) { identical(rows_before.get(key), db.history.rows_with(it => it.strikes, user.id).get(key)) }
+  keys_after = db.history.all_with_key(it => it.strikes, user.id).keys()
+  prove every key in keys_before { keys_after.has(key) }
+  prove every key in keys_after { keys_before.has(key) }
+  proof same_members_sorted(keys_before, keys_after, (first, second) => first < second)
+  latest_after = keys_after.map(key => access.revision_if_latest(db, user, key.0, key.2))
+  prove identical(latest_before, latest_after)
+  strikes_after = access.unanswered_strikes(db, user)
+  prove identical(strikes_before, strikes_after)
+  after = outcome(() => report.recent_strikes(user, db, now))
+  proof_only(identical(before, after))
+}
+
 pub fn shift_keeps_secret(
   edit db: State,
   user: User,
@@ -106,6 +131,13 @@ fn change(edit db: State, secret: Secret) {
     every id: Text {
       id == secret.clerk_id
         or db.history.count_under((at, id)) == (old db).history.count_under((at, id))
+    }
+  }
+
+  claim every id: Text {
+    every key: (Moment, Text, Int) {
+      id == secret.clerk_id
+        or identical(db.history.rows_with(it => it.strikes, id).get(key), (old db).history.rows_with(it => it.strikes, id).get(key))
     }
   }
 

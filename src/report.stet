@@ -12,7 +12,7 @@ import ./state { Author, Revision, State, Tally }
 pub data OwnTally { shift: Moment, stage: Stage, count: Count }
 
 // A supervisor has removed the clerk's tally, and they haven't reported it again.
-pub data Strike { count: Count, by: Text, reason: Text }
+pub data Strike { shift: Shift, count: Count, by: Text, reason: Text }
 
 pub data Slot {
   shift: Shift,
@@ -100,9 +100,22 @@ fn slot_of(
   }
 }
 
+const strike_notice_time = 168h
+
+// These are the clerk's own, for shifts of any day. The latest strike is first.
+export query recent_strikes(user: User, db: State, now: Now) -> List<Strike> {
+  access.unanswered_strikes(db, user)
+    .filter(it => now - it.by.at < strike_notice_time)
+    .sorted_by(it => it.by.at)
+    .reversed()
+    .map(it => strike_in(db, it))
+    .filter_map(it => it)
+}
+
 fn strike_in(db: State, revision: Revision?) -> Strike? {
   latest = try revision
   Strike {
+    shift: latest.shift,
     count: try latest.was,
     by: account.name_of(db, latest.by.id),
     reason: try latest.by.reason,

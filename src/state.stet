@@ -33,6 +33,15 @@ pub data Author { id: Text, at: Moment, reason: Reason? = none }
 // its own copy of the shift and of the stage's name, since it may outlast them.
 pub data Revision { shift: Shift, stage_name: StageName, was: Count?, became: Count?, by: Author }
 
+// `strikes` finds the strikes on a clerk's tallies, by the clerk's id.
+pub data HistoryIndexes { strikes: store.Index<Text> }
+
+pub HistoryIndexes is store.Indexes<(Moment, Text, Int), Private<Revision>> {
+  fn add_keys(edit self, key: (Moment, Text, Int), stored: Private<Revision>) {
+    if stored.read_for_index(@strikes).by.reason is not none { @strikes.add(key.1) }
+  }
+}
+
 // How many times someone saved a tally, on the last day that they saved any.
 pub data Saves { day: Date, count: Size }
 
@@ -64,7 +73,7 @@ pub type State {
   pub totals: store.Table<(Moment, Int), Total> = store.Table(),
 
   // By shift, clerk and number, which counts from 0. A revision belongs to the tally's clerk.
-  pub history: store.Table<(Moment, Text, Int), Private<Revision>> = store.Table(),
+  pub history: store.Table<(Moment, Text, Int), Private<Revision>, store.InMemory, HistoryIndexes> = store.Table(),
 
   // By user id. A restart empties this, which a clerk can't bring about.
   saves: store.Table<Text, Saves, store.Unsaved> = store.Table(),

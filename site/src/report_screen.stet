@@ -6,17 +6,19 @@ import ../../share/line { Stage, arrivals }
 import ../../share/shift { Shift }
 import ../../src/board
 import ../../src/ledger { Pool }
-import ../../src/report { Sheet }
+import ../../src/report { Sheet, Strike }
 import ./layout { Shell }
 import ./pool_cards { PoolCards }
-import ./tally_row { TallyRow }
+import ./tally_row { StrikeNotice, TallyRow }
 import ./words
 
 view ReportScreen(day: Date? = none) at "/report" in Shell {
   live sheet = await Server.report.sheet(day)
+  live strikes = await Server.report.recent_strikes()
   live pools = await Server.board.backlogs()
 
   <title>"Report"</title>
+  <OtherStrikes recent={@strikes} sheet={@sheet}/>
   if @sheet.stage is some(stage) {
     <header>
       <hgroup>
@@ -38,6 +40,29 @@ view ReportScreen(day: Date? = none) at "/report" in Shell {
   } else {
     <h1>"Report"</h1>
     <p class="empty">"You aren't assigned to a stage. A supervisor can assign you, under Team."</p>
+  }
+}
+
+// A strike whose shift is on the screen is shown there. A clerk with no stage is shown no shifts.
+view OtherStrikes(recent: List<Strike>, sheet: Sheet) {
+  live strikes = recent.filter(strike => {
+    sheet.stage is none or not sheet.slots.any(slot => slot.shift.starts == strike.shift.starts)
+  })
+
+  if not @strikes.is_empty() {
+    <div class="alert danger">
+      <ul class="strikes" aria-label="Your struck tallies">
+        for strike in @strikes key strike.shift.starts {
+          shift = strike.shift
+          <li>
+            <a href="/report?day={shift.day}">{words.shift_title(shift)}</a>
+            " "
+            <small class="muted">"{shift.day.year} · {words.hours(shift)}"</small>
+            <StrikeNotice strike={strike}/>
+          </li>
+        }
+      </ul>
+    </div>
   }
 }
 

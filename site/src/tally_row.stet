@@ -6,7 +6,7 @@ import widgets/dialog
 import widgets/toasts
 import ../../share/line { Stage }
 import ../../share/shift { too_old_message }
-import ../../src/report { OwnTally, Slot }
+import ../../src/report { OwnTally, Slot, Strike }
 import ./shift_link { ShiftLink }
 import ./words
 
@@ -27,11 +27,7 @@ pub view TallyRow(slot: Slot, stage: Stage, title: Str) {
         }
       </h2>
       <small class="muted">"{words.hours(slot.shift)} · {progress(slot)}"</small>
-      if slot.strike is some(strike) {
-        <small class="danger strike">
-          "{strike.by} struck your tally of {locale.number(strike.count)}: {strike.reason}"
-        </small>
-      }
+      if slot.strike is some(strike) { <StrikeNotice strike={strike}/> }
     </div>
     if slot.own is some(own) and own.stage.id != stage.id {
       <p class="muted">"You reported {locale.number(own.count)} for {own.stage.name}."</p>
@@ -41,6 +37,12 @@ pub view TallyRow(slot: Slot, stage: Stage, title: Str) {
       <TallyForm slot={slot} stage={stage} title={title} key={stage.id}/>
     }
   </li>
+}
+
+pub view StrikeNotice(strike: Strike) {
+  <small class="danger strike">
+    "{strike.by} struck your tally of {locale.number(strike.count)}: {strike.reason}"
+  </small>
 }
 
 fn progress(slot: Slot) -> Text {
