@@ -1,7 +1,7 @@
-import test_tabs { css }
+import test_tabs { BrowserTab, css }
 import server/scenarios { TestClient }
 import ./account { signed_in }
-import ./helpers { clerk, send_tally, this_shift }
+import ./helpers { clerk, send_tally, slot, this_shift }
 import ./main { play }
 import ./people { invited }
 
@@ -74,5 +74,31 @@ test "a clerk isn't offered the setup or the team, and is refused them" with sce
     expect tab.texts(css("header nav a")) == ["Board", "Report", "Shifts"]
     tab.visit(each("/setup", "/people"))
     expect tab.texts(css("h1")) == ["You don't have permission to do that."]
+  })
+}
+
+// ## Long names
+
+fn open_on_phone(client: TestClient, address: Str) -> BrowserTab {
+  tab = client.open_tab(address)
+  tab.resize(390, 800)
+  tab
+}
+
+test "a long word as a stage's name leaves each screen no wider than a phone"
+    with scenarios, test_tabs {
+  set_time_limit(2m)
+  play(() => {
+    (sue, _) = invited("sue", :supervisor, stage_id: 1)
+    name: StageName = "Einfuhrzollanmeldungsdokumentenkontrolle"
+    _ = sue.send(Server.stages.rename(1, Edit.of("Document checks", name)))
+    send_tally(clerk("ann", 0), this_shift, 900)
+    send_tally(sue, this_shift, 100)
+    (tab, starts) = (open_on_phone(sue, "/"), slot(sue, this_shift).shift.starts)
+    expect tab.texts(css("h1")) == ["900 parcels waiting, with the most at {name}"]
+    for address in ["/", "/report", "/shifts/{starts}", "/shifts", "/people", "/setup"] {
+      tab.visit(address)
+      expect (address, tab.overflows_horizontally(css("html"))) == (address, false)
+    }
   })
 }
