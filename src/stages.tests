@@ -1,7 +1,7 @@
 import test_tabs { BrowserTab, css }
 import server/scenarios { TestClient }
 import ./account { signed_in }
-import ./helpers { clerk, send_tally, slot, this_shift }
+import ./helpers { clerk, last_shift, send_tally, slot, this_shift }
 import ./main { play }
 import ./people { invited }
 
@@ -79,12 +79,6 @@ test "a clerk isn't offered the setup or the team, and is refused them" with sce
 
 // ## Long names
 
-fn open_on_phone(client: TestClient, address: Str) -> BrowserTab {
-  tab = client.open_tab(address)
-  tab.resize(390, 800)
-  tab
-}
-
 test "a long word as a stage's name leaves each screen no wider than a phone"
     with scenarios, test_tabs {
   set_time_limit(2m)
@@ -94,11 +88,64 @@ test "a long word as a stage's name leaves each screen no wider than a phone"
     _ = sue.send(Server.stages.rename(1, Edit.of("Document checks", name)))
     send_tally(clerk("ann", 0), this_shift, 900)
     send_tally(sue, this_shift, 100)
-    (tab, starts) = (open_on_phone(sue, "/"), slot(sue, this_shift).shift.starts)
+    (tab, starts) = (sue.open_tab("/"), slot(sue, this_shift).shift.starts)
+    tab.resize(390, 800)
     expect tab.texts(css("h1")) == ["900 parcels waiting, with the most at {name}"]
     for address in ["/", "/report", "/shifts/{starts}", "/shifts", "/people", "/setup"] {
       tab.visit(address)
       expect (address, tab.overflows_horizontally(css("html"))) == (address, false)
     }
+  })
+}
+
+// Returns the kinds of box whose contents spill out or are cut off. A table's frame may scroll.
+fn spills(tab: BrowserTab) -> List<Text> {
+  boxes: List<Text> = ["html", "main", "h1", "h2", "p", "main li", "td", "form", ".alert", "dialog"]
+  boxes
+    .filter(box => tab.is_visible(css(box)) and tab.overflows_horizontally(css(box)))
+    .map(box => "{box} at {tab.address()}")
+}
+
+fn spills_on(tab: BrowserTab, addresses: [Text]) -> List<Text> {
+  addresses.flat_map(address => {
+    tab.visit(address)
+    spills(tab)
+  })
+}
+
+test "eight stages with the longest names fit every screen, notice and dialog"
+    with scenarios, test_tabs {
+  set_time_limit(5m)
+  play(() => {
+    (letters, width) = each(("W", 390), ("W", 1100), ("関", 390), ("WWWWWWWWWWWW ", 390))
+    (sue, sue_id) = invited("sue", :supervisor, stage_id: 1)
+    stem = letters.repeat(39 / letters.char_count())
+    for stage in sue.send(Server.stages.list()) {
+      _ = sue.send(
+        Server.stages.rename(stage.id, Edit<StageName>.of(stage.name, "{stem}{stage.id}"))
+      )
+    }
+
+    for id in 4..=8 { sue.send(Server.stages.add("{stem}{id}")) }
+    tab = sue.open_tab("/setup")
+    tab.resize(width, 800)
+    var found = spills(tab)
+    tab.click("Rename {stem}1")
+    found += spills(tab)
+    tab.visit("/people")
+    tab.click("Invite someone")
+    found += spills(tab)
+
+    // These give the board its bars and a reminder, and then a gap.
+    send_tally(clerk("ann", 0), last_shift, 900)
+    starts = slot(sue, last_shift).shift.starts
+    for count in [100, 1000] {
+      send_tally(sue, last_shift, count)
+      found += spills_on(tab, ["/", "/report", "/shifts/{starts}", "/shifts", "/people", "/setup"])
+    }
+
+    // Someone who has moved is told which stage they reported for.
+    sue.send(Server.people.assign(sue_id, 2))
+    expect found + spills_on(tab, ["/report"]) == []
   })
 }
