@@ -60,3 +60,4 @@ The figures:
 - Whichever day it shows, and even if they have no stage, a clerk's report screen begins with their own tallies that were struck less than 168 hours ago and that they haven't reported again, latest strike first. Each gives the shift, the count, who struck it and why, and links to that day. One whose shift is on the screen is only shown beside that shift, however long ago it was struck.
 - Reporting a shift again ends its strike's notice, even if that tally is then withdrawn. A shift is known by its start, so if new times have moved that, the notice stays for its 168 hours.
 - A disabled person's tallies still count.
+- A stage's name wraps, so that no screen is wider than the window. Only a table may scroll sideways, within its own frame. A drop-down can't wrap, so while it's closed it cuts short a name that doesn't fit.

@@ -3,6 +3,9 @@
 /* The build works out the page's colors from this one. */
 @palette { color: #1f5fa8; gray: cool }
 
+/* A name may be one word that's wider than a phone. A table scrolls in its own frame instead. */
+h1, h2, p, li, .alert, .stage-row { overflow-wrap: anywhere }
+
 /* Signing in */
 .welcome {
   display: grid;

@@ -22,7 +22,7 @@
 
 .figures { flex: 1; min-width: 0 }
 .figures p { margin: 0.1rem 0 0 }
-h2 { font-size: 1rem; overflow-wrap: anywhere }
+h2 { font-size: 1rem }
 .size { color: var(--muted-foreground) }
 .size strong { font-size: 2.25rem; line-height: 1.25; letter-spacing: -0.02em }
 .pool:not(.gap) .size strong { color: var(--foreground) }
