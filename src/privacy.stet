@@ -35,7 +35,8 @@ pub fn sheet_keeps_secret(
   proof_only(identical(before, after))
 }
 
-pub fn strikes_keep_secret(edit db: State, user: User, now: Now, secret: Secret) -> ProofOnly<Bool> fails nothing {
+pub fn strikes_keep_secret(edit db: State, user: User, now: Now, secret: Secret) -> ProofOnly<Bool>
+    fails nothing {
   claim result
 
   if may_know(user, secret) { return proof_only(true) }
@@ -47,7 +48,10 @@ pub fn strikes_keep_secret(edit db: State, user: User, now: Now, secret: Secret)
   latest_before = keys_before.map(key => access.revision_if_latest(db, user, key.0, key.2))
   strikes_before = access.unanswered_strikes(db, user)
   change(edit db, secret)
-  prove every key: (Moment, Text, Int) { identical(rows_before.get(key), db.history.rows_with(it => it.strikes, user.id).get(key)) }
+  prove every key: (Moment, Text, Int) {
+    identical(rows_before.get(key), db.history.rows_with(it => it.strikes, user.id).get(key))
+  }
+
   keys_after = db.history.all_with_key(it => it.strikes, user.id).keys()
   prove every key in keys_before { keys_after.has(key) }
   prove every key in keys_after { keys_before.has(key) }
@@ -137,7 +141,10 @@ fn change(edit db: State, secret: Secret) {
   claim every id: Text {
     every key: (Moment, Text, Int) {
       id == secret.clerk_id
-        or identical(db.history.rows_with(it => it.strikes, id).get(key), (old db).history.rows_with(it => it.strikes, id).get(key))
+        or identical(
+          db.history.rows_with(it => it.strikes, id).get(key),
+          (old db).history.rows_with(it => it.strikes, id).get(key),
+        )
     }
   }
 

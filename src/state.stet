@@ -73,7 +73,8 @@ pub type State {
   pub totals: store.Table<(Moment, Int), Total> = store.Table(),
 
   // By shift, clerk and number, which counts from 0. A revision belongs to the tally's clerk.
-  pub history: store.Table<(Moment, Text, Int), Private<Revision>, store.InMemory, HistoryIndexes> = store.Table(),
+  pub history: store.Table<(Moment, Text, Int), Private<Revision>, store.InMemory, HistoryIndexes> =
+    store.Table(),
 
   // By user id. A restart empties this, which a clerk can't bring about.
   saves: store.Table<Text, Saves, store.Unsaved> = store.Table(),
