@@ -3,7 +3,7 @@ import server/access_test { Customer }
 import server/scenarios { anonymous }
 import server/two_worlds
 import ./account { joined, signed_in }
-import ./helpers { clerk, reporting, send_tally, slot, this_shift }
+import ./helpers { clerk, last_shift, reporting, send_tally, slot, this_shift }
 import ./main { play }
 import ./people { id_of, invited }
 import ./shift_detail
@@ -98,6 +98,10 @@ fn set_up_users(name: Str) -> Customer {
   ((supervisor, _), (leaver, leaver_id)) =
     (invited("boss-{name}", :supervisor), invited("left-{name}", :supervisor, stage_id: 2))
   for reporter in [copy user, copy leaver] { send_tally(reporter, this_shift, 12) }
+  send_tally(user, last_shift, 13)
+  shift = slot(user, last_shift).shift.starts
+  struck = SeenTally { shift, clerk_id: id_of(admin, name), stage_id: 1, count: 13 }
+  admin.send(Server.strikes.strike(Seen.of(struck), "Ask {name}"))
   Customer {
     people: [user],
     staff: [copy admin, copy supervisor],  // They may see every user's data.
