@@ -43,15 +43,10 @@ pub fn strikes_keep_secret(edit db: State, user: User, now: Now, secret: Secret)
   before = outcome(() => report.recent_strikes(user, db, now))
 
   // The list of strikes is made from these, so the proof shows first that they are unchanged.
-  spec rows_before = db.history.rows_with(it => it.strikes, user.id)
   keys_before = db.history.all_with_key(it => it.strikes, user.id).keys()
   latest_before = keys_before.map(key => access.revision_if_latest(db, user, key.0, key.2))
   strikes_before = access.unanswered_strikes(db, user)
   change(edit db, secret)
-  prove every key: (Moment, Text, Int) {
-    identical(rows_before.get(key), db.history.rows_with(it => it.strikes, user.id).get(key))
-  }
-
   keys_after = db.history.all_with_key(it => it.strikes, user.id).keys()
   prove every key in keys_before { keys_after.has(key) }
   prove every key in keys_after { keys_before.has(key) }

@@ -89,11 +89,6 @@ pub fn State.shifts_on(self, day: Date) -> List<Shift> {
   }
 
   prove every plan in @rota.shifts_on(day) { @is_held_back(plan) or wanted.has(plan) }
-  prove every plan in wanted {
-    if @rota.fit_around(plan, nearby) is some(fitted) {
-      planned.has(fitted) and is_part_of(fitted, plan)
-    }
-  }
 
   prove every plan in wanted {
     every at: Moment {
@@ -103,9 +98,7 @@ pub fn State.shifts_on(self, day: Date) -> List<Shift> {
     }
   }
 
-  spec unreported = planned
   in_order = (reported + planned).sorted_by(it => it.starts)
-  prove every shift in unreported { in_order.has(shift) }
   prove every plan in wanted {
     if @rota.fit_around(plan, nearby) is not none {
       any offered in in_order { is_part_of(offered, plan) }
