@@ -1,7 +1,7 @@
 # Notes
 
 ## Open questions for the owner
-There are none.
+- The ticket gives no length for a cancellation's reason. It has the 200 characters that a strike's reason has. Is that enough?
 
 ## Rules that must always hold
 Who may see and do what:
@@ -9,8 +9,8 @@ Who may see and do what:
 | | Sees | Does |
 |-|-|-|
 | A visitor | The sign-in form | Nothing. People are invited |
-| A clerk | The board, each shift's totals, and their own tallies | Reports, replaces and withdraws their own tallies, at their assigned stage |
-| A supervisor | That, and everyone's tallies with their history | Names the stages, sets the shifts, invites and assigns clerks, and strikes a wrong tally. Reports like a clerk, if assigned |
+| A clerk | The board, each shift's totals, including how many were removed, and their own tallies | Reports, replaces and withdraws their own tallies, at their assigned stage |
+| A supervisor | That, everyone's tallies with their history, and the removals | Names the stages, sets the shifts, invites and assigns clerks, strikes a wrong tally, and records and cancels removals. Reports like a clerk, if assigned |
 | An admin | What a supervisor sees | What a supervisor does, and gives roles |
 
 Reporting:
@@ -24,40 +24,57 @@ Reporting:
 Setting up:
 
 7. Only a supervisor changes the stages, the shifts, or who works where.
-8. The stages keep their order for as long as any tally exists.
-9. A shift that has a tally keeps its name and its hours, and no two shifts on offer overlap.
+8. The stages keep their order for as long as any tally or uncancelled removal exists.
+9. A shift is reported while it has a tally or an uncancelled removal. It then keeps its name and its hours, and no two shifts on offer overlap.
 
 The figures:
 
 10. A stage's total for a shift is the sum of its clerks' tallies.
-11. A backlog is exactly the total in minus the total out.
+11. A backlog is exactly the total in minus the total out. A stage's total out is what it finished plus what was removed there, and its total in is only what the stage before it finished.
 12. A negative backlog is flagged as a reporting gap, and is given no waiting time.
-13. Parcels are taken to go through in order. So a stage that has finished n parcels is handling the arrivals of the shift that brought parcel n + 1.
+13. Parcels are taken to leave each stage oldest first. Within a shift the removed ones go first, and they never reach a later stage. So a stage with n out is handling the arrivals of the shift that brought the next parcel after n that weren't removed further up.
+14. Every parcel is counted once: the arrivals equal all the backlogs, plus all those removed, plus those that the last stage finished.
+15. Unless there's a gap, the bars put exactly its backlog at each stage. No removed parcel is shown waiting.
+
+Removals, which are parcels that left the line without finishing their stage:
+
+16. Only a supervisor or an admin records, cancels or lists removals. A clerk is never sent a cause, a note or an author.
+17. A removal is for a shift that has begun, and a stage other than Arrivals.
+18. A removal is never edited or deleted, and is never lost from the list. It can be cancelled once, with a reason, and then counts for nothing.
 
 ## Other rules that a user would notice
 - There are 1 to 8 stages after Arrivals, with different names, and 1 to 6 shifts in a day. A tally is from 0 to 1,000,000.
-- While any tally exists, stages can be renamed, but not added, removed or moved.
+- While any tally or uncancelled removal exists, stages can be renamed, but not added, removed or moved.
 - Arrivals is a post of its own, ahead of the first stage, and clerks are assigned to it as to any stage.
 - There's no opening balance. Parcels that are already in the building are counted in the first shift's tallies, and their wait runs from that shift.
 - Clerks see the stage totals at once, even where that gives away a colleague's tally.
 - A clerk can report or replace a tally 500 times in one of the depot's days. Withdrawing isn't limited, and nor are supervisors. A restart of the server begins the count again.
 - A stage can't be removed while someone is assigned to it.
 - A shift belongs to the day on which it starts, in the depot's time zone.
-- While a shift has any tally, it stays open to clerks however old it is, so that an old gap can be closed. If it's more than 14 days old and has none, even because the last was withdrawn or struck, their screen has no field for it, and says that a supervisor has to report it first. Supervisors and admins have no such limit, and a tally counts however late it was saved.
-- New shift times apply at once, to every shift that has no tally. One that would overlap a reported shift is shortened to its last free stretch, and keeps its day even if it then starts after midnight.
+- While a shift has any tally, it stays open to clerks however old it is, so that an old gap can be closed. If it's more than 14 days old and has none, even because the last was withdrawn or struck, their screen has no field for it, and says that a supervisor has to report it first. Supervisors and admins have no such limit, and a tally counts however late it was saved. A removal isn't a tally, so it doesn't open an old shift to clerks.
+- New shift times apply at once, to every shift that isn't reported. One that would overlap a reported shift is shortened to its last free stretch, and keeps its day even if it then starts after midnight.
 - A reported shift holds back a planned one of that day that has its name only if they also share some hours as they read on the clock, whatever the time zone was. Hours that only touch share nothing. Otherwise both are offered, under the same name. README.md gives this rule's limit.
 - If a change of time zone dates a reported shift after today, it's on today's report screen.
 - A clerk who is moved during a shift that they've already reported can't report it again at the new stage.
 - A clerk who has moved can't correct a tally at their old stage. A supervisor can move them back, or strike it.
-- A tally of 0 is a report. A stage is called unreported when a shift has ended with tallies from other stages and none from it. A shift with no tallies at all is taken not to have been worked.
+- A tally of 0 is a report. A stage is called unreported when a reported shift has ended with no tally from it. A shift with no tally and no uncancelled removal is taken not to have been worked.
 - A wait runs from the parcel's arrival in the building until now. The estimate assumes that a shift's parcels arrived evenly through it.
 - Waits are measured to the last whole minute.
 - If a gap further up means that a stage's oldest parcel hasn't been reported as arriving, that stage has a backlog but no waiting time.
 - While any stage has a gap, the board doesn't say where each shift's arrivals are, or which stage has the most.
-- The board keeps every shift whose arrivals haven't been cleared, however many there are.
+- The board keeps every shift that has arrivals waiting, however many there are.
 - The board asks for a missing tally for 24 hours after its shift ends.
-- A shift whose tallies have all been removed leaves the board and the Shifts table. Its history stays at its address, and is linked again if it's reported again.
+- A shift whose last tally or uncancelled removal has gone leaves the board and the Shifts table. Its tallies' history stays at its address, and is linked again if it's reported again.
 - Whichever day it shows, and even if they have no stage, a clerk's report screen begins with their own tallies that were struck less than 168 hours ago and that they haven't reported again, latest strike first. Each gives the shift, the count, who struck it and why, and links to that day. One whose shift is on the screen is only shown beside that shift, however long ago it was struck.
 - Reporting a shift again ends its strike's notice, even if that tally is then withdrawn. A shift is known by its start, so if new times have moved that, the notice stays for its 168 hours.
 - A disabled person's tallies still count.
 - A stage's name wraps, so that no screen is wider than the window. Only a table may scroll sideways, within its own frame. A drop-down can't wrap, so while it's closed it cuts short a name that doesn't fit.
+- A removal can be for any shift on offer that has begun, however old, and a supervisor needs no stage to record it. It has a count from 1 to 1,000,000, a cause (Seized, Sent back, Abandoned or Not found), and perhaps a note of up to 200 characters. Several for one shift and stage add up.
+- A removal that exceeds the backlog is saved, and shows as a reporting gap. If later tallies close that gap, it's taken to have removed the next parcels that reached the stage.
+- Cancelling a removal that's already cancelled is refused, with the name of whoever did it.
+- The Removals screen lists one month, by the shifts' days, 25 to a page. It opens on the depot's current month, and moves to the month of a removal that has just been recorded on it. The latest shift is first, and within a shift the latest recorded. The month's totals leave out cancelled removals.
+- A removal is listed with its shift's name and hours as they were when it was recorded. It has its stage's current name, or if that stage has gone, the name that it had when the removal was recorded.
+- A shift's bar shows its removed parcels apart from its cleared ones.
+- Each of the chart's curves counts what its stage has finished, plus all that was removed there or further up, so that a band's height is its stage's backlog. A wait's line is level with its stage's curve, so once parcels have been removed, it may not start on the arrivals' curve.
+- If two waits' lines are too close for both labels, the longer wait keeps its label, or in a tie the earlier stage.
+- The spreadsheet ends with a "<stage> removed" column for each stage after Arrivals, with 0 for none.
