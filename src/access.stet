@@ -99,6 +99,6 @@ pub fn check_has_saves_left(db: State, user: User, now: Moment) {
 // A slip in the date would otherwise add its whole length to every wait.
 pub fn needs_supervisor(db: State, user: User, shift: Shift, today: time.Date) -> Bool {
   not is_supervisor(user)
-    and not db.shifts.has(shift.starts)
+    and not db.has_tally_in(shift.starts)
     and time.days_between(shift.day, today) > max_days_back
 }

@@ -201,6 +201,34 @@ test "the chart draws the running totals, and a line for each wait" {
   })
 }
 
+test "the longest wait keeps its label, however close the lines are" {
+  play(() => {
+    team = busy_depot()
+    tab = team[0].open_tab("/?span=three_days")
+    expect tab.texts(css(".wait-line.stage-3 > span")) == ["about 12 h"]
+
+    // These leave the waits as they are, and squeeze Declaration's line up against Release's.
+    report_shift(team, "2027-02-28 Early", [5000, 5000, 5000, 5000])
+    tab.reload()
+    expect tab.texts(css(".wait-line > span")) == ["under 1 h", "about 12 h"]
+    report_shift(team, "2027-02-28 Early", [90_000, 90_000, 90_000, 90_000])
+    tab.reload()
+    expect tab.texts(css(".wait-line > span")) == ["about 12 h"]
+  })
+}
+
+test "of two waits that are the same, one is labelled" {
+  play(() => {
+    team = full_team()
+
+    // In a shift's first minute, nothing has waited yet.
+    wait(5h)
+    report_shift(team, "2027-03-01 Late", [100, 1, 0, 0])
+    tab = team[0].open_tab("/")
+    expect tab.count(css(".wait-line")) == 2 and tab.count(css(".wait-line > span")) == 1
+  })
+}
+
 test "the readout follows the slider and the pointer" {
   play(() => {
     tab = busy_depot()[0].open_tab("/")

@@ -20,7 +20,7 @@ pub data Slot {
   own: OwnTally?,
   strike: Strike?,
   stage_total: Int?,       // This is none if nobody has reported for the clerk's stage.
-  has_tallies: Bool,       // Whether anybody has reported, at any stage.
+  is_reported: Bool,       // Whether it has a tally or an uncancelled removal, at any stage.
   needs_supervisor: Bool,  // Whether it's too old for this clerk to be the first to report it.
 }
 
@@ -95,7 +95,7 @@ fn slot_of(
     own: own.map(tally => shown(db, tally)),
     strike: strike_in(db, latest),
     stage_total: stage_total(db, shift, db.stage_of(user.id)),
-    has_tallies: db.shifts.has(shift.starts),
+    is_reported: db.shifts.has(shift.starts),
     needs_supervisor: access.needs_supervisor(db, user, shift, today),
   }
 }
@@ -192,7 +192,7 @@ spec fn is_fair(db: State, user: User, now: Moment, shift: Shift, stage_id: Int)
 
 spec fn is_too_old(db: State, user: User, now: Moment, shift: Shift) -> Bool {
   user.role < Role.supervisor.rank()
-    and db.shifts.row(shift.starts) is none
+    and db.totals.count_under(shift.starts) == 0
     and shift.day.day_number() < db.rota.day_at(now).day_number() - 14
 }
 

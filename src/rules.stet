@@ -19,6 +19,8 @@ pub State is saved_state.Stored {
       tallies,
       totals: _,
       history,
+      removals,
+      removed: _,
       saves,
     } = after
 
@@ -34,8 +36,12 @@ pub State is saved_state.Stored {
     kept_setup = tx.keeps_rule("only a supervisor changes the setup", is_supervisor or same_setup)
     proved require kept_setup
 
-    is_order_kept = not before.has_tallies() or have_same_order(stages, before.stages)
-    kept_order = tx.keeps_rule("the stages keep their order while there are tallies", is_order_kept)
+    is_order_kept = (before.tallies.size() == 0 and before.removed.size() == 0)
+      or have_same_order(stages, before.stages)
+    kept_order = tx.keeps_rule(
+      "the stages keep their order while there are tallies or removals",
+      is_order_kept,
+    )
     proved require kept_order
 
     ids_are_new = last_stage_id >= before.last_stage_id
@@ -59,10 +65,9 @@ pub State is saved_state.Stored {
     kept_begun = tx.keeps_rule("nobody reports for a shift that hasn't begun", have_begun)
     proved require kept_begun
 
-    // A shift is listed by the change that gives it its first tally, as the invariants show.
-    are_recent = shifts.all_changes(before.shifts, (_, _, row) => {
-      added = row else return true
-      is_supervisor or time.days_between(added.day, rota.day_at(tx.now)) <= 14
+    are_recent = tallies.all_changes(before.tallies, (key, _, row) => {
+      if row is none or is_supervisor or before.tallies.count_under(key.0) > 0 { return true }
+      shifts.get(key.0) is some(opened) and time.days_between(opened.day, rota.day_at(tx.now)) <= 14
     })
 
     kept_recent =
@@ -70,10 +75,10 @@ pub State is saved_state.Stored {
     proved require kept_recent
 
     shifts_stay = shifts.all_changes(before.shifts, (starts, old_shift, new_shift) => {
-      old_shift is none or (new_shift is none and tallies.count_under(starts) == 0)
+      old_shift is none or (new_shift is none and not after.has_reports_in(starts))
     })
 
-    kept_shifts = tx.keeps_rule("a shift that has a tally never changes", shifts_stay)
+    kept_shifts = tx.keeps_rule("a reported shift never changes", shifts_stay)
     proved require kept_shifts
 
     // Removing someone else's tally takes a reason too.
@@ -104,7 +109,7 @@ pub State is saved_state.Stored {
     kept_history = tx.keeps_rule("the record is never altered", history_stays)
     proved require kept_history
 
-    // Removing a tally isn't counted, since there can't be more removals than saves.
+    // Removing a tally isn't counted, since there can't be more of those than saves.
     are_counted = tallies.all_changes(before.tallies, (key, _, row) => {
       row is none or counts_one_save(before, after, key.1, tx.now, is_supervisor)
     })
@@ -114,11 +119,43 @@ pub State is saved_state.Stored {
 
     kept_limit = tx.keeps_rule("a clerk saves tallies at most 500 times a day", are_counted)
     proved require kept_limit
+
+    same_removals = removals.all_changes(before.removals, (_, _, _) => false)
+    kept_removers = tx.keeps_rule(
+      "only a supervisor records or cancels a removal",
+      is_supervisor or same_removals,
+    )
+    proved require kept_removers
+
+    are_sound = removals.all_changes(before.removals, (key, old_row, new_row) => {
+      stored = new_row else return true
+      stored.owner == nobody
+        and (old_row is not none
+          or is_sound_removal(inside(stored), key.0, after, tx.user_id, tx.now))
+    })
+
+    kept_sound = tx.keeps_rule(
+      "a new removal is signed, and is for a stage and a shift that has begun",
+      are_sound,
+    )
+    proved require kept_sound
+
+    removals_stay = removals.all_changes(before.removals, (_, old_row, new_row) => {
+      was = old_row else return true
+      new_row is some(became) and is_cancelling(inside(was), inside(became), tx.user_id, tx.now)
+    })
+
+    kept_removals = tx.keeps_rule(
+      "a removal is never edited or deleted, and is cancelled at most once",
+      removals_stay,
+    )
+    proved require kept_removals
   }
 
   // These are also tested on the rows that a new release starts with.
   fn invariants(before: State, after: State, edit checks: saved_state.Checks) {
-    State { stages, last_stage_id, assignments, shifts, tallies, totals, .. } = after
+    State { stages, last_stage_id, assignments, shifts, tallies, totals, removals, removed, .. } =
+      after
 
     checks.guard_rule("there are from one to eight stages", 1 <= stages.size <= max_stages)
 
@@ -146,8 +183,13 @@ pub State is saved_state.Stored {
     are_reported = shifts.all_changes(
       before.shifts,
       (starts, _, _) => after.is_listed_if_reported(starts),
-    ) and tallies.all_changes(before.tallies, (key, _, _) => after.is_listed_if_reported(key.0))
-    kept_reported = checks.keeps_rule("a shift is listed just while it has a tally", are_reported)
+    )
+      and tallies.all_changes(before.tallies, (key, _, _) => after.is_listed_if_reported(key.0))
+      and removed.all_changes(before.removed, (key, _, _) => after.is_listed_if_reported(key.0))
+    kept_reported = checks.keeps_rule(
+      "a shift is listed just while it has a tally or an uncancelled removal",
+      are_reported,
+    )
     proved require kept_reported
 
     // The board would show an empty total as a report of 0.
@@ -184,11 +226,32 @@ pub State is saved_state.Stored {
     )
     kept_tallies = checks.keeps_rule("a stage's total counts each tally once", tallies_add_up)
     proved require kept_tallies
+
+    removals_add_up = removals.totals_match(
+      before.removals,
+      key: stored => inside(stored).total_key(),
+      amount: stored => inside(stored).parcels(),
+      totals: removed,
+      totals_before: before.removed,
+      total: parcels => parcels,
+    )
+    kept_removed =
+      checks.keeps_rule("what's removed is the sum of the uncancelled removals", removals_add_up)
+    proved require kept_removed
+
+    // A total of 0 would keep its shift on the board.
+    none_zero = removed.all_new_values(before.removed, parcels => parcels, parcels => parcels > 0)
+    kept_nonzero = checks.keeps_rule("a total is only kept while it has a removal", none_zero)
+    proved require kept_nonzero
   }
 }
 
 fn State.is_listed_if_reported(self, starts: Moment) -> Bool {
-  @shifts.has(starts) == (@tallies.count_under(starts) > 0)
+  @shifts.has(starts) == @has_reports_in(starts)
+}
+
+fn State.has_reports_in(self, starts: Moment) -> Bool {
+  @tallies.count_under(starts) > 0 or @removed.count_under(starts) > 0
 }
 
 fn have_same_order(first: [Stage], second: [Stage]) -> Bool {
@@ -230,6 +293,25 @@ fn is_signed(revision: Revision, user_id: Str, now: Moment, is_supervisor: Bool)
   revision.by.id == user_id
     and revision.by.at == now
     and (revision.by.reason is none or (is_supervisor and revision.became is none))
+}
+
+// `day` is the one that it's filed under. Arrivals isn't among `stages`.
+fn is_sound_removal(added: Removal, day: Date, after: State, user_id: Str, now: Moment) -> Bool {
+  added.shift.day == day
+    and added.shift.starts <= now
+    and after.shifts.get(added.shift.starts) == added.shift
+    and after.stages.has(added.stage)
+    and added.by == user_id
+    and added.at == now
+    and added.cancellation is none
+}
+
+// Whether all that has happened to a removal is that this user has now cancelled it.
+fn is_cancelling(was: Removal, became: Removal, user_id: Str, now: Moment) -> Bool {
+  cancellation = became.cancellation else return false
+  was == Removal { ..became, cancellation: none }
+    and cancellation.by == user_id
+    and cancellation.at == now
 }
 
 fn counts_one_save(

@@ -6,7 +6,7 @@ import ../share/line { Stage, StageName, max_stages }
 import ./state { State }
 
 export query list(_: Staff, db: State) -> List<Stage> { db.stages }
-export query is_order_fixed(_: Staff, db: State) -> Bool { db.has_tallies() }
+export query is_order_fixed(_: Staff, db: State) -> Bool { db.is_order_fixed() }
 
 export mutation add(_: Staff, edit db: State, name: StageName) {
   check_order_is_open(db)
@@ -50,10 +50,9 @@ export mutation remove(_: Staff, edit db: State, seen: Seen<Stage>) {
   _ = db.stages.remove(position)
 }
 
-// A stage that came later would owe every parcel that had already passed.
 fn check_order_is_open(db: State) {
-  if db.has_tallies() {
-    fail calls.invalid("Tallies have been reported, so the stages' order is fixed.")
+  if db.is_order_fixed() {
+    fail calls.invalid("There are tallies or removals, so the stages' order is fixed.")
   }
 }
 

@@ -1,5 +1,6 @@
 // What the server saves. Rows are held in memory, and each change is synced to a log on disk before
 // the reply is sent. rules.stet has the rules that every change has to follow.
+part removing
 part rules
 part tallies
 
@@ -9,6 +10,7 @@ import server/private_rows { Private }
 import server/saved_state
 import server/store
 import ../share/line { Count, Stage, StageName, arrivals, max_stages, usual_stages }
+import ../share/removal { Cause, Note, RemovedCount }
 import ../share/shift { Shift }
 import ./roles { Role }
 import ./rota { Rota, round_the_clock }
@@ -42,6 +44,24 @@ pub HistoryIndexes is store.Indexes<(Moment, Text, Int), Private<Revision>> {
   }
 }
 
+// Parcels that left the line at a stage, without finishing it. It has its own copy of the shift and
+// of the stage, since once it's cancelled it may outlast them. `by` is a user's id.
+pub data Removal {
+  shift: Shift,
+  stage: Stage,
+  count: RemovedCount,
+  cause: Cause,
+  note: Note?,
+  by: Text,
+  at: Moment,
+  cancellation: Cancellation? = none,
+}
+
+pub data Cancellation { by: Text, at: Moment, reason: Reason }
+
+// The owner of every removal, so that it's closed to its author if they stop being a supervisor.
+const nobody = ""
+
 // How many times someone saved a tally, on the last day that they saved any.
 pub data Saves { day: Date, count: Size }
 
@@ -63,7 +83,7 @@ pub type State {
   // The id of the stage that each person reports for, by user id.
   pub assignments: store.Table<Text, Int> = store.Table(),
 
-  // The shifts that have a tally, by their start.
+  // The reported shifts, by their start. Those are the ones with a tally or an uncancelled removal.
   pub shifts: store.Table<Moment, Shift> = store.Table(),
 
   // By shift and clerk, so nobody can have two for one shift.
@@ -75,6 +95,12 @@ pub type State {
   // By shift, clerk and number, which counts from 0. A revision belongs to the tally's clerk.
   pub history: store.Table<(Moment, Text, Int), Private<Revision>, store.InMemory, HistoryIndexes> =
     store.Table(),
+
+  // By the shift's day, and a number that goes up with each one that's recorded.
+  pub removals: store.Table<(Date, Int), Private<Removal>> = store.Table(),
+
+  // What the uncancelled removals come to, by shift and stage id. The board is drawn from these.
+  pub removed: store.Table<(Moment, Int), Size> = store.Table(),
 
   // By user id. A restart empties this, which a clerk can't bring about.
   saves: store.Table<Text, Saves, store.Unsaved> = store.Table(),
@@ -105,6 +131,22 @@ pub fn State.stage(self, id: Int) -> Stage {
   claim @has_stage(id) and result.id == id and @line().has(result)
 
   copy (@line().first_where(stage => stage.id == id) else panic("a stage that's in use stays"))
+}
+
+// A stage that came later would owe every parcel that had already passed.
+pub fn State.is_order_fixed(self) -> Bool { @tallies.size() > 0 or @removed.size() > 0 }
+
+fn State.list_shift(edit self, shift: Shift) {
+  if not @shifts.has(shift.starts) { @shifts.insert(shift.starts, shift) }
+  if @shifts.get(shift.starts) != shift {
+    panic("a reported shift is only offered as it was saved")
+  }
+}
+
+fn State.unlist_if_empty(edit self, starts: Moment) {
+  if @tallies.count_under(starts) == 0 and @removed.count_under(starts) == 0 {
+    @shifts.remove(starts)
+  }
 }
 
 pub fn State.stage_of(self, user_id: Str) -> Stage? { @stage(try @assignments.get(user_id)) }

@@ -280,6 +280,134 @@ test "a clerk's saves are limited each day, and can't go uncounted" {
   })
 }
 
+// ## Removals
+
+// Sue removes 5 parcels at Declaration.
+fn removal_in(shift: Shift) -> Removal {
+  Removal {
+    shift,
+    stage: usual_stages[1],
+    count: 5,
+    cause: :seized,
+    note: none,
+    by: "sue",
+    at: shift_number(1).starts,
+  }
+}
+
+fn cancelled_by(user_id: Str) -> Cancellation {
+  Cancellation { by: user_id, at: shift_number(1).starts, reason: "Typo" }
+}
+
+// There are no tallies, and Sue has recorded a removal for Early.
+fn state_with_removal() -> State {
+  var db = State {}
+  db.add_removal(removal_in(shift_number(0)))
+  db
+}
+
+test "only a supervisor records or cancels a removal" {
+  (user_id, saved) = (each("ann", "sue"), removal_in(shift_number(0)))
+  expected = if user_id == "sue" {
+    none
+  } else {
+    some("only a supervisor records or cancels a removal")
+  }
+
+  expect rule_against(user_id, db => db.add_removal(Removal { ..saved, by: user_id })) == expected
+  expect rule_against_from(state_with_removal(), user_id, db => {
+    db.cancel_removal((monday, 0), saved, cancelled_by(user_id))
+  }) == expected
+}
+
+test "a new removal is signed, and is for a stage and a shift that has begun" {
+  rule = "a new removal is signed, and is for a stage and a shift that has begun"
+  truth = removal_in(shift_number(1))
+  expect is_allowed("sue", db => db.add_removal(truth))
+  for lie in [
+    Removal { ..truth, shift: shift_number(2) },
+    Removal { ..truth, stage: arrivals },
+    Removal { ..truth, stage: Stage { id: 9, name: "Declaration" } },
+    Removal { ..truth, by: "ann" },
+    Removal { ..truth, at: truth.at - 1ms },
+    Removal { ..truth, cancellation: cancelled_by("sue") },
+    Removal { ..truth, shift: Shift { ..truth.shift, name: "Dusk" } },
+  ] {
+    expect rule_against("sue", db => {
+      db.add_removal(truth)
+      db.removals.put((monday, 0), Private(nobody, lie))
+    }) == rule
+  }
+
+  // The first would be in another month's list, and the second open to a clerk.
+  for (day, owner) in [(monday.with_day(2), nobody), (monday, "ann")] {
+    expect rule_against("sue", db => {
+      db.add_removal(truth)
+      db.removals.remove((monday, 0))
+      db.removals.put((day, 0), Private(owner, truth))
+    }) == rule
+  }
+}
+
+test "a removal is never edited or deleted, and is cancelled at most once" {
+  rule = "a removal is never edited or deleted, and is cancelled at most once"
+  key = (monday, 0)
+  (saved, hers) = (removal_in(shift_number(0)), cancelled_by("sue"))
+  var before = state_with_removal()
+  expect rule_against_from(before, "sue", db => db.removals.remove(key)) == rule
+  for lie in [
+    Removal { ..saved, cause: :abandoned },
+    Removal { ..saved, note: "Added", cancellation: hers },
+    Removal { ..saved, cancellation: cancelled_by("ann") },
+    Removal { ..saved, cancellation: Cancellation { ..hers, at: hers.at - 1ms } },
+  ] {
+    expect rule_against_from(before, "sue", db => db.removals.put(key, Private(nobody, lie)))
+      == rule
+  }
+
+  before.cancel_removal(key, saved, hers)
+  expect rule_against_from(before, "sue", db => db.removals.remove(key)) == rule
+  for lie in [saved, Removal { ..saved, cancellation: Cancellation { ..hers, reason: "Wrong" } }] {
+    expect rule_against_from(before, "sue", db => db.removals.put(key, Private(nobody, lie)))
+      == rule
+  }
+}
+
+test "what's removed is the sum of the uncancelled removals, and isn't kept at 0" {
+  starts = shift_number(0).starts
+  (stage_id, parcels) = each((2, 6), (1, 5), (1, 0))
+  expect rule_against_from(state_with_removal(), "sue", db => {
+    db.removed.put((starts, stage_id), parcels)
+  }) is not none
+}
+
+test "a removal fixes its shift and the stages' order, until it's cancelled" {
+  (early, before) = (shift_number(0), state_with_removal())
+  expect rule_against_from(before, "sue", db => db.stages.swap(0, 1)) is not none
+  expect rule_against_from(before, "sue", db => db.shifts.remove(early.starts)) is not none
+  expect rule_against_from(before, "sue", db => {
+    db.cancel_removal((monday, 0), removal_in(early), cancelled_by("sue"))
+    db.shifts.put(early.starts, early)
+  }) == "a shift is listed just while it has a tally or an uncancelled removal"
+
+  var after = copy before
+  after.cancel_removal((monday, 0), removal_in(early), cancelled_by("sue"))
+  expect after.shifts.size() == 0
+    and rule_against_from(after, "sue", db => db.stages.swap(0, 1)) is none
+}
+
+test "a removal doesn't open an old shift to a clerk" {
+  age = each(14, 15)
+  shift = copy round_the_clock.shifts_on(monday.plus_days(-age) else never)[2]
+  var before = sample_state()
+  before.add_removal(removal_in(shift))
+  broken = rule_against_from(before, "bo", db => {
+    db.put_tally(shift, "bo", none, Tally { ..tally_of(5), shift: shift.starts }, by("bo"))
+  })
+
+  expect (broken is none) == (age == 14)
+}
+
 // ## Reporting across changes of the rota
 
 type Hour = Int where 0 <= it < 24

@@ -11,11 +11,11 @@ pub fn State.put_tally(
   tally: Tally,
   by: Author,
 ) {
-  if not @shifts.has(shift.starts) { @shifts.insert(shift.starts, shift) }
-  if @shifts.get(shift.starts) != shift {
-    panic("a reported shift is only offered as it was saved")
+  if @has_tally_in(shift.starts) and @tallies.count_under(shift.starts) == 0 {
+    panic("a total is only kept while it has a tally")
   }
 
+  @list_shift(shift)
   @tallies.put((shift.starts, clerk_id), Private(clerk_id, tally))
   stage_name = @stage(tally.stage_id).name
   @record(clerk_id, Revision { shift, stage_name, was: previous?.count, became: tally.count, by })
@@ -37,7 +37,7 @@ pub fn State.remove_tally(edit self, clerk_id: Str, tally: Tally, by: Author) {
   @record(clerk_id, Revision { shift, stage_name, was: tally.count, became: none, by })
 
   @tallies.remove((tally.shift, clerk_id))
-  if @tallies.count_under(tally.shift) == 0 { @shifts.remove(tally.shift) }
+  @unlist_if_empty(tally.shift)
 
   key = (tally.shift, tally.stage_id)
   total = @totals.get(key) else panic("every tally is in a total")
@@ -63,10 +63,11 @@ pub spec fn State.has_other_tallies_of(self, was: State, shift: Moment, clerk_id
   }
 }
 
-pub fn State.has_tallies(self) -> Bool { @tallies.size() > 0 }
+// This goes by the totals, since a clerk is told the answer.
+pub fn State.has_tally_in(self, shift: Moment) -> Bool { @totals.count_under(shift) > 0 }
 
-// Returns the shifts that start on this day, earliest first. Those that have a tally stay as they
-// were when it was reported, and the rota fills the time around them. A planned shift that has a
+// Returns the shifts that start on this day, earliest first. Those that are reported stay as
+// they were then, and the rota fills the time around them. A planned shift that has a
 // reported one's name and some of its hours is taken to be the same work, and isn't offered again.
 pub fn State.shifts_on(self, day: Date) -> List<Shift> {
   // Unless its name holds it back, a planned shift is only dropped if reported ones cover it all.

@@ -89,16 +89,16 @@ view WaitLines(plot: Plot, pools: List<Pool>, now: Moment) {
       style.top="{plot.y(pool.backlog.total_out)}%"
       style.left="{left}%"
     >
-      if has_room(plot, pools, pool) { <span>{words.about(wait.likely_ms)}</span> }
+      if has_room(plot, pools, pool, wait.likely_ms) { <span>{words.about(wait.likely_ms)}</span> }
     </span>
   }
 }
 
-// A label gives way to that of an earlier stage, if their lines are close.
-fn has_room(plot: Plot, pools: [Pool], pool: Pool) -> Bool {
+// If two lines are close, the label goes to the longer wait, or in a tie to the earlier stage.
+fn has_room(plot: Plot, pools: [Pool], pool: Pool, wait_ms: Int) -> Bool {
   pools.all(other => {
-    other.position >= pool.position
-      or other.backlog.standing is not :waiting(_, _)
+    :waiting(_, other_wait) = other.backlog.standing else return true
+    (other_wait.likely_ms, -other.position) <= (wait_ms, -pool.position)
       or (plot.y(other.backlog.total_out) - plot.y(pool.backlog.total_out)).abs() > 5.0
   })
 }

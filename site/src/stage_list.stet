@@ -16,7 +16,7 @@ pub view StageList(all_stages: List<Stage>, is_order_fixed: Bool) {
       <ol class="list">
         for stage in all_stages { <li><StageRow stage={stage} may_remove={false}/></li> }
       </ol>
-      <p class="muted">"Tallies have been reported, so the stages can now only be renamed."</p>
+      <p class="muted">"There are tallies or removals, so the stages can now only be renamed."</p>
     } else {
       <StageArranger all_stages={all_stages}/>
     }

@@ -15,14 +15,14 @@ pub view TallyRow(slot: Slot, stage: Stage, title: Str) {
   <li class="card slot" class.now={slot.is_on_now}>
     <div class="about">
       <h2>
-        if slot.has_tallies {
+        if slot.is_reported {
           <ShiftLink shift={slot.shift}/>
         } else {
           {words.shift_title(slot.shift)}
         }
         if slot.is_on_now {
           <span class="badge primary">"On now"</span>
-        } else if slot.has_tallies and slot.stage_total is none {
+        } else if slot.is_reported and slot.stage_total is none {
           <span class="badge warning">"Unreported"</span>
         }
       </h2>
