@@ -6,12 +6,13 @@ import server/backend { User }
 import server/private_rows { Private }
 import ../share/shift { Shift, max_days_back }
 import ./roles { Role }
-import ./state { Revision, State, Tally, max_saves_a_day }
+import ./state { Removal, Revision, State, Tally, max_saves_a_day }
 
 pub fn is_supervisor(user: User) -> Bool { user.role >= Role.supervisor.rank() }
 pub fn is_admin(user: User) -> Bool { user.role >= Role.admin.rank() }
 
-// What one clerk reported says how fast they work, so it's only for them and the supervisors.
+// What one clerk reported says how fast they work, so it's only for them and the supervisors. A
+// removal has no owner, so it's only for the supervisors.
 pub fn open<T>(user: User, stored: Private<T>) -> read T? {
   from stored
 
@@ -73,6 +74,20 @@ pub fn revision_if_latest(db: State, user: User, shift: Moment, number: Int) -> 
 
 fn visible<T: Copy + Owned>(user: User, rows: [Private<T>]) -> List<(Text, T)> {
   rows.filter_map(stored => some((copy stored.owner, copy try open(user, stored))))
+}
+
+// Returns a removal, or none if there isn't one that `user` may see.
+pub fn removal(db: State, user: User, key: (time.Date, Int)) -> Removal? {
+  claim if is_supervisor(user) { identical(result, db.saved_removal(key)) }
+
+  stored = try db.removals.get(key)
+  copy try open(user, stored)
+}
+
+// Returns the removals that `user` may see for the shifts of these days, each with its number.
+pub fn removals(db: State, user: User, first: time.Date, last: time.Date) -> List<(Int, Removal)> {
+  rows = db.removals.all().from(first).through(last).to_list()
+  rows.filter_map(((key, stored)) => some((key.1, copy try open(user, stored))))
 }
 
 pub fn check_may_report(db: State, user: User, stage_id: Int) {

@@ -3,7 +3,9 @@ import server/access_test { Customer }
 import server/scenarios { anonymous }
 import server/two_worlds
 import ./account { joined, signed_in }
-import ./helpers { clerk, last_shift, reporting, send_tally, slot, this_shift }
+import ./helpers {
+  cancelling, clerk, last_shift, listed_in, removing, reporting, send_tally, slot, this_shift,
+}
 import ./main { play }
 import ./people { id_of, invited }
 import ./shift_detail
@@ -84,6 +86,27 @@ test "a clerk can't tell which colleague reported, or what they put right, or wh
   })
 }
 
+test "a clerk can't tell a removal's cause, note or author, or that one was cancelled"
+    with scenarios {
+  set_time_limit(5m)
+  two_worlds.run(play, worlds => {
+    (sue, admin, cy) = (invited("sue", :supervisor).0, signed_in("admin"), clerk("cy", 2))
+    _ = worlds.secretly_either(
+      owner: sue,
+      outsiders: [cy, anonymous()],
+      () => sue.post_call(removing(sue, this_shift, 2, 130, note: "Case 4471")),
+      () => {
+        sue.send(removing(sue, last_shift, 1, 9))
+        admin.send(cancelling(listed_in(admin, "2027-02")[0], "Typo"))
+        admin.post_call(removing(admin, this_shift, 2, 130, cause: :abandoned))
+      },
+    )
+
+    _ = cy.send(Server.shift_detail.get(slot(cy, this_shift).shift.starts))
+    send_tally(cy, this_shift, 5)
+  })
+}
+
 // List what a lower role may use after `except`, so that a route that's added later is refused too.
 const only_for_admins = """
   /_calls/people/* except /_calls/people/list /_calls/people/invite /_calls/people/withdraw
@@ -102,10 +125,14 @@ fn set_up_users(name: Str) -> Customer {
   shift = slot(user, last_shift).shift.starts
   struck = SeenTally { shift, clerk_id: id_of(admin, name), stage_id: 1, count: 13 }
   admin.send(Server.strikes.strike(Seen.of(struck), "Ask {name}"))
+  supervisor.send(removing(supervisor, this_shift, 1, 3, note: "Case of {name}"))
   Customer {
     people: [user],
     staff: [copy admin, copy supervisor],  // They may see every user's data.
-    staff_only: ["/_calls/people/*", "/_calls/schedule/*", "/_calls/stages/*", "/_calls/strikes/*"],
+    staff_only: [
+      "/_calls/people/*", "/_calls/removals/*", "/_calls/schedule/*", "/_calls/stages/*",
+      "/_calls/strikes/*",
+    ],
     refused: [(signed_out, "/_calls/account/me"), (supervisor, only_for_admins)],
     leavers: [(leaver, admin.new_call(Server.people.set_disabled(leaver_id, true)))],
   }

@@ -1,9 +1,11 @@
 // What the scenes share. They start on Monday 2027-03-01 just after 09:00, in the Early shift.
 import calls { Edit, ExportCall, Seen }
-import time { Date }
+import time { Date, YearMonth }
 import server/scenarios { TestClient }
 import ../share/line { Count }
+import ../share/removal { Cause, Note, RemovedCount }
 import ./people { invited }
+import ./removals { Listed, Reason }
 import ./report { Slot }
 
 // Returns a clerk who is assigned to a stage. 0 is Arrivals, and 1 to 3 are the usual stages.
@@ -53,4 +55,24 @@ pub fn busy_depot() -> List<TestClient> {
   report_shift(team, last_shift, [200, 250, 200, none])
   report_shift(team, this_shift, [600, 450, 180, 300])
   team
+}
+
+// Sue has no stage.
+pub fn supervisor() -> TestClient { invited("sue", :supervisor).0 }
+
+pub fn removing(staff: TestClient, shift: Str, stage_id: Int, count: RemovedCount, cause: Cause = :seized, note: Note? = none) -> ExportCall<()> {
+  Server.removals.record(slot(staff, shift).shift, stage_id, count, cause, note)
+}
+
+pub fn remove(staff: TestClient, shift: Str, stage_id: Int, count: RemovedCount, cause: Cause = :seized) {
+  staff.send(removing(staff, shift, stage_id, count, cause: cause))
+}
+
+pub fn cancelling(listed: Listed, reason: Reason) -> ExportCall<()> {
+  Server.removals.cancel(listed.shift.day, listed.number, reason)
+}
+
+// A month is written as "2027-03".
+pub fn listed_in(staff: TestClient, month: Str) -> List<Listed> {
+  staff.send(Server.removals.list(YearMonth.parse(month) else panic("not a month"))).removals
 }

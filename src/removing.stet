@@ -35,6 +35,12 @@ pub fn State.cancel_removal(
 // id.
 pub fn State.removed_at(self, key: (Moment, Int)) -> Size { @removed.get(key) else 0 }
 
+// A removal as it's saved. Only claims can use this, so it shows nobody anything.
+pub spec fn State.saved_removal(self, key: (Date, Int)) -> Removal? {
+  stored = try @removals.row(key)
+  inside(stored)
+}
+
 fn Removal.total_key(self) -> (Moment, Int) { (@shift.starts, @stage.id) }
 
 // A cancelled removal counts for nothing.

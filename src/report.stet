@@ -67,7 +67,7 @@ export query sheet(user: User, db: State, now: Now, day: Date?) -> Sheet {
   Sheet { stage: db.stage_of(user.id), day: last_day, today, slots }
 }
 
-fn begun_shifts(db: State, day: Date, today: Date, now: Moment) -> List<Shift> {
+pub fn begun_shifts(db: State, day: Date, today: Date, now: Moment) -> List<Shift> {
   claim every shift in db.shifts_on(day) { now < shift.starts or result.has(shift) }
 
   // A reported shift keeps its day, which a change of time zone can put up to two days after today.

@@ -7,6 +7,7 @@ import ./account
 import ./account_mail
 import ./board
 import ./people
+import ./removals
 import ./report
 import ./reset
 import ./schedule
@@ -28,6 +29,7 @@ pub fn add(edit router: backend.Router) {
   account.add_routes(edit router)
   board.add_routes(edit router)
   people.add_routes(edit router)
+  removals.add_routes(edit router)
   report.add_routes(edit router)
   reset.add_routes(edit router)
   schedule.add_routes(edit router)
