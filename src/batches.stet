@@ -21,7 +21,8 @@ pub fn still_here(ledger: Ledger, pools: [Pool]) -> List<Batch> {
   if pools.any(pool => pool.backlog.standing is :gap) { return [] }
 
   arrived = ledger.counts_at(0)
-  by_stage = pools.map(it => flow.held_by_shift(arrived, it.backlog.total_in, it.backlog.total_out))
+  by_stage =
+    pools.map(it => flow.held_by_shift(arrived, it.backlog.total_in, it.backlog.total_out()))
   proof totals_only_fall(pools, arrived.sum(), pools.size)
   prove every at, pool in pools { by_stage[at].sum() == pool.backlog.size }
   var batches = List<Batch>()
@@ -70,7 +71,7 @@ pub spec fn is_batch(batch: Batch, ledger: Ledger, pools: [Pool], i: Int) -> Boo
     and batch.held.size == pools.size
     and every at, pool in pools {
       batch.held[at]
-        == flow.held_from(ledger.column(0), i, pool.backlog.total_in, pool.backlog.total_out)
+        == flow.held_from(ledger.column(0), i, pool.backlog.total_in, pool.backlog.total_out())
     }
 }
 
@@ -78,12 +79,12 @@ pub spec fn is_batch(batch: Batch, ledger: Ledger, pools: [Pool], i: Int) -> Boo
 pub spec fn follow_on(pools: [Pool], arrived: Int) -> Bool {
   every at, pool in pools {
     pool.backlog.total_in == finished_by(pools, arrived, at)
-      and pool.backlog.total_out >= 0
-      and pool.backlog.size == pool.backlog.total_in - pool.backlog.total_out
+      and pool.backlog.total_out() >= 0
+      and pool.backlog.size == pool.backlog.total_in - pool.backlog.total_out()
       and (pool.backlog.standing is :gap) == (pool.backlog.size < 0)
   }
 }
 
 pub spec fn finished_by(pools: [Pool], arrived: Int, stage_count: Int) -> Int {
-  if stage_count == 0 { arrived } else { pools[stage_count - 1].backlog.total_out }
+  if stage_count == 0 { arrived } else { pools[stage_count - 1].backlog.total_out() }
 }

@@ -115,7 +115,7 @@ spec fn Board.flags_every_gap(self) -> Bool {
 
 fn gaps_in(pools: [Pool], steps: [Step]) -> List<Gap> {
   proved require every pool in pools {
-    every step in steps { 0 < pool.position < step.totals.size }
+    every step in steps { 0 < pool.position < min(step.totals.size, step.removed.size) }
   }
 
   claim identical(result.map(gap => gap.pool), pools.filter(pool => ends_in_gap(steps, pool)))
@@ -125,7 +125,9 @@ fn gaps_in(pools: [Pool], steps: [Step]) -> List<Gap> {
 }
 
 fn gap_in(pool: Pool, steps: [Step]) -> Gap? {
-  proved require every step in steps { 0 < pool.position < step.totals.size }
+  proved require every step in steps {
+    0 < pool.position < min(step.totals.size, step.removed.size)
+  }
 
   claim (result is not none) == ends_in_gap(steps, pool)
   claim if result is some(gap) { identical(gap.pool, pool) and gap.is_dated_by(steps) }
@@ -149,7 +151,7 @@ proof fn date_is_that_of_saved_totals(gap: Gap, steps: [Step], db: State) {
   require steps.size == figures.reported_shifts(db).size
   require every i, step in steps {
     identical(step.shift, figures.reported_shifts(db)[i])
-      and figures.are_running_totals(step.totals, db, i + 1)
+      and figures.are_running_totals(step.totals, step.removed, db, i + 1)
   }
 
   claim figures.is_gap_since(db, gap.pool.position, gap.since)
@@ -160,7 +162,7 @@ proof fn date_is_that_of_saved_totals(gap: Gap, steps: [Step], db: State) {
 }
 
 spec fn is_gap(step: Step, pool: Pool) -> Bool {
-  step.totals[pool.position - 1] < step.totals[pool.position]
+  step.totals[pool.position - 1] < step.totals[pool.position] + step.removed[pool.position]
 }
 
 spec fn ends_in_gap(steps: [Step], pool: Pool) -> Bool {

@@ -3,7 +3,10 @@ import time { Date }
 import server/scenarios { anonymous, becomes_true, wait }
 import ../share/line { arrivals, usual_stages }
 import ./account { signed_in }
-import ./helpers { busy_depot, clerk, full_team, last_shift, report_shift, send_tally, this_shift }
+import ./helpers {
+  busy_depot, clerk, supervisor, full_team, last_shift, remove, report_shift, send_tally,
+  this_shift,
+}
 import ./ledger { Line }
 import ./main { play }
 import ./people { invited }
@@ -20,7 +23,7 @@ test "each card has its stage's backlog, and the shift that it's handling" {
     expect tab.texts(css(".pool h2")) == ["Document checks", "Declaration", "Release"]
     expect tab.texts(css(".pool .size")) == ["200 waiting", "520 waiting", "130 waiting"]
     expect tab.texts(css(".pool .sum"))
-      == ["1,200 in − 1,000 out", "1,000 in − 480 out", "480 in − 350 out"]
+      == ["1,200 in − 1,000 finished", "1,000 in − 480 finished", "480 in − 350 finished"]
 
     // It's 09:00. Parcel 1,001 is two thirds of the way through Early's 600, so it came just after
     // 08:00. Parcel 481 is 0.4 through Night, at 01:13, and 351 is 7/8 through Late, at 21:01.
@@ -49,9 +52,9 @@ test "waits grow as time passes, and the board stops asking for an old tally" {
 test "a missing tally is asked for from the end of its shift for 24 hours, and 0 isn't missing" {
   shifts = round_the_clock.shifts_on(Date { year: 2027, month: 3, day: 1 })
   lines: List<Line> = [
-    Line { shift: shifts[0], counts: [0, none, 0, none] },
-    Line { shift: shifts[1], counts: [0, 0, 0, 0] },
-    Line { shift: shifts[2], counts: [none, 0, 0, 0] },
+    Line { shift: shifts[0], counts: [0, none, 0, none], removed: [0, 0, 0, 0] },
+    Line { shift: shifts[1], counts: [0, 0, 0, 0], removed: [0, 0, 0, 0] },
+    Line { shift: shifts[2], counts: [none, 0, 0, 0], removed: [0, 0, 0, 0] },
   ]
 
   saved = Ledger { stages: [arrivals] + usual_stages, lines }
@@ -286,4 +289,56 @@ test "the tanks and the bars are drawn to scale" {
 
 fn percents_of(whole: F64, parts: [F64]) -> List<Int> {
   parts.map(part => (100.0 * part / whole).round().to_int() else -1)
+}
+
+// ## Removals
+
+test "removed parcels leave their stage's backlog and its band, and don't reach the next" {
+  play(() => {
+    (team, sue) = (busy_depot(), supervisor())
+    remove(sue, this_shift, 2, 100)
+    remove(sue, this_shift, 2, 30, cause: :abandoned)
+    tab = team[0].open_tab("/")
+    expect tab.texts(css("h1")) == ["720 parcels waiting, with the most at Declaration"]
+    expect tab.texts(css(".pool .size")) == ["200 waiting", "390 waiting", "130 waiting"]
+    expect tab.texts(css(".pool .sum"))[1..]
+      == ["1,000 in − 480 finished − 130 removed", "480 in − 350 finished"]
+    expect tab.texts(css(".readout li"))[2..] == [
+      "Declaration 480 finished in all 130 removed in all 390 waiting",
+      "Release 350 finished in all 130 waiting",
+    ]
+
+    expect last_bands(tab, 1200) == [200, 390, 130]
+    tab.click("Backlogs only")
+    expect tab.texts(css(".y-tick")).last() == "800" and last_bands(tab, 800) == [200, 390, 130]
+  })
+}
+
+// Measures the bands at the right edge of a chart that goes from 0 to `top`.
+fn last_bands(tab: BrowserTab, top: Int) -> List<Int> {
+  ends = List.filled_by(4, position => {
+    points = tab.attribute(css(".curve.stage-{position}"), "points") else ""
+    points.cut_last(',').1?.to_float() else panic("no points")
+  })
+
+  List.filled_by(3, i => ((ends[i + 1] - ends[i]) * F64(top) / 100.0).round().to_int() else -1)
+}
+
+test "a removal that exceeds the backlog is a gap, whose message mentions it" {
+  play(() => {
+    (team, sue) = (busy_depot(), supervisor())
+    remove(sue, this_shift, 3, 131)
+    tab = sue.open_tab("/")
+    expect tab.texts(css(".pool .size"))[2] == "−1" and tab.count(css(".batch")) == 0
+    expect standings(tab)[2]
+      == "Reporting gap More went out than came in, so there's no waiting time."
+    expect tab.texts(css(".alert.danger")) == [
+      "Reporting gap. Release has finished 350 and had 131 removed, which is 1 parcel more than Declaration has reported. A tally is missing, or a tally or a removal is wrong. The gap opened in Mon Mar 1 · Early.",
+    ]
+
+    // A late tally closes it.
+    send_tally(team[2], this_shift, 181)
+    tab.reload()
+    expect standings(tab)[2] == "Clear Everything that reached it is finished or removed."
+  })
 }

@@ -23,7 +23,7 @@ pub fn ledger_at(now: Moment, zone_name: Str) -> Ledger {
       handed = finished
     }
 
-    lines.push(Line { shift, counts })
+    lines.push(Line { shift, counts, removed: [0, 0, 0, 0] })
   }
 
   Ledger { stages: [arrivals] + usual_stages, lines }

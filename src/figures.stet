@@ -3,6 +3,7 @@
 import ../share/curves { Curves }
 import ../share/line { Stage, arrivals }
 import ../share/shift { Shift }
+import ./flow { Exit }
 import ./ledger { Pool }
 import ./shift_log { Row }
 import ./state { State }
@@ -37,13 +38,29 @@ pub spec fn saved_counts(db: State, shifts: [Shift], position: Int) -> [Size] {
   shifts.map(shift => saved_count(db, shift, position) else 0)
 }
 
+pub spec fn removed_count(db: State, shift: Shift, position: Int) -> Size {
+  db.removed.row((shift.starts, stage_at(db, position).id)) else 0
+}
+
+pub spec fn removed_counts(db: State, shifts: [Shift], position: Int) -> [Size] {
+  require 0 <= position <= db.stages.size
+
+  claim result.size == shifts.size
+
+  shifts.map(shift => removed_count(db, shift, position))
+}
+
+pub spec fn saved_exits(db: State, shifts: [Shift], position: Int) -> [Exit] {
+  flow.exits_of(saved_counts(db, shifts, position), removed_counts(db, shifts, position))
+}
+
 // Whether there's a pool for each stage, with the backlog and the wait that these shifts leave it.
 pub spec fn are_pools(pools: [Pool], db: State, shifts: [Shift], now: Moment) -> Bool {
   pools.size == db.stages.size and every i, pool in pools {
     pool.position == i + 1
       and identical(pool.source, stage_at(db, i))
       and identical(pool.stage, stage_at(db, i + 1))
-      and pool.backlog.is_in_minus_out(saved_counts(db, shifts, i), saved_counts(db, shifts, i + 1))
+      and pool.backlog.is_in_minus_out(saved_counts(db, shifts, i), saved_exits(db, shifts, i + 1))
       and pool.backlog.has_wait_of_oldest(shifts, saved_counts(db, shifts, 0), now)
   }
 }
@@ -53,8 +70,20 @@ pub spec fn running_total(db: State, position: Int, shift_count: Int) -> Int {
   saved_counts(db, reported_shifts(db), position)[..shift_count].sum()
 }
 
-pub spec fn are_running_totals(totals: [Int], db: State, shift_count: Int) -> Bool {
+pub spec fn running_removed(db: State, position: Int, shift_count: Int) -> Int {
+  removed_counts(db, reported_shifts(db), position)[..shift_count].sum()
+}
+
+// A stage's backlog after the `i`th reported shift.
+pub spec fn backlog_after(db: State, position: Int, i: Int) -> Int {
+  total_out = running_total(db, position, i + 1) + running_removed(db, position, i + 1)
+  running_total(db, position - 1, i + 1) - total_out
+}
+
+pub spec fn are_running_totals(totals: [Int], removed: [Int], db: State, shift_count: Int) -> Bool {
   totals.size == db.stages.size + 1
+    and removed.size == db.stages.size + 1
+    and every position, total in removed { total == running_removed(db, position, shift_count) }
     and every position, total in totals { total == running_total(db, position, shift_count) }
 }
 
@@ -63,10 +92,10 @@ pub spec fn are_running_totals(totals: [Int], db: State, shift_count: Int) -> Bo
 pub spec fn are_curves(curves: Curves, db: State, from: Moment) -> Bool {
   left_out = reported_shifts(db).count(shift => shift.ends <= from)
   curves.steps.size == reported_shifts(db).size - left_out
-    and are_running_totals(curves.opening, db, left_out)
+    and are_running_totals(curves.opening, curves.opening_removed, db, left_out)
     and every i, step in curves.steps {
       identical(step.shift, reported_shifts(db)[left_out + i])
-        and are_running_totals(step.totals, db, left_out + i + 1)
+        and are_running_totals(step.totals, step.removed, db, left_out + i + 1)
     }
 }
 
@@ -80,7 +109,7 @@ pub spec fn is_gap_since(db: State, position: Int, since: Shift) -> Bool {
 }
 
 pub spec fn has_gap_after(db: State, position: Int, i: Int) -> Bool {
-  running_total(db, position - 1, i + 1) < running_total(db, position, i + 1)
+  backlog_after(db, position, i) < 0
 }
 
 // Whether this row of the Shifts table has the counts and the backlogs of the `i`th reported shift.
@@ -89,11 +118,9 @@ pub spec fn is_row(row: Row, db: State, i: Int) -> Bool {
     and row.cells.size == db.stages.size + 1
     and row.cells[0].backlog is none
     and every position, cell in row.cells { cell.count == saved_count(db, row.shift, position) }
+    and every position, cell in row.cells { cell.removed == removed_count(db, row.shift, position) }
     and every position in 1..row.cells.size {
-      row.cells[position].backlog
-        == some(running_total(db, position - 1, i + 1) - running_total(db, position, i + 1))
+      row.cells[position].backlog == some(backlog_after(db, position, i))
     }
-    and (row.status is :gap) == any position in 1..row.cells.size {
-      running_total(db, position - 1, i + 1) < running_total(db, position, i + 1)
-    }
+    and (row.status is :gap) == any position in 1..row.cells.size { has_gap_after(db, position, i) }
 }

@@ -17,7 +17,12 @@ pub type Standing =
   // There's a backlog, but a gap further up means that its oldest parcel was never seen to arrive.
   | untraced
 
-pub data Backlog { total_in: Int, total_out: Int, size: Int, standing: Standing }
+// How many parcels left a stage in one shift, each way.
+pub data Exit { removed: Size, finished: Size }
+
+pub data Backlog { total_in: Int, finished: Int, removed: Int, size: Int, standing: Standing }
+
+pub fn Backlog.total_out(self) -> Int { @finished + @removed }
 
 // Measures one stage. `arrived` counts what came into the building, and `came_in` what the stage
 // before this one finished.
@@ -25,7 +30,7 @@ pub fn backlog(
   shifts: [Shift],
   arrived: [Size],
   came_in: [Size],
-  went_out: [Size],
+  went_out: [Exit],
   now: Moment,
 ) -> Backlog {
   require shifts.size == arrived.size
@@ -33,7 +38,8 @@ pub fn backlog(
   claim result.is_in_minus_out(came_in, went_out)
   claim result.has_wait_of_oldest(shifts, arrived, now)
 
-  (total_in, total_out) = (came_in.sum(), went_out.sum())
+  (finished, removed) = (went_out.sum(it => it.finished), went_out.sum(it => it.removed))
+  (total_in, total_out) = (came_in.sum(), finished + removed)
   size = total_in - total_out
   standing: Standing = if size < 0 {
     :gap
@@ -46,16 +52,31 @@ pub fn backlog(
     :untraced
   }
 
-  Backlog { total_in, total_out, size, standing }
+  Backlog { total_in, finished, removed, size, standing }
 }
 
 // A backlog is exactly the total in minus the total out, and is a gap just when it's negative.
-pub spec fn Backlog.is_in_minus_out(self, came_in: [Size], went_out: [Size]) -> Bool {
+pub spec fn Backlog.is_in_minus_out(self, came_in: [Size], went_out: [Exit]) -> Bool {
   @total_in == came_in.sum()
-    and @total_out == went_out.sum()
-    and @size == came_in.sum() - went_out.sum()
+    and @finished == went_out.sum(it => it.finished)
+    and @removed == went_out.sum(it => it.removed)
+    and @size == came_in.sum() - total_out(went_out)
     and (@standing is :gap) == (@size < 0)
     and (@standing is :clear) == (@size == 0)
+}
+
+pub spec fn exits_of(finished: [Size], removed: [Size]) -> [Exit] {
+  require finished.size == removed.size
+
+  claim result.size == finished.size
+  claim result.sum(it => it.finished) == finished.sum()
+    and result.sum(it => it.removed) == removed.sum()
+
+  range_list(0, finished.size).map(i => Exit { removed: removed[i], finished: finished[i] })
+}
+
+pub spec fn total_out(exits: [Exit]) -> Int {
+  exits.sum(it => it.finished) + exits.sum(it => it.removed)
 }
 
 // There's a wait just when the stage holds a parcel that was seen to arrive. It's that of the
@@ -67,7 +88,7 @@ pub spec fn Backlog.has_wait_of_oldest(
   arrived: [Size],
   now: Moment,
 ) -> Bool {
-  is_held = @size > 0 and @total_out < arrived.sum()
+  is_held = @size > 0 and @total_out() < arrived.sum()
   :waiting(arrived_in, wait) = @standing else return not is_held
   is_held
     and wait.at_least_ms == max(0, now.ms() - arrived_in.ends.ms())
@@ -75,8 +96,8 @@ pub spec fn Backlog.has_wait_of_oldest(
     and wait.at_least_ms <= wait.likely_ms <= wait.at_most_ms
     and any i in 0..shifts.size {
       identical(shifts[i], arrived_in)
-        and brought(arrived, i, @total_out)
-        and is_evenly_paced(wait, @total_out - arrived[..i].sum(), arrived[i])
+        and brought(arrived, i, @total_out())
+        and is_evenly_paced(wait, @total_out() - arrived[..i].sum(), arrived[i])
     }
 }
 
@@ -208,11 +229,13 @@ pub proof fn finishing_never_lengthens_a_wait(
   shifts: [Shift],
   arrived: [Size],
   came_in: [Size],
-  fewer: [Size],
-  more: [Size],
+  fewer: [Exit],
+  more: [Exit],
   now: Moment,
 ) {
-  require shifts.size == arrived.size and are_in_order(shifts) and fewer.sum() <= more.sum()
+  require shifts.size == arrived.size
+    and are_in_order(shifts)
+    and total_out(fewer) <= total_out(more)
 
   claim if backlog(shifts, arrived, came_in, more, now).standing is :waiting(_, after) {
     backlog(shifts, arrived, came_in, fewer, now).standing is :waiting(_, before)

@@ -60,11 +60,24 @@ pub fn busy_depot() -> List<TestClient> {
 // Sue has no stage.
 pub fn supervisor() -> TestClient { invited("sue", :supervisor).0 }
 
-pub fn removing(staff: TestClient, shift: Str, stage_id: Int, count: RemovedCount, cause: Cause = :seized, note: Note? = none) -> ExportCall<()> {
+pub fn removing(
+  staff: TestClient,
+  shift: Str,
+  stage_id: Int,
+  count: RemovedCount,
+  cause: Cause = :seized,
+  note: Note? = none,
+) -> ExportCall<()> {
   Server.removals.record(slot(staff, shift).shift, stage_id, count, cause, note)
 }
 
-pub fn remove(staff: TestClient, shift: Str, stage_id: Int, count: RemovedCount, cause: Cause = :seized) {
+pub fn remove(
+  staff: TestClient,
+  shift: Str,
+  stage_id: Int,
+  count: RemovedCount,
+  cause: Cause = :seized,
+) {
   staff.send(removing(staff, shift, stage_id, count, cause: cause))
 }
 

@@ -3,15 +3,17 @@ import ../share/curves { Curves, Step }
 import ../share/line { Stage, arrivals }
 import ../share/shift { Shift }
 import ./figures
-import ./flow { Backlog }
+import ./flow { Backlog, Exit }
 import ./state { State }
 
 // There's a count for each of the ledger's stages, which is none if nobody reported for it.
-pub data Line { shift: Shift, counts: List<Size?> }
+// `removed` has a number for each too.
+pub data Line { shift: Shift, counts: List<Size?>, removed: List<Size> }
 
 // `stages` begins with Arrivals, and `lines` with the oldest shift.
 pub data Ledger { stages: List<Stage>, lines: List<Line> }
-  where stages.size > 0 and lines.all(line => line.counts.size == stages.size)
+  where stages.size > 0
+    and lines.all(line => line.counts.size == stages.size and line.removed.size == stages.size)
 
 // The parcels that have left `source` and haven't left `stage`. `position` is the stage's place in
 // the line, where Arrivals is 0.
@@ -24,6 +26,7 @@ pub fn Ledger.new(db: State) -> Ledger {
   lines = db.shifts.all().values().map(shift => Line {
     shift,
     counts: stages.map(stage => db.totals.get((shift.starts, stage.id))?.parcels),
+    removed: stages.map(stage => db.removed_at((shift.starts, stage.id))),
   })
 
   Ledger { stages, lines }
@@ -45,6 +48,17 @@ pub fn Ledger.counts_at(self, position: Int) -> List<Size> {
   @lines.map(line => line.counts[position] else 0)
 }
 
+fn Ledger.exits_at(self, position: Int) -> List<Exit> {
+  require 0 <= position < @stages.size
+
+  claim identical(result, @exits(position))
+
+  @lines.map(line => Exit {
+    removed: line.removed[position],
+    finished: line.counts[position] else 0,
+  })
+}
+
 pub fn Ledger.pools(self, now: Moment) -> List<Pool> {
   claim result.size == @stages.size - 1
   claim every i in 0..result.size { @has_pool(result[i], i + 1, now) }
@@ -55,7 +69,7 @@ pub fn Ledger.pools(self, now: Moment) -> List<Pool> {
     invariant pools.size == position - 1
     invariant every i in 0..pools.size { @has_pool(pools[i], i + 1, now) }
 
-    backlog = flow.backlog(shifts, arrived, @counts_at(position - 1), @counts_at(position), now)
+    backlog = flow.backlog(shifts, arrived, @counts_at(position - 1), @exits_at(position), now)
     pools.push(Pool { position, stage: @stages[position], source: @stages[position - 1], backlog })
   }
 
@@ -67,21 +81,15 @@ pub fn Ledger.steps(self) -> List<Step> {
   claim result.size == @lines.size
   claim every i in 0..result.size { @has_step(result[i], i) }
 
-  var totals = List.filled(@stages.size, 0), steps = List<Step>()
+  var totals = List.filled(@stages.size, 0), removed = List.filled(@stages.size, 0)
+  var steps = List<Step>()
   for i, line in @lines {
-    invariant steps.size == i and totals.size == @stages.size
-    invariant every at in 0..totals.size { totals[at] == @column(at)[..i].sum() }
+    invariant steps.size == i and @has_totals(totals, removed, i)
     invariant every done in 0..i { @has_step(steps[done], done) }
 
-    for position, count in line.counts {
-      invariant totals.size == @stages.size
-      invariant every at in 0..position { totals[at] == @column(at)[..i + 1].sum() }
-      invariant every at in position..totals.size { totals[at] == @column(at)[..i].sum() }
-
-      totals[position] += count else 0
-    }
-
-    steps.push(Step { shift: line.shift, totals })
+    totals = List.filled_by(@stages.size, at => totals[at] + (line.counts[at] else 0))
+    removed = List.filled_by(@stages.size, at => removed[at] + line.removed[at])
+    steps.push(Step { shift: line.shift, totals, removed })
   }
 
   steps
@@ -109,6 +117,14 @@ pub spec fn Ledger.column(self, position: Int) -> [Size] {
   })
 }
 
+pub spec fn Ledger.removed_column(self, position: Int) -> [Size] {
+  @lines.map(line => line.removed.get(position) else 0)
+}
+
+pub spec fn Ledger.exits(self, position: Int) -> [Exit] {
+  flow.exits_of(@column(position), @removed_column(position))
+}
+
 // Whether this has the saved totals of these shifts, and nothing else.
 pub spec fn Ledger.is_copy_of(self, db: State, shifts: [Shift]) -> Bool {
   identical(@stages, [arrivals] + db.stages)
@@ -116,6 +132,7 @@ pub spec fn Ledger.is_copy_of(self, db: State, shifts: [Shift]) -> Bool {
     and every line in @lines {
       every position in 0..@stages.size {
         line.counts[position] == figures.saved_count(db, line.shift, position)
+          and line.removed[position] == figures.removed_count(db, line.shift, position)
       }
     }
 }
@@ -125,6 +142,7 @@ pub proof fn columns_are_saved_counts(ledger: Ledger, db: State, shifts: [Shift]
 
   claim every position in 0..ledger.stages.size {
     identical(ledger.column(position), figures.saved_counts(db, shifts, position))
+      and identical(ledger.removed_column(position), figures.removed_counts(db, shifts, position))
   }
 }
 
@@ -132,22 +150,24 @@ pub spec fn Ledger.has_pool(self, pool: Pool, position: Int, now: Moment) -> Boo
   pool.position == position
     and identical(pool.stage, @stages[position])
     and identical(pool.source, @stages[position - 1])
-    and pool.backlog.is_in_minus_out(@column(position - 1), @column(position))
+    and pool.backlog.is_in_minus_out(@column(position - 1), @exits(position))
     and pool.backlog.has_wait_of_oldest(@shifts(), @column(0), now)
 }
 
-pub spec fn Ledger.has_totals(self, totals: [Int], line_count: Int) -> Bool {
+pub spec fn Ledger.has_totals(self, totals: [Int], removed: [Int], line_count: Int) -> Bool {
   totals.size == @stages.size
+    and removed.size == @stages.size
+    and every position, total in removed { total == @removed_column(position)[..line_count].sum() }
     and every position, total in totals { total == @column(position)[..line_count].sum() }
 }
 
 pub spec fn Ledger.has_step(self, step: Step, i: Int) -> Bool {
-  identical(step.shift, @lines[i].shift) and @has_totals(step.totals, i + 1)
+  identical(step.shift, @lines[i].shift) and @has_totals(step.totals, step.removed, i + 1)
 }
 
 pub spec fn Ledger.has_curves(self, curves: Curves, from: Moment) -> Bool {
   left_out = @shifts().count(shift => shift.ends <= from)
   curves.steps.size == @lines.size - left_out
-    and @has_totals(curves.opening, left_out)
+    and @has_totals(curves.opening, curves.opening_removed, left_out)
     and every i, step in curves.steps { @has_step(step, left_out + i) }
 }

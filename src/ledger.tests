@@ -80,7 +80,7 @@ fn Model.spreadsheet_row(self, shift: Int) -> List<Text>? {
     if stage > 0 { cells.push("{@backlog(stage, through: shift)}") }
   }
 
-  cells
+  cells + ["0", "0", "0"]
 }
 
 fn change_text(clerk: Str, was: Int?, became: Int?, by: Str) -> Text {

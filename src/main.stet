@@ -18,7 +18,8 @@ import ./privacy
 import ./routes
 import ./state { database }
 
-// Apart from the rules and the history's index, only access.open can look inside a tally or a removal.
+// Apart from the rules and the history's index, only access.open can look inside a tally or a
+// removal.
 claim never uses private_rows.read_as except [
   access.open,
   state.State.rules,

@@ -86,7 +86,7 @@ test "a clerk can't be the first to report a shift that's more than 14 days old"
     send_tally(ann, "2027-02-15 Early", 5)
     expect send_tally(ann, "2027-02-14 Night", 5) fails e and e.message == needs_supervisor
     expect send_tally(ann, "2026-03-01 Early", 500) fails e and e.message == needs_supervisor
-    expect ann.send(Server.board.backlogs())[0].backlog.total_out == 5
+    expect ann.send(Server.board.backlogs())[0].backlog.finished == 5
   })
 }
 
@@ -185,7 +185,7 @@ test "a supervisor can type in any number of old tallies" {
   play(() => {
     (sue, _) = invited("sue", :supervisor, stage_id: 1)
     report_old_shifts(sue, 501)
-    expect sue.send(Server.board.backlogs())[0].backlog.total_out == 2505
+    expect sue.send(Server.board.backlogs())[0].backlog.finished == 2505
   })
 }
 
@@ -236,7 +236,7 @@ test "a first tally that meets a change of the setup is counted where it was mea
     expect is_moved or (is_saved and statuses[2] == 400)
 
     finished = if is_saved { 70 } else { 0 }
-    expect ann.send(Server.board.backlogs()).map(it => (it.stage.id, it.backlog.total_out))
+    expect ann.send(Server.board.backlogs()).map(it => (it.stage.id, it.backlog.finished))
       == if is_moved { [(2, 0), (3, 0), (1, finished)] } else { [(1, finished), (2, 0), (3, 0)] }
   })
 }
@@ -317,11 +317,11 @@ test "the night can still be reported after it's given a reported shift's name" 
     expect offered_on(ann, "2027-02-28")[1..]
       == ["Late 14:00-22:00 with 100", "Late 22:00-06:00 with 40"]
     expect csv.rows(ann.get("/shifts.csv").body, ',')[1..].map(row => row.join(",")) == [
-      "2027-02-28,Late,Reporting gap,,100,-100,,100,,0",
-      "2027-02-28,Late,Reporting gap,,40,-140,,140,,0",
+      "2027-02-28,Late,Reporting gap,,100,-100,,100,,0,0,0,0",
+      "2027-02-28,Late,Reporting gap,,40,-140,,140,,0,0,0,0",
     ]
 
-    expect ann.send(Server.board.backlogs())[0].backlog.total_out == 140
+    expect ann.send(Server.board.backlogs())[0].backlog.finished == 140
   })
 }
 

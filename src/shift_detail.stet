@@ -14,7 +14,7 @@ import ./strikes { SeenTally }
 pub data ListedTally { tally: SeenTally, clerk: Text }
 
 // `total` includes any tallies that the user may not see, and is none if there are none at all.
-pub data StageReport { stage: Stage, total: Int?, tallies: List<ListedTally> }
+pub data StageReport { stage: Stage, total: Int?, removed: Int, tallies: List<ListedTally> }
 
 pub data Event {
   at: Moment,
@@ -54,6 +54,7 @@ export query get(user: User, db: State, now: Now, starts: Moment) -> ShiftDetail
     result.reports.size == db.stages.size + 1 and every position, report in result.reports {
       identical(report.stage, figures.stage_at(db, position))
         and report.total == db.totals.row((starts, report.stage.id))?.parcels
+        and report.removed == (db.removed.row((starts, report.stage.id)) else 0)
     }
   }
 
@@ -70,7 +71,7 @@ fn detail_of(
   visible: [(Text, Tally)],
   revisions: [(Text, Revision)],
 ) -> ShiftDetail {
-  // If all of a shift's tallies have been removed, only its history remembers it.
+  // If a shift is no longer reported, only its history remembers it.
   shift = db.shifts.get(starts)
     else revisions.max_by(((_, revision)) => revision.by.at)?.1.shift
     else fail calls.not_found("Nothing has been reported for that shift.")
@@ -90,6 +91,7 @@ fn detail_of(
     reports: db.line().map(stage => StageReport {
       stage,
       total: db.totals.get((starts, stage.id))?.parcels,
+      removed: db.removed_at((starts, stage.id)),
       tallies: tallies.filter(it => it.tally.stage_id == stage.id).sorted_by(it => it.clerk[..]),
     }),
     events: revisions

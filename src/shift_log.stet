@@ -18,7 +18,7 @@ pub table Status | label: Str {
 }
 
 // One stage in one shift. `backlog` is as the shift ended, and Arrivals has none.
-pub data Cell { count: Int?, backlog: Int? }
+pub data Cell { count: Int?, removed: Int, backlog: Int? }
 
 pub data Row { shift: Shift, status: Status, cells: List<Cell> }
 
@@ -60,6 +60,7 @@ fn rows_of(db: State, now: Moment) -> List<Row> {
 
     cells = List.filled_by(saved.stages.size, position => Cell {
       count: saved.lines[i].counts[position],
+      removed: saved.lines[i].removed[position],
       backlog: if position > 0 { some(step.backlog_at(position)) } else { none },
     })
 
@@ -84,6 +85,7 @@ pub fn spreadsheet(db: State, now: Moment) -> csv.Writer {
     sheet.write_cell("{stage.name} backlog")
   }
 
+  for stage in db.stages { sheet.write_cell("{stage.name} removed") }
   sheet.end_row()
   for row in rows_of(db, now) {
     for text in ["{row.shift.day}", row.shift.name, row.status.label] { sheet.write_cell(text) }
@@ -92,6 +94,7 @@ pub fn spreadsheet(db: State, now: Moment) -> csv.Writer {
       if cell.backlog is some(backlog) { sheet.write_cell("{backlog}") }
     }
 
+    for cell in row.cells[1..] { sheet.write_cell("{cell.removed}") }
     sheet.end_row()
   }
 

@@ -1,7 +1,9 @@
 import test_tabs { css, role }
 import time { Date }
 import server/scenarios { anonymous }
-import ./helpers { busy_depot, report_shift, send_tally }
+import ./helpers {
+  busy_depot, last_shift, remove, report_shift, send_tally, slot, supervisor, this_shift,
+}
 import ./main { play }
 import ./people { invited }
 import ./rota { round_the_clock }
@@ -31,10 +33,11 @@ test "the table has each shift's counts and backlogs, and can be filtered and re
 
 test "a shift is on until the moment that it ends, and a tally of 0 is a report" {
   early = round_the_clock.shifts_on(Date { year: 2027, month: 3, day: 1 })[0]
-  zeros = [Cell { count: 0, backlog: none }, Cell { count: 0, backlog: 0 }]
+  zeros = [Cell { count: 0, removed: 0, backlog: none }, Cell { count: 0, removed: 0, backlog: 0 }]
   expect status_of(early, zeros, early.ends - 1ms) is :on_now
   expect status_of(early, zeros, early.ends) is :complete
-  expect status_of(early, [zeros[0], Cell { count: none, backlog: 0 }], early.ends) is :unreported
+  expect status_of(early, [zeros[0], Cell { count: none, removed: 0, backlog: 0 }], early.ends)
+    is :unreported
 }
 
 test "the second page's backlogs count the shifts that aren't on it" {
@@ -50,12 +53,43 @@ test "the second page's backlogs count the shifts that aren't on it" {
 test "the spreadsheet has the same figures, and is only for those who are signed in" {
   play(() => {
     expect busy_depot()[0].get("/shifts.csv").body.lines() == [
-      "Day,Shift,Status,Arrived,Document checks finished,Document checks backlog,Declaration finished,Declaration backlog,Release finished,Release backlog",
-      "2027-02-28,Late,Complete,400,300,100,100,200,50,50",
-      "2027-02-28,Night,Tally missing,200,250,50,200,250,,250",
-      "2027-03-01,Early,On now,600,450,200,180,520,300,130",
+      "Day,Shift,Status,Arrived,Document checks finished,Document checks backlog,Declaration finished,Declaration backlog,Release finished,Release backlog,Document checks removed,Declaration removed,Release removed",
+      "2027-02-28,Late,Complete,400,300,100,100,200,50,50,0,0,0",
+      "2027-02-28,Night,Tally missing,200,250,50,200,250,,250,0,0,0",
+      "2027-03-01,Early,On now,600,450,200,180,520,300,130,0,0,0",
     ]
 
     expect anonymous().get("/shifts.csv").status() == 401
+  })
+}
+
+test "the table, the spreadsheet and each shift's screen count the removals up to that shift" {
+  play(() => {
+    (ann, sue) = (copy busy_depot()[0], supervisor())
+    remove(sue, "2027-02-28 Late", 1, 40, cause: :sent_back)
+    remove(sue, last_shift, 2, 20, cause: :abandoned)
+    remove(sue, this_shift, 3, 10, cause: :not_found)
+    expect ann.get("/shifts.csv").body.lines()[1..] == [
+      "2027-02-28,Late,Complete,400,300,60,100,200,50,50,40,0,0",
+      "2027-02-28,Night,Tally missing,200,250,10,200,230,,250,0,20,0",
+      "2027-03-01,Early,On now,600,450,160,180,500,300,120,0,0,10",
+    ]
+
+    tab = ann.open_tab("/shifts")
+    expect tab.texts(css("tbody tr")) == [
+      "Mon Mar 1 · Early 2027 · 06:00–14:00 On now 600 450 160 waiting 180 500 waiting 300 10 removed 120 waiting",
+      "Sun Feb 28 · Night 2027 · 22:00–06:00 Tally missing 200 250 10 waiting 200 20 removed 230 waiting No tally 250 waiting",
+      "Sun Feb 28 · Late 2027 · 14:00–22:00 Complete 400 300 40 removed 60 waiting 100 200 waiting 50 50 waiting",
+    ]
+
+    for (shift, backlogs, card) in [
+      ("2027-02-28 Late", [60, 200, 50], "Document checks 300 finished 40 removed"),
+      ("2027-02-28 Night", [10, 230, 250], "Declaration 200 finished 20 removed"),
+      ("2027-03-01 Early", [160, 500, 120], "Release 300 finished 10 removed"),
+    ] {
+      tab.visit("/shifts/{slot(ann, shift).shift.starts}")
+      expect tab.texts(css(".pool .size")) == backlogs.map(size => "{size} waiting")
+      expect tab.texts(css(".report:has(.removed)")) == [card]
+    }
   })
 }

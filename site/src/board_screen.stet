@@ -1,4 +1,5 @@
 // The first screen, which shows where parcels are piling up.
+import locale
 import ../../share/curves { Span }
 import ../../src/account
 import ../../src/board { Board, Gap, Unreported }
@@ -71,17 +72,26 @@ view Figures(current: Board, edit span: Span) {
 }
 
 view GapNotice(gap: Gap) {
-  live pool = gap.pool
-
   <div class="alert danger">
     <span>
       <b>"Reporting gap. "</b>
-      "{@pool.stage.name} has finished {words.parcels(-@pool.backlog.size)} more than {@pool.source.name} has reported. "
-      "A tally is missing or wrong. The gap opened in "
+      "{explain_gap(gap.pool)} The gap opened in "
       <ShiftLink shift={gap.since}/>
       "."
     </span>
   </div>
+}
+
+fn explain_gap(pool: Pool) -> Text {
+  Pool { stage, source, backlog, .. } = pool
+  excess = "{words.parcels(-backlog.size)} more than {source.name} has reported"
+  if backlog.removed == 0 {
+    return "{stage.name} has finished {excess}. A tally is missing or wrong."
+  }
+
+  went_out =
+    "has finished {locale.number(backlog.finished)} and had {words.removed(backlog.removed)}"
+  "{stage.name} {went_out}, which is {excess}. A tally is missing, or a tally or a removal is wrong."
 }
 
 view Reminders(unreported: List<Unreported>) {

@@ -76,8 +76,8 @@ view Layers(plot: Plot, stage_count: Int) {
   </svg>
 }
 
-// Each line runs back from a stage's total to when the arrivals passed that total, so its length is
-// the wait of the stage's oldest parcel.
+// Each line runs back from the end of a stage's curve to when its oldest parcel arrived, so its
+// length is that parcel's wait.
 view WaitLines(plot: Plot, pools: List<Pool>, now: Moment) {
   for pool in pools {
     :waiting(_, wait) = pool.backlog.standing else continue
@@ -86,7 +86,7 @@ view WaitLines(plot: Plot, pools: List<Pool>, now: Moment) {
       class="wait-line stage-{pool.position}"
       class.cut={left == 0.0}
       class.long={left < 25.0}
-      style.top="{plot.y(pool.backlog.total_out)}%"
+      style.top="{plot.last_y(pool.position)}%"
       style.left="{left}%"
     >
       if has_room(plot, pools, pool, wait.likely_ms) { <span>{words.about(wait.likely_ms)}</span> }
@@ -99,7 +99,7 @@ fn has_room(plot: Plot, pools: [Pool], pool: Pool, wait_ms: Int) -> Bool {
   pools.all(other => {
     :waiting(_, other_wait) = other.backlog.standing else return true
     (other_wait.likely_ms, -other.position) <= (wait_ms, -pool.position)
-      or (plot.y(other.backlog.total_out) - plot.y(pool.backlog.total_out)).abs() > 5.0
+      or (plot.last_y(other.position) - plot.last_y(pool.position)).abs() > 5.0
   })
 }
 
@@ -118,6 +118,9 @@ view Readout(step: Step, stages: List<Stage>, now: Moment) {
         <span class="muted">
           "{locale.number(step.totals[position])} {words.verb(stage)} in all"
         </span>
+        if step.removed[position] > 0 {
+          <span class="muted">"{words.removed(step.removed[position])} in all"</span>
+        }
         if position > 0 {
           backlog = step.backlog_at(position)
           <span class.danger={backlog < 0}>{words.backlog(backlog)}</span>

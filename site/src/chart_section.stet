@@ -24,7 +24,7 @@ pub view ChartSection(board: Board, edit span: Span) {
     <Chart board={board} mode={@mode}/>
     <small class="muted">
       match @mode {
-        :totals => "The top curve counts arrivals, and each one below it counts what a stage has finished. A band's height is that stage's backlog, and a dashed line is its oldest parcel's wait. "
+        :totals => "The top curve counts arrivals, and each one below it counts what a stage has finished, plus any removed there or earlier. A band's height is that stage's backlog, and a dashed line is its oldest parcel's wait. "
         :backlogs => "Each band's height is one stage's backlog, and together they're all the parcels in the building. "
       }
       "Red marks a reporting gap."

@@ -1,5 +1,5 @@
 // Turns running totals into shapes. Both x and y go from 0 to 100, and y grows downward.
-import ../../share/curves { Curves }
+import ../../share/curves { Curves, heights }
 
 // `backlogs` takes the lowest curve off them all, which leaves the gaps as they were but makes them
 // easier to compare.
@@ -20,21 +20,21 @@ pub fn Plot.new(curves: Curves, mode: Mode) -> Plot {
     (at, totals.map(total => total - floor))
   })
 
-  values = bends.flat_map(((_, heights)) => heights)
+  values = bends.flat_map(((_, totals)) => totals)
   ticks = round_ticks(values.min() else 0, values.max() else 0)
   frame = Plot { from: curves.from, to: curves.to, ticks, corners: [] }
   corners =
-    bends.map(((at, heights)) => Corner { x: frame.x(at), ys: heights.map(it => frame.y(it)) })
+    bends.map(((at, totals)) => Corner { x: frame.x(at), ys: totals.map(it => frame.y(it)) })
   Plot { ..frame, corners }
 }
 
 // A curve rises evenly through each reported shift, and is level at other times.
 fn bends_of(curves: Curves) -> List<(Moment, List<Int>)> {
-  var bends: List<(Moment, List<Int>)> = [(curves.from, curves.opening)]
-  var at = curves.from, totals = copy curves.opening
+  var at = curves.from, totals = heights(curves.opening, curves.opening_removed)
+  var bends: List<(Moment, List<Int>)> = [(at, totals)]
   for step in curves.steps {
     if step.shift.starts > at { bends.push((step.shift.starts, totals)) }
-    (at, totals) = (min(step.shift.ends, curves.to), step.totals)
+    (at, totals) = (min(step.shift.ends, curves.to), heights(step.totals, step.removed))
     bends.push((at, totals))
   }
 
@@ -60,6 +60,9 @@ pub fn Plot.y(self, value: Int) -> F64 {
   (bottom, top) = (@ticks[0], @ticks[@ticks.size - 1])
   100.0 * F64(top - value) / F64(top - bottom)
 }
+
+// Where a stage's curve meets the right edge.
+pub fn Plot.last_y(self, position: Int) -> F64 { @corners[@corners.size - 1].ys[position] }
 
 // The points of one stage's curve.
 pub fn Plot.curve(self, position: Int) -> Text {

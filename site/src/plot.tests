@@ -5,10 +5,14 @@ import ../../share/shift { Shift }
 const start = Moment.epoch()
 
 // Only a shift's start and end matter to a plot.
-fn step(from_hour: Int, to_hour: Int, totals: List<Int>) -> Step {
+fn step(from_hour: Int, to_hour: Int, totals: List<Int>, removed: List<Int> = [0, 0]) -> Step {
   (starts, ends) = (start + 1h * from_hour, start + 1h * to_hour)
   (from, to) = (time.time_of_day(starts), time.time_of_day(ends))
-  Step { shift: Shift { name: "Any", day: time.date(starts), from, to, starts, ends }, totals }
+  Step {
+    shift: Shift { name: "Any", day: time.date(starts), from, to, starts, ends },
+    totals,
+    removed,
+  }
 }
 
 fn plot_at(hour: Int, steps: [Step], mode: Mode = :totals) -> Plot {
@@ -37,6 +41,15 @@ test "earlier shifts are left out of the plot, but not out of its totals" {
   expect plot_at(40, steps).curve(0) == "0.00,80.00 33.33,80.00 66.67,0.00 100.00,0.00"
   expect plot_at(40, steps, :backlogs).ticks == [0, 50, 100, 150, 200, 250, 300]
   expect plot_at(99, steps).curve(1) == "0.00,100.00 100.00,100.00"
+}
+
+test "removed parcels narrow a band, including those from before the plot" {
+  steps = [step(0, 8, [100, 20], removed: [0, 30]), step(24, 32, [150, 40], removed: [0, 90])]
+
+  // The band is 50 high, and then 20. The first plot goes from 40 to 160, and the second to 50.
+  expect plot_at(40, steps).curve(0) == "0.00,50.00 33.33,50.00 66.67,8.33 100.00,8.33"
+  expect plot_at(40, steps).curve(1) == "0.00,91.67 33.33,91.67 66.67,25.00 100.00,25.00"
+  expect plot_at(40, steps, :backlogs).curve(0) == "0.00,0.00 33.33,0.00 66.67,60.00 100.00,60.00"
 }
 
 test "a tally of zero in a shift's first minute can be drawn" {

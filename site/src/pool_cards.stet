@@ -27,14 +27,17 @@ pub view PoolCard(pool: Pool, deepest: Int) {
         if @backlog.size >= 0 { " waiting" }
       </p>
       <p class="sum muted">
-        "{locale.number(@backlog.total_in)} in − {locale.number(@backlog.total_out)} out"
+        "{locale.number(@backlog.total_in)} in − {locale.number(@backlog.finished)} finished"
+        if @backlog.removed > 0 { " − {words.removed(@backlog.removed)}" }
       </p>
-      <div class="standing"><StandingLines standing={@backlog.standing}/></div>
+      <div class="standing">
+        <StandingLines standing={@backlog.standing} has_removed={@backlog.removed > 0}/>
+      </div>
     </div>
   </li>
 }
 
-view StandingLines(standing: Standing) {
+view StandingLines(standing: Standing, has_removed: Bool) {
   match standing {
     :waiting(arrived_in, wait) => {
       <p>
@@ -48,7 +51,10 @@ view StandingLines(standing: Standing) {
     }
     :clear => {
       <p class="success"><Icon name={icons.check}/><b>"Clear"</b></p>
-      <p class="muted">"Everything that reached it is finished."</p>
+      <p class="muted">
+        "Everything that reached it is "
+        if has_removed { "finished or removed." } else { "finished." }
+      </p>
     }
     :gap => {
       <p class="danger"><Icon name={icons.triangle_alert}/><b>"Reporting gap"</b></p>

@@ -99,6 +99,7 @@ view StageCell(cell: Cell) {
     } else {
       <span class="warning">"No tally"</span>
     }
+    if cell.removed > 0 { <small>{words.removed(cell.removed)}</small> }
     if cell.backlog is some(backlog) {
       <small class={if backlog < 0 { "danger" } else { "muted" }}>
         {words.backlog(backlog)}

@@ -5,6 +5,7 @@
 
 .total { min-height: 2.75rem; align-content: center; color: var(--muted-foreground) }
 .total strong { font-size: 1.75rem; color: var(--foreground) }
+.report > .removed { margin-bottom: 0.5rem; font-weight: 600 }
 
 .tally { display: flex; align-items: center; gap: 0.5rem; min-height: 2.25rem; border-top: 1px solid var(--border) }
 .clerk { flex: 1; min-width: 0; overflow-wrap: anywhere }

@@ -70,6 +70,7 @@ view ReportCard(report: StageReport, may_strike: Bool, ...li) {
     } else {
       <p class="total"><span class="badge warning">"No tally"</span></p>
     }
+    if report.removed > 0 { <p class="removed">{words.removed(report.removed)}</p> }
     for listed in report.tallies key listed.tally.clerk_id {
       <TallyLine listed={listed} may_strike={may_strike}/>
     }

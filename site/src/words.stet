@@ -60,3 +60,5 @@ fn length(in_hours: Int) -> Text {
 pub fn backlog(size: Int) -> Text {
   if size < 0 { "Gap of {locale.number(-size)}" } else { "{locale.number(size)} waiting" }
 }
+
+pub fn removed(count: Int) -> Text { "{locale.number(count)} removed" }

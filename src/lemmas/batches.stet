@@ -17,7 +17,7 @@ proof fn held_in_all(held: [Int], arrived: [Size], i: Size, pools: [Pool], stage
   require stage_count <= pools.size and held.size == pools.size
   require every at, pool in pools {
     pool.backlog.size >= 0
-      and held[at] == flow.held_from(arrived, i, pool.backlog.total_in, pool.backlog.total_out)
+      and held[at] == flow.held_from(arrived, i, pool.backlog.total_in, pool.backlog.total_out())
   }
 
   claim held[..stage_count].sum()
