@@ -1,6 +1,6 @@
 import test_tabs { BrowserTab, css }
 import time { Date }
-import server/scenarios { anonymous, becomes_true, wait }
+import server/scenarios { TestClient, anonymous, becomes_true, wait }
 import ../share/line { arrivals, usual_stages }
 import ./account { signed_in }
 import ./helpers {
@@ -341,4 +341,120 @@ test "a removal that exceeds the backlog is a gap, whose message mentions it" {
     tab.reload()
     expect standings(tab)[2] == "Clear Everything that reached it is finished or removed."
   })
+}
+
+// Works back from each wait to the number of the oldest parcel, as the ticket counts them.
+fn oldest_parcels(client: TestClient) -> List<Text> {
+  client.send(Server.board.backlogs()).map(pool => {
+    :waiting(shift, wait) = pool.backlog.standing else return "none"
+    (before, count) = match shift.name {
+      "Late" => (0, 400)
+      "Night" => (400, 200)
+      else => (600, 600)
+    }
+
+    ahead = (wait.at_most_ms - wait.likely_ms) * count / (wait.at_most_ms - wait.at_least_ms)
+    "{before + ahead + 1} from {shift.name}"
+  })
+}
+
+test "later stages skip the removed parcels, which a bar shows apart from the cleared" {
+  play(() => {
+    (team, sue) = (busy_depot(), supervisor())
+    remove(sue, this_shift, 2, 100)
+    remove(sue, this_shift, 2, 30, cause: :abandoned)
+    expect oldest_parcels(sue) == ["1001 from Early", "611 from Early", "481 from Night"]
+    tab = team[0].open_tab("/")
+    expect standings(tab)[1..] == [
+      "Oldest: about 3 h (up to 3 h) Handling arrivals of Mon Mar 1 · Early",
+      "Oldest: about 8 h (3 h to 11 h) Handling arrivals of Sun Feb 28 · Night",
+    ]
+
+    expect tab.texts(css(".batch")) == [
+      "Sun Feb 28 · Night 200 arrived 120 at Release 30 removed 50 cleared",
+      "Mon Mar 1 · Early 600 arrived 200 at Document checks 390 at Declaration 10 at Release",
+    ]
+
+    // Release's line is level with its curve, which ends at 480 of 1,200.
+    style = tab.attribute(css(".wait-line.stage-3"), "style") else ""
+    expect style.contains("top: 60%") and style.contains("left: 59.0")
+  })
+}
+
+test "a later shift's removal takes later parcels, so the next stage's oldest stays" {
+  play(() => {
+    (_, sue) = (busy_depot(), supervisor())
+    wait(6h)
+    remove(sue, "2027-03-01 Late", 2, 130, cause: :not_found)
+    expect sue.send(Server.board.backlogs()).map(it => it.backlog.size) == [200, 390, 130]
+    expect oldest_parcels(sue)[1..] == ["611 from Early", "351 from Late"]
+  })
+}
+
+test "removals at every stage add up on the way down the line" {
+  play(() => {
+    (_, sue) = (busy_depot(), supervisor())
+    remove(sue, "2027-02-28 Late", 1, 40, cause: :sent_back)
+    remove(sue, last_shift, 2, 20, cause: :abandoned)
+    remove(sue, this_shift, 3, 10, cause: :not_found)
+    expect sue.send(Server.board.backlogs()).map(it => it.backlog.size) == [160, 500, 120]
+    expect oldest_parcels(sue) == ["1041 from Early", "541 from Night", "421 from Night"]
+  })
+}
+
+type Few = Int where 0 <= it <= 6
+
+// What arrives in a shift, and the most that each of three stages then removes and finishes.
+data Work { arriving: Few, stages: [(Few, Few); 3] }
+
+data Parcel { batch: Int, ahead: Int }
+
+test "the board agrees with queues of single parcels, some of which are removed" (
+  work: List<Work>,
+) {
+  monday = Date { year: 2027, month: 3, day: 1 }
+  shifts = round_the_clock.shifts_in(monday.through(monday.plus_days(work.size / 3) else never))
+  var queues = List.filled(4, Deque<Parcel>()), taken = List<Parcel>(), lines = List<Line>()
+  for batch, it in work {
+    for ahead in 0..it.arriving { queues[0].push_back(Parcel { batch, ahead }) }
+    var line = Line { shift: shifts[batch], counts: [it.arriving], removed: [0] }
+    for at, (may_remove, may_finish) in it.stages {
+      removed = min(may_remove, queues[at].size)
+      for _ in 0..removed { taken.push(queues[at].pop_front() else never) }
+      finished = min(may_finish, queues[at].size)
+      for _ in 0..finished {
+        parcel = queues[at].pop_front() else never
+        queues[at + 1].push_back(parcel)
+      }
+
+      line.removed.push(removed)
+      line.counts.push(finished)
+    }
+
+    lines.push(line)
+  }
+
+  now = shifts[shifts.size - 1].ends
+  shown = Board(Ledger { stages: [arrivals] + usual_stages, lines }, "UTC", :month, now)
+  var held = List.filled(work.size, List.filled(3, 0))
+  for at, pool in shown.pools {
+    expect pool.backlog.size == queues[at].size
+    oldest = queues[at].pop_front() else continue
+    shift = shifts[oldest.batch]
+    came = shift.starts + 8h * (2 * oldest.ahead + 1) / (2 * work[oldest.batch].arriving)
+    expect pool.backlog.standing is :waiting(arrived_in, wait)
+      and arrived_in == shift
+      and (wait.likely_ms - (now - came).ms()).abs() <= 1
+    held[oldest.batch][at] += 1
+    while queues[at].pop_front() is some(parcel) { held[parcel.batch][at] += 1 }
+  }
+
+  expected = List.filled_by(work.size, i => Batch {
+    shift: shifts[i],
+    arrived: work[i].arriving,
+    held: held[i],
+    removed: taken.count(parcel => parcel.batch == i),
+  })
+
+  expect shown.batches == expected.filter(batch => batch.held.sum() > 0)
 }

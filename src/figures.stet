@@ -3,8 +3,8 @@
 import ../share/curves { Curves }
 import ../share/line { Stage, arrivals }
 import ../share/shift { Shift }
-import ./flow { Exit }
 import ./ledger { Pool }
+import ./queues { Exit }
 import ./shift_log { Row }
 import ./state { State }
 
@@ -50,8 +50,11 @@ pub spec fn removed_counts(db: State, shifts: [Shift], position: Int) -> [Size] 
   shifts.map(shift => removed_count(db, shift, position))
 }
 
-pub spec fn saved_exits(db: State, shifts: [Shift], position: Int) -> [Exit] {
-  flow.exits_of(saved_counts(db, shifts, position), removed_counts(db, shifts, position))
+// What left each stage after Arrivals, shift by shift.
+pub spec fn saved_exits(db: State, shifts: [Shift]) -> [[Exit]] {
+  range_list(1, db.stages.size + 1).map(at => {
+    queues.exits_of(saved_counts(db, shifts, at), removed_counts(db, shifts, at))
+  })
 }
 
 // Whether there's a pool for each stage, with the backlog and the wait that these shifts leave it.
@@ -60,8 +63,8 @@ pub spec fn are_pools(pools: [Pool], db: State, shifts: [Shift], now: Moment) ->
     pool.position == i + 1
       and identical(pool.source, stage_at(db, i))
       and identical(pool.stage, stage_at(db, i + 1))
-      and pool.backlog.is_in_minus_out(saved_counts(db, shifts, i), saved_exits(db, shifts, i + 1))
-      and pool.backlog.has_wait_of_oldest(shifts, saved_counts(db, shifts, 0), now)
+      and pool.backlog.is_in_minus_out(saved_counts(db, shifts, i), saved_exits(db, shifts)[i])
+      and pool.backlog.has_wait_of_oldest(shifts, saved_counts(db, shifts, 0), saved_exits(db, shifts)[..i], now)
   }
 }
 

@@ -1,9 +1,10 @@
 // The arithmetic of backlogs and waits. Each list of counts has one for every reported shift,
 // oldest first.
 //
-// Parcels are taken to go through in order. So if a stage has finished n of them, the oldest that
-// it still holds is the one that arrived after n others.
+// Parcels are taken to go through in order. So if n of them have left a stage, the oldest that it
+// still holds is the one after n others that weren't removed further up. queues.stet finds it.
 import ../share/shift { Shift }
+import ./queues { Exit, has_place, kept_among, total_out }
 
 // How long a parcel has been in the building. It came at some time during its shift, which gives
 // the limits, and `likely` supposes that the shift's parcels came at an even pace.
@@ -17,18 +18,16 @@ pub type Standing =
   // There's a backlog, but a gap further up means that its oldest parcel was never seen to arrive.
   | untraced
 
-// How many parcels left a stage in one shift, each way.
-pub data Exit { removed: Size, finished: Size }
-
 pub data Backlog { total_in: Int, finished: Int, removed: Int, size: Int, standing: Standing }
 
 pub fn Backlog.total_out(self) -> Int { @finished + @removed }
 
 // Measures one stage. `arrived` counts what came into the building, and `came_in` what the stage
-// before this one finished.
+// before this one finished. `upstream` has what left each earlier stage.
 pub fn backlog(
   shifts: [Shift],
   arrived: [Size],
+  upstream: [List<Exit>],
   came_in: [Size],
   went_out: [Exit],
   now: Moment,
@@ -36,16 +35,16 @@ pub fn backlog(
   require shifts.size == arrived.size
 
   claim result.is_in_minus_out(came_in, went_out)
-  claim result.has_wait_of_oldest(shifts, arrived, now)
+  claim result.has_wait_of_oldest(shifts, arrived, upstream, now)
 
   (finished, removed) = (went_out.sum(it => it.finished), went_out.sum(it => it.removed))
-  (total_in, total_out) = (came_in.sum(), finished + removed)
-  size = total_in - total_out
+  total_in = came_in.sum()
+  size = total_in - finished - removed
   standing: Standing = if size < 0 {
     :gap
   } else if size == 0 {
     :clear
-  } else if place_after(arrived, total_out) is some(place) {
+  } else if place_after(arrived, queues.trace_back(upstream, finished + removed)) is some(place) {
     shift = shifts[place.position]
     :waiting(shift, wait_of(shift, place.ahead, arrived[place.position], now))
   } else {
@@ -65,45 +64,28 @@ pub spec fn Backlog.is_in_minus_out(self, came_in: [Size], went_out: [Exit]) -> 
     and (@standing is :clear) == (@size == 0)
 }
 
-pub spec fn exits_of(finished: [Size], removed: [Size]) -> [Exit] {
-  require finished.size == removed.size
-
-  claim result.size == finished.size
-  claim result.sum(it => it.finished) == finished.sum()
-    and result.sum(it => it.removed) == removed.sum()
-
-  range_list(0, finished.size).map(i => Exit { removed: removed[i], finished: finished[i] })
-}
-
-pub spec fn total_out(exits: [Exit]) -> Int {
-  exits.sum(it => it.finished) + exits.sum(it => it.removed)
-}
-
 // There's a wait just when the stage holds a parcel that was seen to arrive. It's that of the
-// parcel after the last that went out. It's never negative, and never puts its arrival outside its
-// shift.
+// parcel after the last that went out, skipping those that were removed further up. It's never
+// negative, and never puts its arrival outside its shift.
 pub spec fn Backlog.has_wait_of_oldest(
   self,
   shifts: [Shift],
   arrived: [Size],
+  upstream: [List<Exit>],
   now: Moment,
 ) -> Bool {
-  is_held = @size > 0 and @total_out() < arrived.sum()
+  is_held = @size > 0 and @total_out() < kept_among(upstream, arrived.sum())
   :waiting(arrived_in, wait) = @standing else return not is_held
   is_held
     and wait.at_least_ms == max(0, now.ms() - arrived_in.ends.ms())
     and wait.at_most_ms == max(0, now.ms() - arrived_in.starts.ms())
     and wait.at_least_ms <= wait.likely_ms <= wait.at_most_ms
     and any i in 0..shifts.size {
-      identical(shifts[i], arrived_in)
-        and brought(arrived, i, @total_out())
-        and is_evenly_paced(wait, @total_out() - arrived[..i].sum(), arrived[i])
+      identical(shifts[i], arrived_in) and any ahead in 0..arrived[i] {
+        has_place(upstream, arrived[..i].sum() + ahead, @total_out())
+          and is_evenly_paced(wait, ahead, arrived[i])
+      }
     }
-}
-
-// Whether shift `i` brought the parcel that arrived after `passed` others.
-pub spec fn brought(arrived: [Size], i: Int, passed: Int) -> Bool {
-  arrived[..i].sum() <= passed < arrived[..i].sum() + arrived[i]
 }
 
 // If `count` parcels come evenly, the one that has `ahead` before it comes (ahead + ½) / count of
@@ -150,72 +132,100 @@ fn wait_of(shift: Shift, ahead: Size, count: Size, now: Moment) -> Wait {
 }
 
 // Returns how many of each shift's arrivals a stage holds.
-pub fn held_by_shift(arrived: [Size], total_in: Int, total_out: Int) -> List<Int> {
+pub fn held_by_shift(
+  arrived: [Size],
+  upstream: [List<Exit>],
+  came_in: Int,
+  went_out: Int,
+) -> List<Int> {
   claim result.size == arrived.size
   claim every i in 0..arrived.size { 0 <= result[i] <= arrived[i] }
 
-  // The stage holds the parcels that are numbered from `total_out` up to `total_in`, counting from
-  // 0 in the order that they arrived. Each shift is given as many of those as it brought.
-  claim every i in 0..arrived.size { result[i] == held_from(arrived, i, total_in, total_out) }
+  // The stage holds the parcels whose places in its queue are from `went_out` up to `came_in`. Each
+  // shift is given as many of those as it brought.
+  claim every i in 0..arrived.size {
+    result[i] == held_from(arrived, upstream, i, came_in, went_out)
+  }
 
   // No parcel is lost or counted twice.
-  claim if 0 <= total_out <= total_in <= arrived.sum() { result.sum() == total_in - total_out }
+  claim if 0 <= went_out <= came_in <= kept_among(upstream, arrived.sum()) {
+    result.sum() == came_in - went_out
+  }
 
-  var held = List<Int>(), before = 0
-  for position, count in arrived {
-    invariant before == arrived[..position].sum() and held.size == position
+  kept = queues.kept_totals(arrived, upstream)
+  var held = List<Int>()
+  for position in 0..arrived.size {
+    invariant held.size == position
     invariant every i in 0..position { 0 <= held[i] <= arrived[i] }
-    invariant every i in 0..position { held[i] == held_from(arrived, i, total_in, total_out) }
-    invariant held.sum() == max(0, min(before, total_in) - max(0, total_out))
+    invariant every i in 0..position {
+      held[i] == held_from(arrived, upstream, i, came_in, went_out)
+    }
 
-    held.push(max(0, min(before + count, total_in) - max(before, total_out)))
-    before += count
+    invariant held.sum() == max(0, min(kept[position], came_in) - max(0, went_out))
+
+    held.push(max(0, min(kept[position + 1], came_in) - max(kept[position], went_out)))
   }
 
   held
 }
 
-// How many of shift `i`'s arrivals are among the first `passed` parcels.
-pub spec fn among_first(arrived: [Size], i: Int, passed: Int) -> Int {
-  ahead = arrived[..i].sum()
-  if passed <= ahead {
-    0
-  } else if passed >= ahead + arrived[i] {
-    arrived[i]
-  } else {
-    passed - ahead
-  }
+// How many of shift `i`'s arrivals none of these stages has removed.
+pub spec fn kept_from(arrived: [Size], upstream: [List<Exit>], i: Int) -> Int {
+  kept_among(upstream, arrived[..i + 1].sum()) - kept_among(upstream, arrived[..i].sum())
+}
+
+// How many of shift `i`'s arrivals are among the first `passed` parcels in a stage's queue.
+pub spec fn among_first(arrived: [Size], upstream: [List<Exit>], i: Int, passed: Int) -> Int {
+  (ahead, kept) = (kept_among(upstream, arrived[..i].sum()), kept_from(arrived, upstream, i))
+  if passed <= ahead { 0 } else if passed >= ahead + kept { kept } else { passed - ahead }
 }
 
 // How many of shift `i`'s arrivals have come into a stage, and haven't gone out.
-pub spec fn held_from(arrived: [Size], i: Int, total_in: Int, total_out: Int) -> Int {
-  max(0, among_first(arrived, i, total_in) - among_first(arrived, i, total_out))
+pub spec fn held_from(
+  arrived: [Size],
+  upstream: [List<Exit>],
+  i: Int,
+  came_in: Int,
+  went_out: Int,
+) -> Int {
+  max(0, among_first(arrived, upstream, i, came_in) - among_first(arrived, upstream, i, went_out))
 }
 
 // ## What follows from keeping parcels in order
 
-// No parcel overtakes another. If a stage has finished any of a shift's arrivals, it holds none
-// from an earlier shift.
+// No parcel overtakes another. If any of a shift's arrivals have left a stage, it holds none from
+// an earlier shift.
 pub proof fn oldest_go_first(
   arrived: [Size],
-  total_in: Size,
-  total_out: Size,
+  upstream: [List<Exit>],
+  came_in: Size,
+  went_out: Size,
   earlier: Size,
   later: Size,
 ) {
   require earlier < later < arrived.size
 
-  claim if among_first(arrived, later, total_out) > 0 {
-    held_by_shift(arrived, total_in, total_out)[earlier] == 0
+  claim if among_first(arrived, upstream, later, went_out) > 0 {
+    held_by_shift(arrived, upstream, came_in, went_out)[earlier] == 0
   }
 }
 
 // The shift that a stage is said to be handling is the oldest of which it's said to hold any.
-pub proof fn handles_the_oldest_held(arrived: [Size], total_in: Size, total_out: Size, i: Size) {
-  require i < arrived.size and brought(arrived, i, total_out) and total_out < total_in
+pub proof fn handles_the_oldest_held(
+  arrived: [Size],
+  upstream: [List<Exit>],
+  came_in: Size,
+  went_out: Size,
+  i: Size,
+  ahead: Size,
+) {
+  require i < arrived.size and ahead < arrived[i] and went_out < came_in
+  require has_place(upstream, arrived[..i].sum() + ahead, went_out)
 
-  claim held_by_shift(arrived, total_in, total_out)[i] > 0
-  claim every earlier in 0..i { held_by_shift(arrived, total_in, total_out)[earlier] == 0 }
+  claim held_by_shift(arrived, upstream, came_in, went_out)[i] > 0
+  claim every earlier in 0..i {
+    held_by_shift(arrived, upstream, came_in, went_out)[earlier] == 0
+  }
 }
 
 pub spec fn are_in_order(shifts: [Shift]) -> Bool {
@@ -224,10 +234,12 @@ pub spec fn are_in_order(shifts: [Shift]) -> Bool {
   }
 }
 
-// Finishing parcels can't make the oldest one seem older, by any of its three figures.
+// Finishing or removing parcels can't make a stage's oldest one seem older, by any of its three
+// figures.
 pub proof fn finishing_never_lengthens_a_wait(
   shifts: [Shift],
   arrived: [Size],
+  upstream: [List<Exit>],
   came_in: [Size],
   fewer: [Exit],
   more: [Exit],
@@ -237,19 +249,25 @@ pub proof fn finishing_never_lengthens_a_wait(
     and are_in_order(shifts)
     and total_out(fewer) <= total_out(more)
 
-  claim if backlog(shifts, arrived, came_in, more, now).standing is :waiting(_, after) {
-    backlog(shifts, arrived, came_in, fewer, now).standing is :waiting(_, before)
+  claim if backlog(shifts, arrived, upstream, came_in, more, now).standing is :waiting(_, after) {
+    backlog(shifts, arrived, upstream, came_in, fewer, now).standing is :waiting(_, before)
       and after.at_least_ms <= before.at_least_ms
       and after.likely_ms <= before.likely_ms
       and after.at_most_ms <= before.at_most_ms
   }
 }
 
-// A stage that has finished more parcels is never said to be handling those of an earlier shift.
-pub proof fn parcels_stay_in_order(arrived: [Size], fewer: Size, more: Size) {
+// A stage that more parcels have left is never said to be handling those of an earlier shift.
+pub proof fn parcels_stay_in_order(
+  arrived: [Size],
+  upstream: [List<Exit>],
+  fewer: Size,
+  more: Size,
+) {
   require fewer <= more
 
-  claim if place_after(arrived, more) is some(later) {
-    place_after(arrived, fewer) is some(earlier) and earlier.position <= later.position
+  claim if place_after(arrived, queues.trace_back(upstream, more)) is some(later) {
+    place_after(arrived, queues.trace_back(upstream, fewer)) is some(earlier)
+      and earlier.position <= later.position
   }
 }

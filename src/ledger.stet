@@ -3,7 +3,8 @@ import ../share/curves { Curves, Step }
 import ../share/line { Stage, arrivals }
 import ../share/shift { Shift }
 import ./figures
-import ./flow { Backlog, Exit }
+import ./flow { Backlog }
+import ./queues { Exit }
 import ./state { State }
 
 // There's a count for each of the ledger's stages, which is none if nobody reported for it.
@@ -48,28 +49,28 @@ pub fn Ledger.counts_at(self, position: Int) -> List<Size> {
   @lines.map(line => line.counts[position] else 0)
 }
 
-fn Ledger.exits_at(self, position: Int) -> List<Exit> {
-  require 0 <= position < @stages.size
+// Returns what left each stage after Arrivals, shift by shift.
+pub fn Ledger.exits(self) -> List<List<Exit>> {
+  claim identical(result, @exit_columns())
 
-  claim identical(result, @exits(position))
-
-  @lines.map(line => Exit {
-    removed: line.removed[position],
-    finished: line.counts[position] else 0,
-  })
+  List.filled_by(@stages.size - 1, i => @lines.map(line => Exit {
+    removed: line.removed[i + 1],
+    finished: line.counts[i + 1] else 0,
+  }))
 }
 
 pub fn Ledger.pools(self, now: Moment) -> List<Pool> {
   claim result.size == @stages.size - 1
   claim every i in 0..result.size { @has_pool(result[i], i + 1, now) }
 
-  (shifts, arrived) = (@lines.map(line => line.shift), @counts_at(0))
+  (shifts, arrived, exits) = (@lines.map(line => line.shift), @counts_at(0), @exits())
   var pools = List<Pool>()
   for position in 1..@stages.size {
     invariant pools.size == position - 1
     invariant every i in 0..pools.size { @has_pool(pools[i], i + 1, now) }
 
-    backlog = flow.backlog(shifts, arrived, @counts_at(position - 1), @exits_at(position), now)
+    (upstream, went_out) = (exits[..position - 1], exits[position - 1])
+    backlog = flow.backlog(shifts, arrived, upstream, @counts_at(position - 1), went_out, now)
     pools.push(Pool { position, stage: @stages[position], source: @stages[position - 1], backlog })
   }
 
@@ -121,8 +122,8 @@ pub spec fn Ledger.removed_column(self, position: Int) -> [Size] {
   @lines.map(line => line.removed.get(position) else 0)
 }
 
-pub spec fn Ledger.exits(self, position: Int) -> [Exit] {
-  flow.exits_of(@column(position), @removed_column(position))
+pub spec fn Ledger.exit_columns(self) -> [[Exit]] {
+  range_list(1, @stages.size).map(at => queues.exits_of(@column(at), @removed_column(at)))
 }
 
 // Whether this has the saved totals of these shifts, and nothing else.
@@ -144,14 +145,16 @@ pub proof fn columns_are_saved_counts(ledger: Ledger, db: State, shifts: [Shift]
     identical(ledger.column(position), figures.saved_counts(db, shifts, position))
       and identical(ledger.removed_column(position), figures.removed_counts(db, shifts, position))
   }
+
+  claim identical(ledger.exit_columns(), figures.saved_exits(db, shifts))
 }
 
 pub spec fn Ledger.has_pool(self, pool: Pool, position: Int, now: Moment) -> Bool {
   pool.position == position
     and identical(pool.stage, @stages[position])
     and identical(pool.source, @stages[position - 1])
-    and pool.backlog.is_in_minus_out(@column(position - 1), @exits(position))
-    and pool.backlog.has_wait_of_oldest(@shifts(), @column(0), now)
+    and pool.backlog.is_in_minus_out(@column(position - 1), @exit_columns()[position - 1])
+    and pool.backlog.has_wait_of_oldest(@shifts(), @column(0), @exit_columns()[..position - 1], now)
 }
 
 pub spec fn Ledger.has_totals(self, totals: [Int], removed: [Int], line_count: Int) -> Bool {
