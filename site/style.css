@@ -35,6 +35,11 @@ fieldset[name=code] { display: contents }
 .short-form { max-width: 28rem }
 .stage-row { flex: 1 }
 
+/* With their icons, a supervisor's links don't fit across a tablet. */
+@media (48rem <= width < 64rem) {
+  .shell > header > nav svg { display: none }
+}
+
 /* Each stage has one color everywhere, by its place in the line. Red is kept for gaps. */
 :root { --gap-stripes: repeating-linear-gradient(135deg, var(--destructive) 0 2px, transparent 2px 7px) }
 .stage-0 { --stage: var(--foreground) }

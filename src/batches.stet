@@ -24,7 +24,12 @@ pub fn still_here(ledger: Ledger, pools: [Pool]) -> List<Batch> {
 
   (arrived, exits) = (ledger.counts_at(0), ledger.exits())
   by_stage = List.filled_by(pools.size, at => {
-    flow.held_by_shift(arrived, exits[..at], pools[at].backlog.total_in, pools[at].backlog.total_out())
+    flow.held_by_shift(
+      arrived,
+      exits[..at],
+      pools[at].backlog.total_in,
+      pools[at].backlog.total_out(),
+    )
   })
 
   kept = queues.kept_totals(arrived, exits)
@@ -77,8 +82,13 @@ pub spec fn is_batch(batch: Batch, ledger: Ledger, pools: [Pool], i: Int) -> Boo
     and batch.removed == batch.arrived - flow.kept_from(ledger.column(0), ledger.exit_columns(), i)
     and batch.held.size == pools.size
     and every at, pool in pools {
-      batch.held[at]
-        == flow.held_from(ledger.column(0), ledger.exit_columns()[..at], i, pool.backlog.total_in, pool.backlog.total_out())
+      batch.held[at] == flow.held_from(
+        ledger.column(0),
+        ledger.exit_columns()[..at],
+        i,
+        pool.backlog.total_in,
+        pool.backlog.total_out(),
+      )
     }
 }
 

@@ -64,7 +64,12 @@ pub spec fn are_pools(pools: [Pool], db: State, shifts: [Shift], now: Moment) ->
       and identical(pool.source, stage_at(db, i))
       and identical(pool.stage, stage_at(db, i + 1))
       and pool.backlog.is_in_minus_out(saved_counts(db, shifts, i), saved_exits(db, shifts)[i])
-      and pool.backlog.has_wait_of_oldest(shifts, saved_counts(db, shifts, 0), saved_exits(db, shifts)[..i], now)
+      and pool.backlog.has_wait_of_oldest(
+        shifts,
+        saved_counts(db, shifts, 0),
+        saved_exits(db, shifts)[..i],
+        now,
+      )
   }
 }
 

@@ -2,8 +2,8 @@
 // place in it is how many were ever ahead of it there. In each shift a stage removes the parcels at
 // the front, and then finishes the next ones. Only those join the next stage's queue.
 //
-// `exits` has one for every reported shift, oldest first. `upstream` has such a list for each of the
-// first few stages.
+// `exits` has one for every reported shift, oldest first. `upstream` has such a list for each of
+// the first few stages.
 
 // How many parcels left a stage in one shift, each way.
 pub data Exit { removed: Size, finished: Size }
@@ -68,7 +68,8 @@ pub spec fn exits_of(finished: [Size], removed: [Size]) -> [Exit] {
   require finished.size == removed.size
 
   claim result.size == finished.size
-  claim result.sum(it => it.finished) == finished.sum() and result.sum(it => it.removed) == removed.sum()
+  claim result.sum(it => it.finished) == finished.sum()
+    and result.sum(it => it.removed) == removed.sum()
 
   range_list(0, finished.size).map(i => Exit { removed: removed[i], finished: finished[i] })
 }

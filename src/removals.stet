@@ -14,11 +14,9 @@ import ./state { Cancellation, Removal, State }
 
 pub type Reason = state.Reason
 
-// `shifts` are those that a clerk's sheet has for the day, newest first.
-pub data Choices { stages: List<Stage>, shifts: List<Shift> }
-
-export query choices(_: Staff, db: State, now: Now, day: Date) -> Choices {
-  Choices { stages: db.stages, shifts: report.begun_shifts(db, day, db.rota.day_at(now), now) }
+// These are the shifts that a clerk's sheet has for the day, newest first.
+export query shifts(_: Staff, db: State, now: Now, day: Date) -> List<Shift> {
+  report.begun_shifts(db, day, db.rota.day_at(now), now)
 }
 
 // allow(mass-assignment): `shift` is only saved if it equals one that the server has worked out.

@@ -1,16 +1,18 @@
 import calls { Edit, Seen }
 import tasks
+import test_tabs { BrowserTab, css }
 import server/scenarios { TestClient, anonymous, kill, start, wait }
 import ./account { signed_in }
 import ./helpers {
-  cancelling, clerk, last_shift, listed_in, remove, removing, send_tally, slot, supervisor,
-  this_shift, withdraw_from,
+  busy_depot, cancelling, clerk, last_shift, listed_in, remove, removing, send_tally, slot,
+  supervisor, this_shift, withdraw_from,
 }
 import ./main { play }
 import ./people { invited }
 import ./rota
 import ./schedule
 import ./stages
+import ./board
 
 with scenarios
 
@@ -145,5 +147,228 @@ test "a removal is listed under its stage's new name, and outlasts its stage and
     start([])
     expect listed_in(sue, "2027-03").map(it => "{it.shift.name} {it.stage.name}")
       == ["Early Release"]
+  })
+}
+
+// ## The screen
+
+const early_option = "Mon Mar 1 · Early 06:00–14:00"
+
+fn fill_in(
+  tab: BrowserTab,
+  shift: Str,
+  stage: Str,
+  count: Str,
+  cause: Str,
+  day: Str = "2027-03-01",
+) {
+  tab.click("Record a removal")
+  tab.type("Day", day)
+  for (field, text) in [("Shift", shift), ("Stage", stage), ("Parcels", count), ("Cause", cause)] {
+    tab.type(field, text)
+  }
+}
+
+fn cancel_on(tab: BrowserTab, what: Str, reason: Str) {
+  tab.click("Cancel {what}")
+  tab.type("Reason", reason)
+  tab.click("Cancel it")
+}
+
+fn rows_on(tab: BrowserTab) -> List<Text> { tab.texts(css(".removals tbody tr")) }
+fn totals_on(tab: BrowserTab) -> List<Text> { tab.texts(css(".totals tbody tr")) }
+
+test "the screen opens on this month, and lists each removal in its shift's month" with test_tabs {
+  play(() => {
+    (_, sue) = (busy_depot(), supervisor())
+    tab = sue.open_tab("/")
+    tab.click("Removals")
+    expect rows_on(tab) == [] and tab.is_visible("There are none for this month's shifts.")
+    fill_in(tab, "Sun Feb 28 · Late 14:00–22:00", "Document checks", "40", "Sent back")
+    tab.type("Note (optional)", "No invoice")
+    tab.click("Record")
+    expect tab.is_visible("Removals in February 2027")
+    fill_in(tab, early_option, "Release", "10", "Not found")
+    tab.click("Record")
+    fill_in(tab, "Sun Feb 28 · Night 22:00–06:00", "Declaration", "20", "Abandoned")
+    tab.click("Record")
+    expect sue.send(Server.board.backlogs()).map(it => it.backlog.size) == [160, 500, 120]
+
+    tab.click("Removals")
+    expect tab.is_visible("Totals for March 2027")
+    expect rows_on(tab) == ["{early_option} Release 10 Not found sue Mar 1, 2027, 9:00 AM Cancel"]
+    expect totals_on(tab)
+      == ["Document checks 0 0 0 0 0", "Declaration 0 0 0 0 0", "Release 0 0 0 10 10"]
+    tab.click("Earlier month")
+    expect rows_on(tab) == [
+      "Sun Feb 28 · Night 22:00–06:00 Declaration 20 Abandoned sue Mar 1, 2027, 9:00 AM Cancel",
+      "Sun Feb 28 · Late 14:00–22:00 Document checks 40 Sent back No invoice sue Mar 1, 2027, 9:00 AM Cancel",
+    ]
+
+    expect totals_on(tab)
+      == ["Document checks 0 40 0 0 40", "Declaration 0 0 20 0 20", "Release 0 0 0 0 0"]
+    tab.click("Later month")
+    expect tab.is_visible("Removals in March 2027")
+  })
+}
+
+test "a cancelled removal counts for nothing, and an older screen can't cancel it again"
+    with test_tabs {
+  play(() => {
+    (_, sue, admin) = (busy_depot(), supervisor(), signed_in("admin"))
+    at_first = sue.send(Server.board.current(:day))
+    remove(sue, this_shift, 3, 131)
+    (older, what) = (sue.open_tab("/removals"), "131 Seized at Release in {early_option}")
+    older.click("Cancel {what}")
+    cancel_on(admin.open_tab("/removals"), what, "Typo")
+    expect sue.send(Server.board.current(:day)) == at_first
+
+    older.type("Reason", "Wrong")
+    older.click("Cancel it")
+    expect older.is_visible("Admin has already cancelled that removal.")
+    kill()
+    start([])
+    tab = sue.open_tab("/removals")
+    expect rows_on(tab) == [
+      "{early_option} Release 131 Seized sue Mar 1, 2027, 9:00 AM Cancelled by Admin: Typo Mar 1, 2027, 9:00 AM",
+    ]
+
+    expect totals_on(tab)[2] == "Release 0 0 0 0 0"
+    remove(sue, this_shift, 3, 130)
+    expect sue.send(Server.board.backlogs())[2].backlog.standing is :clear
+  })
+}
+
+test "the forms refuse a count, a note or a reason that doesn't fit" with test_tabs {
+  play(() => {
+    sue = supervisor()
+    tab = sue.open_tab("/removals")
+    fill_in(tab, early_option, "Release", each("0", "1000001"), "Seized")
+    expect tab.texts(css("[name=stage_id] option"))[1..]
+      == ["Document checks", "Declaration", "Release"]
+    expect tab.texts(css("[name=starts] option"))[1] == early_option
+    tab.type("Note (optional)", "é".repeat(201))
+    tab.click("Record")
+    expect tab.texts(css(".field-error"))
+      == ["Enter a whole number from 1 to 1,000,000.", "Keep the note to 200 characters."]
+    expect counts_in(sue, "2027-03") == []
+
+    tab.type("Parcels", "1000000")
+    tab.type("Note (optional)", "é".repeat(200))
+    tab.click("Record")
+    cancel_on(tab, "1,000,000 Seized at Release in {early_option}", " ")
+    expect tab.is_visible("Give a reason, in up to 200 characters.")
+    expect totals_in(sue, "2027-03")[2] == [1_000_000, 0, 0, 0]
+  })
+}
+
+test "changing the day asks for the shift again, and keeps the rest" with test_tabs {
+  play(() => {
+    sue = supervisor()
+    tab = sue.open_tab("/removals")
+    fill_in(tab, early_option, "Release", "5", "Seized")
+    tab.type("Day", "2027-02-10")
+    tab.click("Record")
+    expect tab.count(css(".field-error")) == 1 and not sue.send(Server.stages.is_order_fixed())
+    tab.type("Shift", "Wed Feb 10 · Late 14:00–22:00")
+    tab.click("Record")
+    expect totals_in(sue, "2027-02")[2] == [5, 0, 0, 0]
+  })
+}
+
+test "a month can be typed a key at a time, and a long one has pages" with test_tabs {
+  play(() => {
+    sue = supervisor()
+    for count in 1..=26 { remove(sue, "2026-11-30 Night", 1, count) }
+    tab = sue.open_tab("/removals")
+    tab.focus("Month")
+    for key in ["1", "1", "tab", "2", "0", "2", "6"] { tab.press(key) }
+    expect tab.is_visible("Removals in November 2026") and rows_on(tab).size == 25
+    expect totals_on(tab)[0] == "Document checks 351 0 0 0 351"
+    tab.click("Next page")
+    expect tab.texts(css(".removals tbody b")) == ["1"]
+  })
+}
+
+test "a removal that's sent again is counted once" with test_tabs {
+  play(() => {
+    sue = supervisor()
+    tab = sue.open_tab("/removals")
+    fill_in(tab, early_option, "Release", "5", "Seized")
+    tab.set_network(each(:lost_request(1), :lost_reply(1), :repeat(5s)))
+    tab.click("Record")
+    wait(45s)
+    expect counts_in(sue, "2027-03") == [5] and tab.count(css("dialog")) == 0
+
+    // The same again, on purpose, is another removal.
+    tab.set_network(:ok)
+    fill_in(tab, early_option, "Release", "5", "Seized")
+    tab.click("Record")
+    expect counts_in(sue, "2027-03") == [5, 5]
+  })
+}
+
+test "a shift with only a removal is reported, until that's cancelled" with test_tabs {
+  play(() => {
+    (_, sue) = (busy_depot(), supervisor())
+    wait(6h)
+    remove(sue, "2027-03-01 Late", 2, 130, cause: :not_found)
+    seen = sue.send(Server.schedule.current())
+    var renamed = copy seen
+    for edit plan in renamed.plans { plan.name = "Shift {plan.id}" }
+    _ = sue.send(Server.schedule.save(Edit.of(seen, renamed)))
+    tab = sue.open_tab("/shifts")
+    expect tab.texts(css("tbody tr"))[0]
+      == "Mon Mar 1 · Late 2027 · 14:00–22:00 On now No tally No tally 200 waiting No tally 130 removed 390 waiting No tally 130 waiting"
+
+    wait(8h)
+    tab.visit("/")
+    expect tab.texts(css(".reminders li"))[0]
+      == "No tally from Arrivals, Document checks, Declaration, and Release for Mon Mar 1 · Late."
+    sue.send(cancelling(listed_in(sue, "2027-03")[0], "Found them"))
+    tab.visit("/shifts")
+    expect tab.texts(css("tbody a"))[0] == "Mon Mar 1 · Early"
+  })
+}
+
+test "a clerk sees how many were removed, and nothing else about it" with test_tabs {
+  play(() => {
+    (cy, sue) = (copy busy_depot()[2], invited("susanna", :supervisor).0)
+    sue.send(removing(sue, this_shift, 2, 130, note: "Case 4471"))
+    (tab, starts) = (cy.open_tab("/"), slot(cy, this_shift).shift.starts)
+    for address in ["/", "/shifts/{starts}", "/report"] {
+      tab.visit(address)
+      expect tab.texts(css(".pool.stage-2 :is(.size, .sum)"))
+        == ["390 waiting", "1,000 in − 480 finished − 130 removed"]
+      expect not ["Seized", "4471", "susanna"].any(secret => tab.screen().contains(secret))
+    }
+
+    expect tab.value("Parcels in Mon Mar 1 · Early") == "180" and not tab.is_visible("Removals")
+    tab.visit("/removals")
+    expect tab.texts(css("h1")) == ["You don't have permission to do that."]
+  })
+}
+
+test "an old removal fixes the stages and opens nothing, and stays listed when they change"
+    with test_tabs {
+  play(() => {
+    (sue, ann) = (supervisor(), clerk("ann", 0))
+    (tab, shift) = (sue.open_tab("/removals"), "Tue Jan 5 · Late 14:00–22:00")
+    fill_in(tab, shift, "Release", "5", "Abandoned", day: "2027-01-05")
+    tab.click("Record")
+    expect sue.send(Server.board.backlogs()).map(it => it.backlog.size) == [0, 0, -5]
+
+    removing_release = Server.stages.remove(Seen.of(Stage { id: 3, name: "Release" }))
+    for call in [Server.stages.add("X-ray"), Server.stages.move(1, none), copy removing_release] {
+      expect sue.send(call) fails e and e.message.contains("order is fixed")
+    }
+
+    expect send_tally(ann, "2027-01-05 Late", 5) fails e
+      and e.message.contains("more than 14 days old")
+    cancel_on(tab, "5 Abandoned at Release in {shift}", "Typo")
+    sue.send(removing_release)
+    tab.visit("/removals")
+    tab.type("Month", "2027-01")
+    expect rows_on(tab).size == 1 and rows_on(tab)[0].starts_with("{shift} Release 5 Abandoned sue")
   })
 }

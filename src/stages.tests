@@ -1,7 +1,9 @@
 import test_tabs { BrowserTab, css }
 import server/scenarios { TestClient }
 import ./account { signed_in }
-import ./helpers { clerk, last_shift, send_tally, slot, this_shift }
+import ./helpers {
+  cancelling, clerk, last_shift, listed_in, removing, send_tally, slot, this_shift,
+}
 import ./main { play }
 import ./people { invited }
 
@@ -91,9 +93,27 @@ test "a long word as a stage's name leaves each screen no wider than a phone"
     (tab, starts) = (sue.open_tab("/"), slot(sue, this_shift).shift.starts)
     tab.resize(390, 800)
     expect tab.texts(css("h1")) == ["900 parcels waiting, with the most at {name}"]
-    for address in ["/", "/report", "/shifts/{starts}", "/shifts", "/people", "/setup"] {
+    for address in [
+      "/",
+      "/report",
+      "/shifts/{starts}",
+      "/shifts",
+      "/removals",
+      "/people",
+      "/setup",
+    ] {
       tab.visit(address)
       expect (address, tab.overflows_horizontally(css("html"))) == (address, false)
+    }
+  })
+}
+
+test "a supervisor's links fit across a tablet" with scenarios, test_tabs {
+  play(() => {
+    tab = invited("susanna", :supervisor, stage_id: 1).0.open_tab("/removals")
+    for width in [767, 768, 800, 1023, 1024] {
+      tab.resize(width, 800)
+      expect (width, tab.overflows_horizontally(css("html"))) == (width, false)
     }
   })
 }
@@ -146,6 +166,21 @@ test "eight stages with the longest names fit every screen, notice and dialog"
       send_tally(sue, last_shift, count)
       found += spills_on(tab, ["/", "/report", "/shifts/{starts}", "/shifts", "/people", "/setup"])
     }
+
+    // The longest notes and reasons go with the longest names.
+    for stage_id in [1, 8] {
+      sue.send(removing(sue, last_shift, stage_id, 1_000_000, note: "W".repeat(200)))
+    }
+
+    sue.send(cancelling(listed_in(sue, "2027-02")[0], "W".repeat(200)))
+    found += spills_on(tab, ["/", "/shifts/{starts}", "/shifts", "/removals?month=2027-02"])
+    tab.click(css(".removals tbody button"))
+    found += spills(tab)
+    tab.click("Keep it")
+    tab.click("Record a removal")
+    tab.type("Stage", "{stem}8")
+    found += spills(tab)
+    tab.click("Close")
 
     // Someone who has moved is told which stage they reported for.
     sue.send(Server.people.assign(sue_id, 2))

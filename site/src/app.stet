@@ -6,6 +6,7 @@ import ./layout { Layout }
 import ./account_screen
 import ./board_screen
 import ./people_screen
+import ./removals_screen
 import ./report_screen
 import ./reset_screens
 import ./setup_screen

@@ -42,14 +42,18 @@ view BatchBar(batch: Batch, pools: List<Pool>, largest: Int) {
         for i, count in batch.held if count > 0 key i {
           <span class="stage-{i + 1}" style.flex-grow={count}></span>
         }
-        if batch.removed > 0 { <span class="removed" style.flex-grow={batch.removed}></span> }
+        if batch.removed > 0 {
+          <span class="removed" style.flex-grow={batch.removed}></span>
+        }
         if @cleared > 0 { <span class="cleared" style.flex-grow={@cleared}></span> }
       </div>
       <small class="parts">
         for i, count in batch.held if count > 0 key i {
           <span class="stage-{i + 1}">"{locale.number(count)} at {pools[i].stage.name}"</span>
         }
-        if batch.removed > 0 { <span class="removed">{words.removed(batch.removed)}</span> }
+        if batch.removed > 0 {
+          <span class="removed">{words.removed(batch.removed)}</span>
+        }
         if @cleared > 0 {
           <span class="cleared">"{locale.number(@cleared)} cleared"</span>
         }

@@ -40,6 +40,7 @@ pub view Shell(children: view()) in Layout {
         }
         <NavLink to="shifts" icon={icons.calendar_clock}>"Shifts"</NavLink>
         if @me.is_supervisor {
+          <NavLink to="removals" icon={icons.package_minus}>"Removals"</NavLink>
           <NavLink to="people" icon={icons.users}>"Team"</NavLink>
           <NavLink to="setup" icon={icons.settings}>"Setup"</NavLink>
         }

@@ -4,6 +4,7 @@ import time { Date, TimeOfDay }
 import ../../share/line { Stage, arrivals }
 import ../../share/shift { Shift }
 import ../../src/flow { Wait }
+import ../../src/removals { Listed }
 
 // "Mon Mar 1"
 pub fn day(date: Date) -> Text {
@@ -62,3 +63,9 @@ pub fn backlog(size: Int) -> Text {
 }
 
 pub fn removed(count: Int) -> Text { "{locale.number(count)} removed" }
+
+// "130 Seized at Declaration in Mon Mar 1 · Early 06:00–14:00"
+pub fn removal(listed: Listed) -> Text {
+  Listed { count, cause, stage, shift, .. } = listed
+  "{locale.number(count)} {cause.label} at {stage.name} in {shift_title(shift)} {hours(shift)}"
+}
