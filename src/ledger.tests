@@ -1,7 +1,9 @@
-// The whole server is compared with a plain list of tallies, after each of some generated steps.
-// This covers what lies around the proofs: the routes, a restart, and the spreadsheet's text.
+// The whole server is compared with plain lists of tallies and removals, after each of some
+// generated steps. This covers what lies around the proofs: the routes, a restart, and the
+// spreadsheet's text.
 import calls { Edit, Seen }
 import csv
+import time { YearMonth }
 import server/scenarios { TestClient, kill, start }
 import ../share/line { Count, usual_stages }
 import ./account { signed_in }
@@ -9,6 +11,7 @@ import ./board
 import ./helpers { last_shift, slot, this_shift }
 import ./main { play }
 import ./people { invited }
+import ./removals
 import ./report { OwnTally }
 import ./shift_detail
 import ./strikes { SeenTally }
@@ -25,16 +28,21 @@ type Action =
   | withdraw(Clerk, ShiftNumber)
   | strike(Clerk, ShiftNumber)
   | assign(Clerk, StageId?)
+  | remove(ShiftNumber, StageId, Few)
+  | cancel(Few)
   | restart
 
 type Actions = List<Action> where it.size <= 24
 
 data Entry { clerk: Int, shift: Int, stage: Int, count: Int }
 
+data Loss { shift: Int, stage: Int, count: Int, is_cancelled: Bool = false }
+
 // `changes` has each shift's history, oldest first.
 type Model {
   posts: List<Int?> = [0, 1, 1],
   entries: List<Entry> = [],
+  losses: List<Loss> = [],
   changes: List<List<Text>> = [[], [], []],
 }
 
@@ -54,23 +62,42 @@ fn Model.total(self, stage: Int, through: Int = 2) -> Int {
   @entries.filter(it => it.stage == stage and it.shift <= through).sum(it => it.count)
 }
 
-fn Model.backlog(self, stage: Int, through: Int = 2) -> Int {
-  @total(stage - 1, through: through) - @total(stage, through: through)
+fn Model.removed(self, stage: Int, shift: Int) -> Int {
+  @losses
+    .filter(it => it.stage == stage and it.shift == shift and not it.is_cancelled)
+    .sum(it => it.count)
 }
 
-// Lines the parcels up in the order that they arrived, and looks at the first that isn't finished.
+fn Model.backlog(self, stage: Int, through: Int = 2) -> Int {
+  removed = List.filled_by(through + 1, shift => @removed(stage, shift)).sum()
+  @total(stage - 1, through: through) - @total(stage, through: through) - removed
+}
+
+// Lines the parcels up in the order that they arrived, takes out those that each earlier stage
+// removed, and looks at the first that hasn't left this one.
 fn Model.standing(self, stage: Int) -> Text {
   if @backlog(stage) <= 0 {
     return if @backlog(stage) < 0 { "gap" } else { "clear" }
   }
 
-  arrivals_in = @entries.filter(it => it.stage == 0).flat_map(it => List.filled(it.count, it.shift))
-  oldest = copy arrivals_in.sorted().get(@total(stage)) else return "untraced"
+  var queue =
+    @entries.filter(it => it.stage == 0).flat_map(it => List.filled(it.count, it.shift)).sorted()
+  for earlier in 1..stage {
+    for shift in 0..3 {
+      front = @total(earlier, through: shift - 1)
+      for _ in 0..@removed(earlier, shift) {
+        if front < queue.size { _ = queue.remove(front) }
+      }
+    }
+  }
+
+  oldest = copy queue.get(@total(stage - 1) - @backlog(stage)) else return "untraced"
   titles[oldest]
 }
 
 fn Model.spreadsheet_row(self, shift: Int) -> List<Text>? {
-  if not @entries.any(it => it.shift == shift) { return none }
+  removed = [1, 2, 3].map(stage => @removed(stage, shift))
+  if not @entries.any(it => it.shift == shift) and removed.sum() == 0 { return none }
   is_gap = [1, 2, 3].any(stage => @backlog(stage, through: shift) < 0)
   status = if is_gap { "Reporting gap" } else if shift == 2 { "On now" } else { "Tally missing" }
   var cells: List<Text> = [titles[shift][..10], titles[shift][11..], status]
@@ -80,7 +107,7 @@ fn Model.spreadsheet_row(self, shift: Int) -> List<Text>? {
     if stage > 0 { cells.push("{@backlog(stage, through: shift)}") }
   }
 
-  cells + ["0", "0", "0"]
+  cells + removed.map(count => "{count}")
 }
 
 fn change_text(clerk: Str, was: Int?, became: Int?, by: Str) -> Text {
@@ -123,6 +150,16 @@ fn Depot.take_step(self, edit model: Model, action: Action) {
       @admin.send(Server.people.assign(@clerks[clerk].1, stage))
       model.posts[clerk] = stage
     }
+    :remove(shift, source, less_one) => {
+      (stage, count) = (source + 1, less_one + 1)
+      @admin.send(Server.removals.record(@shifts[shift], stage, count, :seized, none))
+      model.losses.push(Loss { shift, stage, count })
+    }
+    :cancel(number) => if edit model.losses.get(number) is some(loss) {
+      call = Server.removals.cancel(@shifts[loss.shift].day, number, "Wrong")
+      expect @admin.post_call(call).status() == if loss.is_cancelled { 400 } else { 200 }
+      loss.is_cancelled = true
+    }
     :restart => {
       kill()
       start([])
@@ -152,6 +189,17 @@ fn Depot.compare_with(self, model: Model) {
 
   rows = csv.rows(@admin.get("/shifts.csv").body, ',')
   expect rows[1..] == [0, 1, 2].filter_map(shift => model.spreadsheet_row(shift))
+
+  listed = [2, 3].flat_map(month => {
+    @admin.send(Server.removals.list(YearMonth { year: 2027, month })).removals.reversed()
+  })
+
+  expect listed.map(it => Loss {
+    shift: @shifts.find(it.shift) else -1,
+    stage: it.stage.id,
+    count: it.count,
+    is_cancelled: it.cancelled is not none,
+  }) == model.losses.sorted_by(it => it.shift)
 
   for shift, changes in model.changes {
     if changes.is_empty() { continue }
@@ -204,5 +252,25 @@ test "it agrees through a gap, a move, a strike and a restart" with scenarios {
     :withdraw(0, 0),
     :assign(0, none),
     :report(0, 1, 1),
+  ])
+}
+
+test "it agrees through removals that come before their parcels, and outlast the tallies"
+    with scenarios {
+  compare_after_each([
+    :remove(0, 0, 1),
+    :report(1, 1, 3),
+    :report(0, 0, 2),
+    :report(0, 1, 1),
+    :remove(1, 0, 0),
+    :report(0, 2, 4),
+    :assign(2, 2),
+    :remove(2, 1, 0),
+    :report(2, 2, 1),
+    :withdraw(0, 0),
+    :restart,
+    :cancel(0),
+    :cancel(0),
+    :cancel(2),
   ])
 }

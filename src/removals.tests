@@ -1,4 +1,5 @@
 import calls { Edit, Seen }
+import json
 import tasks
 import test_tabs { BrowserTab, css }
 import server/scenarios { TestClient, anonymous, kill, start, wait }
@@ -72,6 +73,26 @@ test "a removal that makes no sense is refused, and saves nothing" {
 
     expect sue.send(Server.removals.cancel(early.day, 0, "Typo")) fails e and e.kind is :not_found
     expect counts_in(sue, "2027-03") == [] and not sue.send(Server.stages.is_order_fixed())
+  })
+}
+
+test "the server itself refuses a count, a note or a reason that doesn't fit" {
+  play(() => {
+    sue = supervisor()
+    shift = json.encode(slot(sue, this_shift).shift)
+    for (count, note_size, status) in [
+      (0, 1, 400), (1_000_001, 1, 400), (1, 201, 400), (1, 200, 200),
+    ] {
+      note = "x".repeat(note_size)
+      body = "\{\"shift\":{shift},\"stage_id\":2,\"count\":{count},\"cause\":\"seized\",\"note\":\"{note}\"}"
+      expect sue.post("/_calls/removals/record", body).status() == status
+    }
+
+    expect counts_in(sue, "2027-03") == [1]
+    for (reason, status) in [(" ", 400), ("Typo", 200)] {
+      body = "\{\"day\":\"2027-03-01\",\"number\":0,\"reason\":\"{reason}\"}"
+      expect sue.post("/_calls/removals/cancel", body).status() == status
+    }
   })
 }
 
