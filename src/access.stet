@@ -78,16 +78,35 @@ fn visible<T: Copy + Owned>(user: User, rows: [Private<T>]) -> List<(Text, T)> {
 
 // Returns a removal, or none if there isn't one that `user` may see.
 pub fn removal(db: State, user: User, key: (time.Date, Int)) -> Removal? {
-  claim if is_supervisor(user) { identical(result, db.saved_removal(key)) }
+  claim if is_supervisor(user) or result is not none { identical(result, db.saved_removal(key)) }
 
   stored = try db.removals.get(key)
   copy try open(user, stored)
 }
 
-// Returns the removals that `user` may see for the shifts of these days, each with its number.
-pub fn removals(db: State, user: User, first: time.Date, last: time.Date) -> List<(Int, Removal)> {
-  rows = db.removals.all().from(first).through(last).to_list()
-  rows.filter_map(((key, stored)) => some((key.1, copy try open(user, stored))))
+// Returns the removals that `user` may see for a month's shifts, each with its number.
+pub fn removals(db: State, user: User, month: time.YearMonth) -> List<(Int, Removal)> {
+  claim every number: Int {
+    if is_supervisor(user) and db.saved_removal((month.first_day(), number)) is some(saved) {
+      any found in result { found.0 == number and identical(found.1, saved) }
+    }
+  }
+
+  rows = db.removals.all().under(month.first_day()).to_list()
+  prove every number: Int {
+    if db.removals.row((month.first_day(), number)) is some(stored) {
+      any row in rows { row.0.1 == number and identical(row.1, stored) }
+    }
+  }
+
+  opened = rows.filter_map(((key, stored)) => some((key.1, copy try open(user, stored))))
+  prove every row in rows {
+    if open(user, row.1) is some(saved) {
+      any found in opened { found.0 == row.0.1 and identical(found.1, saved) }
+    }
+  }
+
+  opened
 }
 
 pub fn check_may_report(db: State, user: User, stage_id: Int) {

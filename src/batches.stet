@@ -4,7 +4,7 @@ part lemmas/batches
 import ../share/shift { Shift }
 import ./flow
 import ./ledger { Ledger, Pool }
-import ./queues { Exit, kept_among }
+import ./queues { Exit, kept_among, total_out }
 
 // The parcels that arrived in one shift. `held` says how many are at each stage, in order, and
 // `removed` how many left the line at any of them. The rest have been cleared.

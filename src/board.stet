@@ -33,6 +33,7 @@ const reminder_time = 24h
 export query current(_user: User, db: State, now: Now, span: Span) -> Board {
   claim succeeds and result.now == to_the_minute(now)
   claim succeeds and figures.are_pools(result.pools, db, figures.reported_shifts(db), result.now)
+  claim succeeds and figures.count_each_parcel_once(result.pools, db)
   claim succeeds and figures.are_curves(result.curves, db, result.now - span.length)
   claim succeeds and figures.are_stages(result.stages, db)
   claim succeeds and result.latest_shift == figures.reported_shifts(db).last()
@@ -48,6 +49,12 @@ export query current(_user: User, db: State, now: Now, span: Span) -> Board {
   saved = Ledger(db)
   proof ledger.columns_are_saved_counts(saved, db, figures.reported_shifts(db))
   shown = Board(saved, db.rota.zone_name, span, to_the_minute(now))
+  proof batches.none_is_lost(
+    shown.pools,
+    saved.column(0).sum(),
+    saved.exit_columns(),
+    shown.pools.size,
+  )
   prove every gap in shown.gaps { figures.is_gap_since(db, gap.pool.position, gap.since) } by {
     date_is_that_of_saved_totals(gap, saved.steps(), db)
   }

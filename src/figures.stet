@@ -73,6 +73,13 @@ pub spec fn are_pools(pools: [Pool], db: State, shifts: [Shift], now: Moment) ->
   }
 }
 
+// Whether every parcel that arrived is waiting, or was removed, or has finished the last stage.
+pub spec fn count_each_parcel_once(pools: [Pool], db: State) -> Bool {
+  arrived = saved_counts(db, reported_shifts(db), 0).sum()
+  cleared = pools.last()?.backlog.finished else arrived
+  arrived == pools.sum(it => it.backlog.size) + pools.sum(it => it.backlog.removed) + cleared
+}
+
 // A stage's running total after the first `shift_count` of the reported shifts.
 pub spec fn running_total(db: State, position: Int, shift_count: Int) -> Int {
   saved_counts(db, reported_shifts(db), position)[..shift_count].sum()

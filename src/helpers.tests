@@ -82,7 +82,7 @@ pub fn remove(
 }
 
 pub fn cancelling(listed: Listed, reason: Reason) -> ExportCall<()> {
-  Server.removals.cancel(listed.shift.day, listed.number, reason)
+  Server.removals.cancel(listed.shift.day.year_month(), listed.number, reason)
 }
 
 // A month is written as "2027-03".

@@ -156,7 +156,7 @@ fn Depot.take_step(self, edit model: Model, action: Action) {
       model.losses.push(Loss { shift, stage, count })
     }
     :cancel(number) => if edit model.losses.get(number) is some(loss) {
-      call = Server.removals.cancel(@shifts[loss.shift].day, number, "Wrong")
+      call = Server.removals.cancel(@shifts[loss.shift].day.year_month(), number, "Wrong")
       expect @admin.post_call(call).status() == if loss.is_cancelled { 400 } else { 200 }
       loss.is_cancelled = true
     }

@@ -1,6 +1,6 @@
-// Proves that what a clerk is sent doesn't depend on a colleague's tally or its history, other than
-// through the totals. Each function asks, changes a colleague's row, and asks again. Nothing calls
-// them. When you add a query that a clerk may call, add it here.
+// Proves that what a clerk is sent doesn't depend on a colleague's tally or its history, or on a
+// removal, other than through the totals. Each function asks, changes such a row, and asks again.
+// Nothing calls them. When you add a query that a clerk may call, add it here.
 import time { Date }
 import extra/data_table { Query }
 import server/backend { Now, User }
@@ -13,11 +13,16 @@ import ./report
 import ./roles { Role }
 import ./shift_detail
 import ./shift_log
-import ./state { Revision, State, Tally }
+import ./state { Removal, Revision, State, Tally }
 
-// A colleague's tally, or one of its revisions. It's added or replaced, or removed if it's none.
+// A colleague's tally, one of its revisions, or a removal. It's added or replaced, or removed if
+// it's none.
 pub data Secret { shift: Moment, clerk_id: Text, row: Row }
-pub type Row = tally(Tally?) | revision(number: Int, revision: Revision?)
+
+pub type Row =
+  | tally(Tally?)
+  | revision(number: Int, revision: Revision?)
+  | removal(key: (Date, Int), removal: Removal?)
 
 pub fn sheet_keeps_secret(
   edit db: State,
@@ -122,20 +127,21 @@ fn outcome<T, E>(ask: fn() -> T fails E) -> Outcome<T, E> {
 
 // This doesn't ask access.stet, or a mistake there would change the rule along with the code.
 fn may_know(user: User, secret: Secret) -> Bool {
-  user.id == secret.clerk_id or user.role >= Role.supervisor.rank()
+  (user.id == secret.clerk_id and secret.row is not :removal(_, _))
+    or user.role >= Role.supervisor.rank()
 }
 
 fn change(edit db: State, secret: Secret) {
   claim every at: Moment {
     every id: Text {
-      id == secret.clerk_id
+      (id == secret.clerk_id and secret.row is not :removal(_, _))
         or db.history.count_under((at, id)) == (old db).history.count_under((at, id))
     }
   }
 
   claim every id: Text {
     every key: (Moment, Text, Int) {
-      id == secret.clerk_id
+      (id == secret.clerk_id and secret.row is not :removal(_, _))
         or identical(
           db.history.rows_with(it => it.strikes, id).get(key),
           (old db).history.rows_with(it => it.strikes, id).get(key),
@@ -150,5 +156,7 @@ fn change(edit db: State, secret: Secret) {
     :revision(number, some(revision)) =>
       db.history.put((shift, clerk_id, number), Private(clerk_id, revision))
     :revision(number, none) => db.history.remove((shift, clerk_id, number))
+    :removal(key, some(removal)) => db.removals.put(key, Private(clerk_id, removal))
+    :removal(key, none) => db.removals.remove(key)
   }
 }

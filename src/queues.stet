@@ -4,6 +4,7 @@
 //
 // `exits` has one for every reported shift, oldest first. `upstream` has such a list for each of
 // the first few stages.
+part lemmas/queues
 
 // How many parcels left a stage in one shift, each way.
 pub data Exit { removed: Size, finished: Size }
@@ -16,7 +17,15 @@ pub fn trace_back(upstream: [List<Exit>], place: Int) -> Int {
   claim result >= 0 and has_place(upstream, result, place)
 
   var ahead = place
-  for exits in reverse upstream { ahead = place_before(exits, ahead) }
+  for at, exits in reverse upstream {
+    invariant ahead >= 0
+    invariant every passed: Int {
+      if has_place(upstream[..at], passed, ahead) { has_place(upstream, passed, place) }
+    }
+
+    ahead = place_before(exits, ahead)
+  }
+
   ahead
 }
 
@@ -24,8 +33,15 @@ pub fn trace_back(upstream: [List<Exit>], place: Int) -> Int {
 fn place_before(exits: [Exit], next_place: Int) -> Int {
   require next_place >= 0
 
+  claim result - removed_among(exits, result) == next_place
+  claim removed_among(exits, result + 1) == removed_among(exits, result)
+
   var place = next_place, gone = 0
-  for exit in exits {
+  for i, exit in exits {
+    invariant gone == total_out(exits[..i])
+    invariant place - removed_among(exits[..i], place) == next_place
+    invariant removed_among(exits[..i], place + 1) == removed_among(exits[..i], place)
+
     if place >= gone { place += exit.removed }
     gone += exit.removed + exit.finished
   }
@@ -40,20 +56,51 @@ pub fn kept_totals(arrived: [Size], upstream: [List<Exit>]) -> List<Int> {
   claim every i in 0..result.size { result[i] == kept_among(upstream, arrived[..i].sum()) }
 
   var totals: List<Int> = [0]
-  for i, count in arrived { totals.push(totals[i] + count) }
-  for exits in upstream { totals = without_removed(totals, exits) }
+  for i, count in arrived {
+    invariant totals.size == i + 1 and every done in 0..=i { totals[done] == arrived[..done].sum() }
+
+    totals.push(totals[i] + count)
+  }
+
+  for at, exits in upstream {
+    invariant totals.size == arrived.size + 1
+    invariant every i in 0..totals.size {
+      totals[i] == kept_among(upstream[..at], arrived[..i].sum())
+    }
+
+    totals = without_removed(totals, exits)
+  }
+
   totals
 }
 
 // For each total, returns how many of that many parcels at the queue's front weren't removed. The
 // totals never fall, so one pass through the exits serves them all.
 fn without_removed(totals: [Int], exits: [Exit]) -> List<Int> {
+  proved require every total in totals { total >= 0 }
+  proved require every i in 1..totals.size { totals[i - 1] <= totals[i] }
+
+  claim result.size == totals.size
+  claim every i in 0..totals.size { result[i] == totals[i] - removed_among(exits, totals[i]) }
+
   var kept = List<Int>(), next = 0, gone = 0, removed = 0
-  for total in totals {
+  for at, total in totals {
+    invariant kept.size == at and 0 <= next <= exits.size
+    invariant every i in 0..at { kept[i] == totals[i] - removed_among(exits, totals[i]) }
+    invariant gone == total_out(exits[..next]) and removed == exits[..next].sum(it => it.removed)
+    invariant gone <= if at == 0 { 0 } else { totals[at - 1] }
+
     while exits.get(next) is some(exit) and gone + exit.removed + exit.finished <= total {
+      invariant 0 <= next <= exits.size and gone <= total
+      invariant gone == total_out(exits[..next]) and removed == exits[..next].sum(it => it.removed)
+
       gone += exit.removed + exit.finished
       removed += exit.removed
       next += 1
+    }
+
+    if next < exits.size {
+      proof later_shifts_remove_later_parcels(exits, next + 1, total)
     }
 
     kept.push(total - removed - min(total - gone, exits.get(next)?.removed else 0))

@@ -38,7 +38,7 @@ export mutation record(
       and stage_id != arrivals.id)
 
   claim if succeeds {
-    db.saved_removal((shift.day, (old db).removals.size())) is some(saved)
+    db.saved_removal((shift.day.year_month().first_day(), (old db).removals.size())) is some(saved)
       and (saved.shift, saved.stage.id) == (shift, stage_id)
       and (saved.count, saved.cause, saved.note) == (count, cause, note)
       and db.removed_at((shift.starts, stage_id))
@@ -56,32 +56,32 @@ export mutation record(
   db.add_removal(Removal { shift, stage, count, cause, note, by: tx.user_id, at: tx.now })
 }
 
-// A removal is never edited, so its day and number say all that the supervisor saw.
+// A removal is never edited, so its month and number say all that the supervisor saw.
 export mutation cancel(
   staff: Staff,
   edit db: State,
   edit tx: Tx,
-  day: Date,
+  month: YearMonth,
   number: Int,
   reason: Reason,
 ) {
+  spec wanted = (month.first_day(), number)
   claim if staff.role >= Role.supervisor.rank() {
-    succeeds == ((old db).saved_removal((day, number)) is some(had) and had.cancellation is none)
+    succeeds == ((old db).saved_removal(wanted) is some(had) and had.cancellation is none)
   }
 
-  claim if succeeds {
-    db.saved_removal((day, number))?.cancellation?.reason == reason
-  }
+  claim if succeeds { db.saved_removal(wanted)?.cancellation?.reason == reason }
 
-  claim db.removals.differs_only_at((old db).removals, (day, number))
+  claim db.removals.differs_only_at((old db).removals, wanted)
 
-  found = access.removal(db, User.of_staff(staff), (day, number))
+  key = (month.first_day(), number)
+  found = access.removal(db, User.of_staff(staff), key)
     else fail calls.not_found("There's no such removal.")
   if found.cancellation is some(earlier) {
     fail calls.invalid("{account.name_of(db, earlier.by)} has already cancelled that removal.")
   }
 
-  db.cancel_removal((day, number), found, Cancellation { by: tx.user_id, at: tx.now, reason })
+  db.cancel_removal(key, found, Cancellation { by: tx.user_id, at: tx.now, reason })
 }
 
 // Here `by` is a person's name.
@@ -119,17 +119,16 @@ export query list(staff: Staff, db: State, now: Now, month: YearMonth?) -> Listi
   // No removal is left out of its month, whatever has become of it, its stage or its shift.
   claim succeeds and (month is none or result.month == month)
   claim if staff.role >= Role.supervisor.rank() {
-    succeeds and every key: (Date, Int) {
-      if db.saved_removal(key) is some(saved)
-          and result.month.first_day() <= key.0 <= result.month.last_day() {
-        any it in result.removals { it.is_copy_of(key.1, saved) }
+    succeeds and every number: Int {
+      if db.saved_removal((result.month.first_day(), number)) is some(saved) {
+        any it in result.removals { it.is_copy_of(number, saved) }
       }
     }
   }
 
   today = db.rota.day_at(now)
   shown = month else today.year_month()
-  found = access.removals(db, User.of_staff(staff), shown.first_day(), shown.last_day())
+  found = access.removals(db, User.of_staff(staff), shown)
   Listing {
     month: shown,
     today,

@@ -71,7 +71,8 @@ test "a removal that makes no sense is refused, and saves nothing" {
         and e.message == why
     }
 
-    expect sue.send(Server.removals.cancel(early.day, 0, "Typo")) fails e and e.kind is :not_found
+    expect sue.send(Server.removals.cancel(early.day.year_month(), 0, "Typo")) fails e
+      and e.kind is :not_found
     expect counts_in(sue, "2027-03") == [] and not sue.send(Server.stages.is_order_fixed())
   })
 }
@@ -90,7 +91,7 @@ test "the server itself refuses a count, a note or a reason that doesn't fit" {
 
     expect counts_in(sue, "2027-03") == [1]
     for (reason, status) in [(" ", 400), ("Typo", 200)] {
-      body = "\{\"day\":\"2027-03-01\",\"number\":0,\"reason\":\"{reason}\"}"
+      body = "\{\"month\":\"2027-03\",\"number\":0,\"reason\":\"{reason}\"}"
       expect sue.post("/_calls/removals/cancel", body).status() == status
     }
   })

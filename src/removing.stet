@@ -6,7 +6,10 @@ pub fn State.add_removal(edit self, removal: Removal) {
   @list_shift(removal.shift)
 
   // None is ever deleted, so this numbers them in the order that they were recorded.
-  @removals.insert((removal.shift.day, @removals.size()), Private(nobody, removal))
+  @removals.insert(
+    (removal.shift.day.year_month().first_day(), @removals.size()),
+    Private(nobody, removal),
+  )
   @removed.put(removal.total_key(), @removed_at(removal.total_key()) + removal.count)
 }
 
@@ -20,6 +23,9 @@ pub fn State.cancel_removal(
   starts = removal.shift.starts
   if not @shifts.has(starts) { panic("an uncancelled removal's shift exists") }
   @removals.put(key, Private(nobody, Removal { ..removal, cancellation }))
+
+  // The rules' proofs use this.
+  prove identical(@saved_removal(key), some(Removal { ..removal, cancellation }))
 
   left = @removed_at(removal.total_key()) - removal.count
   if left == 0 {

@@ -229,8 +229,8 @@ pub State is saved_state.Stored {
 
     removals_add_up = removals.totals_match(
       before.removals,
-      key: stored => inside(stored).total_key(),
-      amount: stored => inside(stored).parcels(),
+      key: stored => removed_key(stored),
+      amount: stored => removed_in(stored),
       totals: removed,
       totals_before: before.removed,
       total: parcels => parcels,
@@ -295,9 +295,9 @@ fn is_signed(revision: Revision, user_id: Str, now: Moment, is_supervisor: Bool)
     and (revision.by.reason is none or (is_supervisor and revision.became is none))
 }
 
-// `day` is the one that it's filed under. Arrivals isn't among `stages`.
-fn is_sound_removal(added: Removal, day: Date, after: State, user_id: Str, now: Moment) -> Bool {
-  added.shift.day == day
+// `month` is the one that it's filed under. Arrivals isn't among `stages`.
+fn is_sound_removal(added: Removal, month: Date, after: State, user_id: Str, now: Moment) -> Bool {
+  added.shift.day.year_month().first_day() == month
     and added.shift.starts <= now
     and after.shifts.get(added.shift.starts) == added.shift
     and after.stages.has(added.stage)
@@ -309,7 +309,8 @@ fn is_sound_removal(added: Removal, day: Date, after: State, user_id: Str, now: 
 // Whether all that has happened to a removal is that this user has now cancelled it.
 fn is_cancelling(was: Removal, became: Removal, user_id: Str, now: Moment) -> Bool {
   cancellation = became.cancellation else return false
-  was == Removal { ..became, cancellation: none }
+  was.cancellation is none
+    and became == Removal { ..was, cancellation }
     and cancellation.by == user_id
     and cancellation.at == now
 }
@@ -335,6 +336,14 @@ fn total_key(stored: Private<Tally>) -> (Moment, Int) {
 }
 
 fn count_in(stored: Private<Tally>) -> Int { inside(stored).count }
+
+fn removed_key(stored: Private<Removal>) -> (Moment, Int) {
+  (inside(stored).shift.starts, inside(stored).stage.id)
+}
+
+fn removed_in(stored: Private<Removal>) -> Int {
+  if inside(stored).cancellation is none { inside(stored).count } else { 0 }
+}
 
 // The rules have to look at everyone's rows. main.stet claims that nothing else uses this.
 fn inside<T>(stored: Private<T>) -> read T {

@@ -96,7 +96,7 @@ pub type State {
   pub history: store.Table<(Moment, Text, Int), Private<Revision>, store.InMemory, HistoryIndexes> =
     store.Table(),
 
-  // By the shift's day, and a number that goes up with each one that's recorded.
+  // By the first day of the shift's month, and a number that goes up with each one that's recorded.
   pub removals: store.Table<(Date, Int), Private<Removal>> = store.Table(),
 
   // What the uncancelled removals come to, by shift and stage id. The board is drawn from these.

@@ -340,7 +340,7 @@ test "a new removal is signed, and is for a stage and a shift that has begun" {
   }
 
   // The first would be in another month's list, and the second open to a clerk.
-  for (day, owner) in [(monday.with_day(2), nobody), (monday, "ann")] {
+  for (day, owner) in [(monday.plus_months(1) else never, nobody), (monday, "ann")] {
     expect rule_against("sue", db => {
       db.add_removal(truth)
       db.removals.remove((monday, 0))

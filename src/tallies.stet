@@ -17,6 +17,7 @@ pub fn State.put_tally(
 
   @list_shift(shift)
   @tallies.put((shift.starts, clerk_id), Private(clerk_id, tally))
+  prove @tallies.count_in(:under(shift.starts)) > 0  // The rules' proofs use this.
   stage_name = @stage(tally.stage_id).name
   @record(clerk_id, Revision { shift, stage_name, was: previous?.count, became: tally.count, by })
 

@@ -70,7 +70,7 @@ pub view CancelDialog(listed: Listed, on.close) {
   <Dialog aria-label="Cancel a removal" on.close={on.close()}>
     <form
       on.submit={
-        await Server.removals.cancel(listed.shift.day, listed.number, form)
+        await Server.removals.cancel(listed.shift.day.year_month(), listed.number, form)
         on.close()
       }
     >
