@@ -2,6 +2,7 @@ import calls { Seen }
 import server/access_test { Customer }
 import server/scenarios { anonymous }
 import server/two_worlds
+import ../share/line { usual_stages }
 import ./account { joined, signed_in }
 import ./helpers {
   cancelling, clerk, last_shift, listed_in, removing, reporting, send_tally, slot, this_shift,
@@ -10,6 +11,7 @@ import ./main { play }
 import ./people { id_of, invited }
 import ./shift_detail
 import ./strikes { SeenTally }
+import ./stages
 
 // This fails if a user can see or change what's another's, or use what's only for supervisors. It
 // finds each export by itself. What's meant to be shared is listed here.
@@ -39,6 +41,8 @@ test "only staff can tell what a member's email address is" with scenarios {
       () => admin.post_call(Server.people.invite("Ann", "ann@example.com", :clerk)),
       () => admin.post_call(Server.people.invite("Ann", "amy@example.com", :clerk)),
     )
+
+    expect bo.post_call(removing(bo, this_shift, 1, 5)).status() == 403
   })
 }
 
@@ -104,6 +108,13 @@ test "a clerk can't tell a removal's cause, note or author, or that one was canc
 
     _ = cy.send(Server.shift_detail.get(slot(cy, this_shift).shift.starts))
     send_tally(cy, this_shift, 5)
+    for call in [
+      Server.stages.add("X-ray"),
+      Server.stages.move(1, none),
+      Server.stages.remove(Seen.of(usual_stages[2])),
+    ] {
+      expect cy.post_call(call).status() == 403
+    }
   })
 }
 
