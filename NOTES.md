@@ -1,7 +1,7 @@
 # Notes
 
 ## Open questions for the owner
-- The ticket gives no length for a cancellation's reason. It has the 200 characters that a strike's reason has. Is that enough?
+- The question about a slip is meant to give the largest recent tally at the stage, but that may be a colleague's, which rule 6 keeps from a clerk. Even being asked or not would give it away, to a clerk who tried a few counts. Rule 6 is kept, so a clerk's count is compared with their own recent tallies, or with the stage's totals if they have none. A clerk whose colleagues do far more is therefore asked sooner than the ticket says, and a newcomer to a shared stage later. Is that what you want, or may clerks see a colleague's largest tally?
 
 ## Rules that must always hold
 Who may see and do what:
@@ -42,6 +42,11 @@ Removals, which are parcels that left the line without finishing their stage:
 17. A removal is for a shift that has begun, and a stage other than Arrivals.
 18. A removal is never edited or deleted, and is never lost from the list. It can be cancelled once, with a reason, and then counts for nothing.
 
+The question about a tally that looks like a slip:
+
+19. The question itself saves nothing, adds nothing to the history, and uses none of the day's 500 saves.
+20. It never stops a count from being saved. "Save it" does just what Report or Replace does when there's no question.
+
 ## Other rules that a user would notice
 - There are 1 to 8 stages after Arrivals, with different names, and 1 to 6 shifts in a day. A tally is from 0 to 1,000,000.
 - While any tally or uncancelled removal exists, stages can be renamed, but not added, removed or moved.
@@ -49,6 +54,9 @@ Removals, which are parcels that left the line without finishing their stage:
 - There's no opening balance. Parcels that are already in the building are counted in the first shift's tallies, and their wait runs from that shift.
 - Clerks see the stage totals at once, even where that gives away a colleague's tally.
 - A clerk can report or replace a tally 500 times in one of the depot's days. Withdrawing isn't limited, and nor are supervisors. A restart of the server begins the count again.
+- Report and Replace ask first if a count is at least 100, and is more than three times the largest recent tally at that stage. The question gives the count, that tally and its shift, which in a tie is the latest. "Change it" and Escape leave what was typed in its field. Supervisors and admins are asked too. A count that's out of range is refused with no question, and nothing marks a tally that was questioned.
+- A tally is recent if its shift began before the one being reported, by no more than 168 hours. Withdrawn and struck tallies don't count, and nor do removals. If the stage has no recent tally, there's no question.
+- A supervisor's or an admin's count is compared with everyone's tallies at the stage, and a clerk's with their own. If the stage's totals show that a colleague's may have been larger, the question adds that it leaves those out. A clerk who has no recent tally there is compared with the largest recent stage total instead, and the question calls it that.
 - A stage can't be removed while someone is assigned to it.
 - A shift belongs to the day on which it starts, in the depot's time zone.
 - While a shift has any tally, it stays open to clerks however old it is, so that an old gap can be closed. If it's more than 14 days old and has none, even because the last was withdrawn or struck, their screen has no field for it, and says that a supervisor has to report it first. Supervisors and admins have no such limit, and a tally counts however late it was saved. A removal isn't a tally, so it doesn't open an old shift to clerks.
@@ -71,7 +79,7 @@ Removals, which are parcels that left the line without finishing their stage:
 - A stage's name wraps, so that no screen is wider than the window. Only a table may scroll sideways, within its own frame. A drop-down can't wrap, so while it's closed it cuts short a name that doesn't fit.
 - A removal can be for any shift on offer that has begun, however old, and a supervisor needs no stage to record it. It has a count from 1 to 1,000,000, a cause (Seized, Sent back, Abandoned or Not found), and perhaps a note of up to 200 characters. Several for one shift and stage add up.
 - A removal that exceeds the backlog is saved, and shows as a reporting gap. If later tallies close that gap, it's taken to have removed the next parcels that reached the stage.
-- Cancelling a removal that's already cancelled is refused, with the name of whoever did it.
+- A cancellation's reason has up to 200 characters. Cancelling a removal that's already cancelled is refused, with the name of whoever did it.
 - The Removals screen lists one month, by the shifts' days, 25 to a page. It opens on the depot's current month, and moves to the month of a removal that has just been recorded on it. The latest shift is first, and within a shift the latest recorded. The month's totals leave out cancelled removals.
 - A removal is listed with its shift's name and hours as they were when it was recorded. It has its stage's current name, or if that stage has gone, the name that it had when the removal was recorded.
 - A shift's bar shows its removed parcels apart from its cleared ones.
