@@ -13,6 +13,7 @@ import ./reset
 import ./schedule
 import ./shift_detail
 import ./shift_log
+import ./slips
 import ./stages
 import ./state { database }
 import ./strikes
@@ -35,6 +36,7 @@ pub fn add(edit router: backend.Router) {
   schedule.add_routes(edit router)
   shift_detail.add_routes(edit router)
   shift_log.add_routes(edit router)
+  slips.add_routes(edit router)
   stages.add_routes(edit router)
   strikes.add_routes(edit router)
   router.read("GET /shifts.csv", (_: SignedIn<Text>, request: Request) => {

@@ -1,12 +1,14 @@
 // One shift on a clerk's report screen.
-import calls
+import calls { Edit }
 import editing { Draft }
+import form_state
 import locale
 import widgets/dialog
 import widgets/toasts
-import ../../share/line { Stage }
+import ../../share/line { Count, Stage }
 import ../../share/shift { too_old_message }
 import ../../src/report { OwnTally, Slot, Strike }
+import ../../src/slips { Yardstick }
 import ./shift_link { ShiftLink }
 import ./words
 
@@ -53,14 +55,22 @@ fn progress(slot: Slot) -> Text {
 view TallyForm(slot: Slot, stage: Stage, title: Str) {
   var draft = Draft.of(slot.own?.count)
 
+  fn save(change: Edit<Count?>) {
+    if form_state.typed(change) is some(count)
+        and await Server.slips.check(slot.shift.starts, stage.id, count) is some(yardstick) {
+      question = slip_question(count, yardstick)
+      if not await dialog.confirm(question, accept: "Save it", decline: "Change it") { return }
+    }
+
+    await Server.report.save(slot.shift, stage.id, change)
+    toasts.show("Your tally for {title} is saved.", kind: :success)
+  }
+
   <form
     class.reported={slot.own is not none}
     edits={edit @draft}
     key={slot.shift.starts}
-    on.submit={
-      await Server.report.save(slot.shift, stage.id, form)
-      toasts.show("Your tally for {title} is saved.", kind: :success)
-    }
+    on.submit={await save(form)}
   >
     <div class="count">
       <input
@@ -79,6 +89,11 @@ view TallyForm(slot: Slot, stage: Stage, title: Str) {
       <button class.primary={slot.is_on_now} aria-label="Report {title}">"Report"</button>
     }
   </form>
+}
+
+fn slip_question(count: Count, yardstick: Yardstick) -> Text {
+  largest = "{locale.number(yardstick.count)}, in {words.shift_title(yardstick.shift)}"
+  "Save {locale.number(count)}? The largest recent tally here is {largest}."
 }
 
 view WithdrawButton(own: OwnTally, title: Str) {

@@ -1,0 +1,141 @@
+import calls { Seen }
+import test_tabs { BrowserTab, css }
+import server/scenarios { TestClient }
+import ./helpers { busy_depot, clerk, last_shift, remove, send_tally, slot, supervisor, this_shift }
+import ./main { play }
+import ./people { id_of, invited }
+import ./strikes { SeenTally }
+import ./board
+import ./shift_detail
+
+with scenarios, test_tabs
+
+const early = "Mon Mar 1 · Early"
+const night = "Sun Feb 28 · Night"
+const late = "Sun Feb 28 · Late"
+
+// Types a count and presses Report or Replace. Returns the question, or none if there isn't one.
+fn enter(tab: BrowserTab, title: Str, typed: Str) -> Text? {
+  tab.type("Parcels in {title}", typed)
+  tab.click(if tab.is_visible("Replace {title}") { "Replace {title}" } else { "Report {title}" })
+  copy tab.texts(css("dialog[open] :is(h2, p)")).first()
+}
+
+fn asking(count: Str, largest: Str, title: Str) -> Text {
+  "Save {count}? The largest recent tally here is {largest}, in {title}."
+}
+
+fn saved(client: TestClient, shift: Str) -> Int? { slot(client, shift).own?.count }
+
+fn waiting(client: TestClient) -> List<Int> {
+  client.send(Server.board.backlogs()).map(it => it.backlog.size)
+}
+
+// Returns the changes to the client's tally for today's Early shift, newest first.
+fn history(client: TestClient) -> List<(Int?, Int?)> {
+  detail = client.send(Server.shift_detail.get(slot(client, this_shift).shift.starts))
+  detail.events.map(it => (it.was, it.became))
+}
+
+test "6,000 for 600 is questioned, and is only saved by Save it" {
+  play(() => {
+    ann = copy busy_depot()[0]
+    tab = ann.open_tab("/report")
+    expect enter(tab, early, "6000")
+      == "Save 6,000? The largest recent tally here is 400, in Sun Feb 28 · Late."
+    tab.click("Change it")
+    expect tab.value("Parcels in {early}") == "6000" and saved(ann, this_shift) == 600
+    expect waiting(ann).sum() == 850 and history(ann) == [(none, 600)]
+    expect not tab.is_visible("Your tally for {early} is saved.")
+
+    tab.click("Replace {early}")
+    tab.click("Save it")
+    expect tab.is_visible("Your tally for {early} is saved.")
+    expect waiting(ann)[0] == 5600 and history(ann) == [(600, 6000), (none, 600)]
+  })
+}
+
+test "only a count that's in range, and more than three times the largest, is questioned" {
+  play(() => {
+    cy = copy busy_depot()[2]
+    tab = cy.open_tab("/report")
+    expect enter(tab, early, "600") is none and saved(cy, this_shift) == 600
+    expect enter(tab, early, "601") == asking("601", "200", night)
+    tab.press("escape")
+    expect tab.value("Parcels in {early}") == "601" and saved(cy, this_shift) == 600
+    expect enter(tab, early, "1000001") is none and saved(cy, this_shift) == 600
+    expect tab.is_visible("Enter a whole number from 0 to 1,000,000.")
+    expect enter(tab, early, "1") is none and saved(cy, this_shift) == 1
+
+    expect enter(tab, early, "1000000") == asking("1,000,000", "200", night)
+    tab.click("Save it")
+    expect saved(cy, this_shift) == 1_000_000
+  })
+}
+
+test "a later tally doesn't count, and nor does one that was withdrawn" {
+  play(() => {
+    di = copy busy_depot()[3]
+    tab = di.open_tab("/report")
+    expect enter(tab, night, "151") == asking("151", "50", late)
+    tab.click("Change it")
+    tab.click("Withdraw {late}")
+    tab.click("Withdraw it")
+    expect enter(tab, night, "151") is none and saved(di, last_shift) == 151
+  })
+}
+
+test "a tally of 0 counts, but a count under 100 is never questioned" {
+  play(() => {
+    di = copy busy_depot()[3]
+    tab = di.open_tab("/report")
+    expect enter(tab, late, "0") is none
+    expect enter(tab, night, "99") is none and saved(di, last_shift) == 99
+    expect enter(tab, night, "100") == asking("100", "0", late)
+  })
+}
+
+test "a tally is recent for exactly 168 hours" {
+  play(() => {
+    cy = copy busy_depot()[2]
+    (tab, last_week) = (cy.open_tab("/report"), cy.open_tab("/report?day=2027-02-22"))
+    expect enter(last_week, "Sun Feb 21 · Night", "1000") is none
+    expect saved(cy, "2027-02-21 Night") == 1000
+    expect enter(tab, early, "3000") == asking("3,000", "200", night)
+    tab.click("Change it")
+    expect enter(last_week, "Mon Feb 22 · Early", "1000") is none
+    expect enter(tab, early, "3000") is none and saved(cy, this_shift) == 3000
+  })
+}
+
+test "a tie goes to the latest shift, and struck tallies and removals don't count" {
+  play(() => {
+    (bo, sue) = (copy busy_depot()[1], supervisor())
+    tab = bo.open_tab("/report")
+    expect enter(tab, night, "300") is none
+    expect enter(tab, early, "901") == asking("901", "300", night)
+    tab.click("Change it")
+
+    shift = slot(sue, last_shift).shift.starts
+    struck = SeenTally { shift, clerk_id: id_of(sue, "bo"), stage_id: 1, count: 300 }
+    sue.send(Server.strikes.strike(Seen.of(struck), "Wrong shift"))
+    remove(sue, "2027-02-28 Late", 1, 500)
+    expect enter(tab, early, "901") == asking("901", "300", late)
+  })
+}
+
+test "a supervisor or an admin is asked too, and the question fits a phone" {
+  play(() => {
+    _ = busy_depot()
+    (sue, _) = invited("sue", each(:supervisor, :admin), stage_id: 2)
+    tab = sue.open_tab("/report")
+    tab.resize(390, 800)
+    expect enter(tab, early, "700") == asking("700", "200", night)
+    box = tab.bounding_box(css("dialog[open]"))
+    expect box.x >= 0.0 and box.x + box.width <= 390.0
+    expect box.y >= 0.0 and box.y + box.height <= 800.0
+    expect not tab.overflows_horizontally(css("dialog[open]"))
+    tab.click("Save it")
+    expect tab.is_visible("06:00–14:00 · Stage total 880")
+  })
+}
