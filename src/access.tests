@@ -1,6 +1,6 @@
 import calls { Seen }
 import server/access_test { Customer }
-import server/scenarios { anonymous }
+import server/scenarios { TestClient, anonymous }
 import server/two_worlds
 import ../share/line { usual_stages }
 import ./account { joined, signed_in }
@@ -10,6 +10,7 @@ import ./helpers {
 import ./main { play }
 import ./people { id_of, invited }
 import ./shift_detail
+import ./slips
 import ./strikes { SeenTally }
 import ./stages
 
@@ -24,6 +25,7 @@ test "each route keeps users apart" with scenarios {
     :shared_reply("/_calls/board/*"),
     :shared_reply("/_calls/shift_detail/get"),
     :shared_reply("/_calls/shift_log/list"),
+    :shared_reply("/_calls/slips/check"),
     :shared_reply("/shifts.csv"),
   ])
 }
@@ -43,6 +45,7 @@ test "only staff can tell what a member's email address is" with scenarios {
     )
 
     expect bo.post_call(removing(bo, this_shift, 1, 5)).status() == 403
+    probe_question(bo, 1)
   })
 }
 
@@ -64,7 +67,18 @@ test "a clerk can't tell how a stage's total is shared among their colleagues" w
     )
 
     _ = cy.send(Server.shift_detail.get(slot(cy, this_shift).shift.starts))
+    probe_question(cy, 1)
+    send_tally(cy, this_shift, 40)
+    probe_question(cy, 1)
   })
+}
+
+// Tries counts for the next shift, on both sides of three times each secret tally in these scenes.
+fn probe_question(client: TestClient, stage_id: Int) {
+  next = slot(client, this_shift).shift.ends
+  for count in [100, 211, 271, 30_000] {
+    _ = client.send(Server.slips.check(next, stage_id, count))
+  }
 }
 
 test "a clerk can't tell which colleague reported, or what they put right, or what was struck"
@@ -86,6 +100,7 @@ test "a clerk can't tell which colleague reported, or what they put right, or wh
     )
 
     _ = cy.send(Server.shift_detail.get(starts))
+    probe_question(cy, 1)
     send_tally(cy, this_shift, 5)
   })
 }
@@ -107,6 +122,7 @@ test "a clerk can't tell a removal's cause, note or author, or that one was canc
     )
 
     _ = cy.send(Server.shift_detail.get(slot(cy, this_shift).shift.starts))
+    probe_question(cy, 2)
     send_tally(cy, this_shift, 5)
     for call in [
       Server.stages.add("X-ray"),

@@ -139,3 +139,48 @@ test "a supervisor or an admin is asked too, and the question fits a phone" {
     expect tab.is_visible("06:00–14:00 · Stage total 880")
   })
 }
+
+// ## Stages that are shared
+
+test "a supervisor's count is compared with single tallies, and not with their total" {
+  play(() => {
+    (ann, bo, (sue, _)) =
+      (clerk("ann", 1), clerk("bo", 1), invited("sue", :supervisor, stage_id: 1))
+    send_tally(ann, last_shift, 437)
+    send_tally(bo, last_shift, 300)
+    tab = sue.open_tab("/report")
+    expect enter(tab, early, "1311") is none
+    expect enter(tab, early, "1312") == asking("1,312", "437", night)
+  })
+}
+
+test "a clerk is given their own largest tally, and is told if a colleague's may be larger" {
+  play(() => {
+    (ann, bo, cy) = (clerk("ann", 1), clerk("bo", 1), clerk("cy", 1))
+    send_tally(ann, last_shift, 400)
+    send_tally(bo, last_shift, 400)
+    tab = ann.open_tab("/report")
+    expect enter(tab, early, "1201") == asking("1,201", "400", night)
+    tab.click("Change it")
+
+    send_tally(cy, last_shift, 4370)
+    expect enter(tab, early, "1200") is none
+    expect enter(tab, early, "1201")
+      == asking("1,201", "400", night)
+        + " That leaves out your colleagues' tallies, which are private."
+  })
+}
+
+test "a clerk who is new to a stage is compared with its totals, and not with their old tallies" {
+  play(() => {
+    (ann, bo, (cy, cy_id)) = (clerk("ann", 1), clerk("bo", 1), invited("cy", stage_id: 2))
+    send_tally(ann, last_shift, 437)
+    send_tally(bo, last_shift, 300)
+    send_tally(cy, "2027-02-28 Late", 10)
+    supervisor().send(Server.people.assign(cy_id, 1))
+    tab = cy.open_tab("/report")
+    expect enter(tab, early, "2211") is none
+    expect enter(tab, early, "2212")
+      == "Save 2,212? The largest recent stage total here is 737, in Sun Feb 28 · Night."
+  })
+}

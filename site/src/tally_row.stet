@@ -92,8 +92,11 @@ view TallyForm(slot: Slot, stage: Stage, title: Str) {
 }
 
 fn slip_question(count: Count, yardstick: Yardstick) -> Text {
+  figure = if yardstick.kind is :stage_total { "stage total" } else { "tally" }
   largest = "{locale.number(yardstick.count)}, in {words.shift_title(yardstick.shift)}"
-  "Save {locale.number(count)}? The largest recent tally here is {largest}."
+  question = "Save {locale.number(count)}? The largest recent {figure} here is {largest}."
+  if yardstick.kind is not :own_tally { return question }
+  "{question} That leaves out your colleagues' tallies, which are private."
 }
 
 view WithdrawButton(own: OwnTally, title: Str) {
