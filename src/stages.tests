@@ -79,6 +79,16 @@ test "a clerk isn't offered the setup or the team, and is refused them" with sce
   })
 }
 
+test "each link in the header leads to its screen" with scenarios, test_tabs {
+  play(() => {
+    tab = clerk("ann", 0).open_tab("/account")
+    for (link, address) in [("Report", "/report"), ("Board", "/"), ("Shifts", "/shifts")] {
+      tab.click(link)
+      expect tab.address() == address
+    }
+  })
+}
+
 // ## Long names
 
 test "a long word as a stage's name leaves each screen no wider than a phone"

@@ -61,7 +61,8 @@ pub view Shell(children: view()) in Layout {
 view NavLink(to: Str, icon: icons.Drawing, children: view()) {
   live is_current = (router.segments().first() else "") == to
 
-  <a href="/{to}" aria-current={if @is_current { "page" }}>
+  // An empty hole would leave the link with no address.
+  <a href={if to.is_empty() { "/" } else { "/{to}" }} aria-current={if @is_current { "page" }}>
     <Icon name={icon}/>children()
   </a>
 }
