@@ -1,12 +1,13 @@
-import calls { Seen }
+import calls { Edit, Seen }
 import test_tabs { BrowserTab, css }
-import server/scenarios { TestClient }
+import server/scenarios { TestClient, becomes_true, wait }
 import ./helpers { busy_depot, clerk, last_shift, remove, send_tally, slot, supervisor, this_shift }
 import ./main { play }
 import ./people { id_of, invited }
 import ./strikes { SeenTally }
 import ./board
 import ./shift_detail
+import ./report
 
 with scenarios, test_tabs
 
@@ -182,5 +183,83 @@ test "a clerk who is new to a stage is compared with its totals, and not with th
     expect enter(tab, early, "2211") is none
     expect enter(tab, early, "2212")
       == "Save 2,212? The largest recent stage total here is 737, in Sun Feb 28 · Night."
+  })
+}
+
+// ## What the question leaves alone
+
+test "questions use none of the day's 500 saves, and Save it is refused once they're gone" {
+  set_time_limit(2m)
+  play(() => {
+    ann = clerk("ann", 0)
+    shift = slot(ann, last_shift).shift
+    for count in 1..=499 {
+      was = if count > 1 { Count.of(count - 1) } else { none }
+      _ = ann.send(Server.report.save(shift, 0, Edit<Count?>.of(was, Count.of(count))))
+    }
+
+    tab = ann.open_tab("/report")
+    for answer in ["Change it", "Change it", "Save it"] {
+      expect enter(tab, early, "6000") == asking("6,000", "499", night)
+      tab.click(answer)
+    }
+
+    expect history(ann) == [(none, 6000)]
+    expect enter(tab, early, "7000") == asking("7,000", "499", night)
+    tab.click("Save it")
+    expect tab.has_text(css("main"), "500 tallies today") and saved(ann, this_shift) == 6000
+  })
+}
+
+test "Save it doesn't overwrite what another device saved while the question was open" {
+  play(() => {
+    ann = copy busy_depot()[0]
+    tab = ann.open_tab("/report")
+    expect enter(tab, early, "6000") is not none
+    send_tally(ann, this_shift, 650)
+    wait(each(0s, 15s))
+    tab.click("Save it")
+    expect saved(ann, this_shift) == 650 and tab.value("Parcels in {early}") == "6000"
+    expect not tab.is_visible("Your tally for {early} is saved.")
+  })
+}
+
+test "a questioned tally is saved once, whatever the network does" {
+  play(() => {
+    ann = copy busy_depot()[0]
+    tab = ann.open_tab("/report")
+    tab.set_network(
+      each(:lost_request(1), :lost_reply(1)),
+      only: each("slips/check", "report/save"),
+    )
+    _ = enter(tab, early, "6000")
+    expect becomes_true(45s, () => tab.is_visible("Save it"))
+    tab.click("Save it")
+    wait(45s)
+    expect history(ann) == [(600, 6000), (none, 600)] and tab.is_enabled("Replace {early}")
+  })
+}
+
+test "a count that needs no question is saved, even if the clerk moves on while it's checked" {
+  play(() => {
+    ann = copy busy_depot()[0]
+    tab = ann.open_tab("/report")
+    tab.set_network(:late_reply(5s), only: "slips/check")
+    expect enter(tab, early, "650") is none
+    tab.click(each("Board", "Earlier shifts"))
+    wait(10s)
+    expect saved(ann, this_shift) == 650
+  })
+}
+
+test "pressing Enter twice doesn't save a slip" {
+  play(() => {
+    ann = copy busy_depot()[0]
+    tab = ann.open_tab("/report")
+    tab.type("Parcels in {early}", "6000")
+    tab.press("enter")
+    expect tab.is_visible("Save it")
+    tab.press("enter")
+    expect saved(ann, this_shift) == 600 and tab.is_focused("Parcels in {early}")
   })
 }
