@@ -19,7 +19,8 @@ const late = "Sun Feb 28 · Late"
 fn enter(tab: BrowserTab, title: Str, typed: Str) -> Text? {
   tab.type("Parcels in {title}", typed)
   tab.click(if tab.is_visible("Replace {title}") { "Replace {title}" } else { "Report {title}" })
-  copy tab.texts(css("dialog[open] :is(h2, p)")).first()
+  question = tab.texts(css("dialog[open] :is(h2, p)"))
+  if question.is_empty() { none } else { question.join(" ") }
 }
 
 fn asking(count: Str, largest: Str, title: Str) -> Text {
@@ -237,6 +238,20 @@ test "a questioned tally is saved once, whatever the network does" {
     tab.click("Save it")
     wait(45s)
     expect history(ann) == [(600, 6000), (none, 600)] and tab.is_enabled("Replace {early}")
+  })
+}
+
+test "an outage of under 30 seconds neither loses a tally nor lets a slip through" {
+  play(() => {
+    (ann, is_slip) = (copy busy_depot()[0], each(false, true))
+    tab = ann.open_tab("/report")
+    tab.set_network(:offline)
+    _ = enter(tab, early, if is_slip { "6000" } else { "650" })
+    wait(each(5s, 29s))
+    tab.set_network(:ok)
+    wait(15s)
+    expect tab.is_visible("Save it") == is_slip
+    expect saved(ann, this_shift) == if is_slip { 600 } else { 650 }
   })
 }
 

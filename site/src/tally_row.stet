@@ -6,9 +6,9 @@ import locale
 import widgets/dialog
 import widgets/toasts
 import ../../share/line { Count, Stage }
-import ../../share/shift { too_old_message }
+import ../../share/shift { Shift, too_old_message }
 import ../../src/report { OwnTally, Slot, Strike }
-import ../../src/slips { Yardstick }
+import ../../src/slips
 import ./shift_link { ShiftLink }
 import ./words
 
@@ -56,10 +56,8 @@ view TallyForm(slot: Slot, stage: Stage, title: Str) {
   var draft = Draft.of(slot.own?.count)
 
   fn save(change: Edit<Count?>) {
-    if form_state.typed(change) is some(count)
-        and await Server.slips.check(slot.shift.starts, stage.id, count) is some(yardstick) {
-      question = slip_question(count, yardstick)
-      if not await dialog.confirm(question, accept: "Save it", decline: "Change it") { return }
+    if form_state.typed(change) is some(count) and not await is_meant(count, slot.shift, stage) {
+      return
     }
 
     await Server.report.save(slot.shift, stage.id, change)
@@ -91,13 +89,27 @@ view TallyForm(slot: Slot, stage: Stage, title: Str) {
   </form>
 }
 
-fn slip_question(count: Count, yardstick: Yardstick) -> Text {
+// Asks about a count that looks like a slip. Any other is taken to be meant.
+fn is_meant(count: Count, shift: Shift, stage: Stage) -> Bool {
+  // A query alone gives up after 3 seconds of an outage, where a save keeps trying for 30.
+  found = await calls.with_retries(
+    () => await Server.slips.check(shift.starts, stage.id, count),
+    tries: 6,
+  )
+
+  yardstick = found else return true
+
   figure = if yardstick.kind is :stage_total { "stage total" } else { "tally" }
   largest = "{locale.number(yardstick.count)}, in {words.shift_title(yardstick.shift)}"
-  question = "Save {locale.number(count)}? The largest recent {figure} here is {largest}."
-  if yardstick.kind is not :own_tally { return question }
-  "{question} That leaves out your colleagues' tallies, which are private."
+  await dialog.confirm(
+    "Save {locale.number(count)}? The largest recent {figure} here is {largest}.",
+    detail: if yardstick.kind is :own_tally { only_own_note } else { "" },
+    accept: "Save it",
+    decline: "Change it",
+  )
 }
+
+const only_own_note = "That leaves out your colleagues' tallies, which are private."
 
 view WithdrawButton(own: OwnTally, title: Str) {
   live decision = calls.deciding_on(own)
