@@ -14,6 +14,7 @@ import ./people { invited }
 import ./removals
 import ./report { OwnTally }
 import ./shift_detail
+import ./slips { Yardstick }
 import ./strikes { SeenTally }
 
 // There are few of each, so that steps often meet. Stage 3 has nobody, and is always unreported.
@@ -108,6 +109,26 @@ fn Model.spreadsheet_row(self, shift: Int) -> List<Text>? {
   }
 
   cells + removed.map(count => "{count}")
+}
+
+// What a huge count is questioned with. `clerk` is none for a supervisor, who gets just what the
+// ticket says. All three shifts are within a week.
+fn Model.yardstick(self, clerk: Int?, stage: Int, shift: Int, shifts: [Shift]) -> Yardstick? {
+  recent = @entries.filter(it => it.stage == stage and it.shift < shift)
+  known = recent.filter(it => clerk is none or it.clerk == clerk)
+  if known.map(it => (it.count, it.shift)).sorted().last() is some((count, at)) {
+    others = recent.filter(it => not known.has(it))
+    may_be_larger = others.any(it => sum_in(others, it.shift) > count)
+    kind: slips.Kind = if may_be_larger { :own_tally } else { :tally }
+    return Yardstick { count, shift: shifts[at], kind }
+  }
+
+  (count, at) = try recent.map(it => (sum_in(recent, it.shift), it.shift)).sorted().last()
+  Yardstick { count, shift: shifts[at], kind: :stage_total }
+}
+
+fn sum_in(entries: [Entry], shift: Int) -> Int {
+  entries.filter(it => it.shift == shift).sum(it => it.count)
 }
 
 fn change_text(clerk: Str, was: Int?, became: Int?, by: Str) -> Text {
@@ -208,6 +229,18 @@ fn Depot.compare_with(self, model: Model) {
   }
 }
 
+fn Depot.compare_questions_with(self, model: Model) {
+  for shift, starts in @shifts.map(it => it.starts) + [@shifts[2].ends] {
+    for stage in 0..3 {
+      call = Server.slips.check(starts, stage, 1_000_000)
+      expect @admin.send(call) == model.yardstick(none, stage, shift, @shifts)
+      for clerk in 0..3 {
+        expect @clerks[clerk].0.send(call) == model.yardstick(clerk, stage, shift, @shifts)
+      }
+    }
+  }
+}
+
 fn standing_text(backlog: Backlog) -> Text {
   match backlog.standing {
     :waiting(shift, _) => "{shift.day} {shift.name}"
@@ -227,6 +260,8 @@ fn compare_after_each(actions: [Action]) {
       depot.take_step(edit model, action)
       depot.compare_with(model)
     }
+
+    depot.compare_questions_with(model)
   })
 }
 

@@ -225,6 +225,19 @@ test "Save it doesn't overwrite what another device saved while the question was
   })
 }
 
+test "a clerk who is moved while the question is open has nothing saved at their new stage" {
+  play(() => {
+    (ann, sue) = (clerk("ann", 0), supervisor())
+    send_tally(ann, last_shift, 200)
+    tab = ann.open_tab("/report")
+    expect enter(tab, early, "6000") is not none
+    sue.send(Server.people.assign(id_of(sue, "ann"), 1))
+    expect becomes_true(15s, () => tab.has_text(css("main"), "Report for Document checks"))
+    if tab.is_visible("Save it") { tab.click("Save it") }
+    expect saved(ann, this_shift) is none
+  })
+}
+
 test "a questioned tally is saved once, whatever the network does" {
   play(() => {
     ann = copy busy_depot()[0]
