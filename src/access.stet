@@ -41,9 +41,45 @@ pub fn tally(db: State, user: User, shift: Moment, clerk_id: Str) -> Tally? {
 
 // Returns the tallies for a shift that `user` may see, each with its clerk's id.
 pub fn tallies(db: State, user: User, shift: Moment) -> List<(Text, Tally)> {
-  if is_supervisor(user) { return visible(user, db.tallies.all().under(shift).values()) }
+  claim every found in result {
+    any clerk_id: Text { seen_tally(db, user, shift, clerk_id) == found.1 }
+  }
+
+  claim every clerk_id: Text {
+    if seen_tally(db, user, shift, clerk_id) is some(seen) {
+      any found in result { found.1 == seen }
+    }
+  }
+
+  if is_supervisor(user) {
+    rows = db.tallies.all().under(shift).to_list()
+    prove every row in rows { seen_tally(db, user, shift, row.0.1) == open(user, row.1) }
+    prove every row in rows {
+      any clerk_id: Text { seen_tally(db, user, shift, clerk_id) == open(user, row.1) }
+    }
+
+    prove every clerk_id: Text {
+      if db.tallies.row((shift, clerk_id)) is some(stored) {
+        any row in rows { identical(row.1, stored) }
+      }
+    }
+
+    opened = visible(user, rows.map(row => copy row.1))
+    prove every row in rows {
+      any found in opened { found.1 == open(user, row.1) }
+    }
+
+    return opened
+  }
+
   own = db.tallies.get((shift, user.id)) else return []
   visible(user, [own])
+}
+
+// A clerk's tally as it's saved, if it's the user's own or they're a supervisor.
+pub spec fn seen_tally(db: State, user: User, shift: Moment, clerk_id: Str) -> Tally? {
+  is_own = clerk_id == user.id and db.tallies.row((shift, clerk_id))?.owner == user.id
+  if is_own or user.role >= Role.supervisor.rank() { db.saved_tally(shift, clerk_id) } else { none }
 }
 
 // Returns the changes to a shift's tallies that `user` may see, each with its clerk's id. One

@@ -6,6 +6,7 @@ import extra/data_table { Query }
 import server/backend { Now, User }
 import server/private_rows { Private }
 import ../share/curves { Span }
+import ../share/line { Count }
 import ./access
 import ./account
 import ./board
@@ -13,6 +14,7 @@ import ./report
 import ./roles { Role }
 import ./shift_detail
 import ./shift_log
+import ./slips
 import ./state { Removal, Revision, State, Tally }
 
 // A colleague's tally, one of its revisions, or a removal. It's added or replaced, or removed if
@@ -83,6 +85,23 @@ pub fn shift_keeps_secret(
   prove identical(rows_before.0, rows_after.0)
   prove identical(rows_before.1, rows_after.1)
   after = outcome(() => shift_detail.get(user, db, now, starts))
+  proof_only(identical(before, after))
+}
+
+pub fn question_keeps_secret(
+  edit db: State,
+  user: User,
+  starts: Moment,
+  stage_id: Int,
+  count: Count,
+  secret: Secret,
+) -> ProofOnly<Bool> fails nothing {
+  claim result
+
+  if may_know(user, secret) { return proof_only(true) }
+  before = outcome(() => slips.check(user, db, starts, stage_id, count))
+  change(edit db, secret)
+  after = outcome(() => slips.check(user, db, starts, stage_id, count))
   proof_only(identical(before, after))
 }
 
