@@ -1,7 +1,7 @@
 # Notes
 
 ## Open questions for the owner
-- The question about a slip is meant to give the largest recent tally at the stage, but that may be a colleague's, which rule 6 keeps from a clerk. Even being asked or not would give it away, to a clerk who tried a few counts. Rule 6 is kept, so a clerk's count is compared with their own recent tallies, or with the stage's totals if they have none. A clerk whose colleagues do far more is therefore asked sooner than the ticket says, and a newcomer to a shared stage later. Is that what you want, or may clerks see a colleague's largest tally?
+None.
 
 ## Rules that must always hold
 Who may see and do what:
