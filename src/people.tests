@@ -1,6 +1,6 @@
 import calls { Seen }
-import test_tabs { css }
-import server/scenarios { TestClient, anonymous, checkpoint }
+import test_tabs { BrowserTab, css }
+import server/scenarios { TestClient, anonymous, checkpoint, kill, start, wait }
 import ./account { mailed_code, signed_in }
 import ./main { play }
 import ./people
@@ -10,10 +10,20 @@ import ./stages
 
 // Returns someone whom the admin has invited, and their account's id.
 pub fn invited(name: Str, role: Role = :clerk, stage_id: Int? = none) -> (TestClient, Text) {
-  (admin, since) = (signed_in("admin"), checkpoint())
-  admin.send(Server.people.invite(name, "{name}@example.com", role, stage_id))
-  anonymous().send(Server.reset.set_password(mailed_code(name, since), "a-password"))
+  admin = signed_in("admin")
+  accept(send_invitation(admin, name, role, stage_id))
   (signed_in(name), id_of(admin, name))
+}
+
+// Returns the code in the link that's mailed.
+fn send_invitation(sender: TestClient, name: Str, role: Role, stage_id: Int? = none) -> Text {
+  since = checkpoint()
+  sender.send(Server.people.invite(name, "{name}@example.com", role, stage_id))
+  mailed_code(name, since)
+}
+
+fn accept(code: Str) {
+  anonymous().send(Server.reset.set_password(code, "a-password"))
 }
 
 pub fn id_of(staff: TestClient, name: Str) -> Text {
@@ -107,5 +117,69 @@ test "a withdrawn invitation doesn't keep its stage from being removed" with sce
     admin.send(Server.people.withdraw(id_of(admin, "ann")))
     admin.send(Server.stages.remove(Seen.of(admin.send(Server.stages.list())[2])))
     expect admin.send(Server.stages.list()).size == 2
+  })
+}
+
+fn still_invited(staff: TestClient) -> List<Text> {
+  staff.send(Server.people.list()).filter(it => it.is_invited).map(it => copy it.name).sorted()
+}
+
+fn change_account(tab: BrowserTab, name: Str, choice: Str) {
+  tab.click("Account of {name}")
+  tab.click(choice)
+}
+
+test "disabling someone withdraws the invitations that they sent, for good"
+    with scenarios, test_tabs {
+  play(() => {
+    (admin, al, sue) = (signed_in("admin"), invited("al", :admin).0, invited("sue", :supervisor).0)
+    (eve, fay) = (send_invitation(al, "eve", :admin), send_invitation(al, "fay", :clerk, 3))
+    accept(send_invitation(al, "gus", :clerk))
+    hal = send_invitation(sue, "hal", :clerk)
+    kill()
+    start([])
+
+    tab = admin.open_tab("/people")
+    change_account(tab, "al", "Disable")
+    expect accept(eve) fails e and e.code == "bad-link"
+    expect tab.is_visible("2 invitations that al sent were withdrawn.")
+    expect not tab.is_visible("Account of eve") and not tab.is_visible("Account of fay")
+
+    change_account(tab, "al", "Enable")
+    expect still_invited(admin) == ["hal"]
+    for code in [eve, fay] { expect accept(code) fails e and e.code == "bad-link" }
+    accept(hal)
+    accept(send_invitation(admin, "eve", :clerk))
+    for name in ["gus", "hal", "eve"] {
+      expect signed_in(name).send(Server.account.me()).name == name
+    }
+
+    // Fay is no longer assigned to Release, so it can go.
+    admin.send(Server.stages.remove(Seen.of(admin.send(Server.stages.list())[2])))
+  })
+}
+
+test "demoting someone withdraws the invitations that they could no longer send"
+    with scenarios, test_tabs {
+  play(() => {
+    (admin, al, sue) = (signed_in("admin"), invited("al", :admin).0, invited("sue", :supervisor).0)
+    (eve, fay) = (send_invitation(al, "eve", :supervisor), send_invitation(al, "fay", :clerk))
+    _ = send_invitation(al, "gus", :clerk)
+    gus = send_invitation(sue, "gus", :clerk)
+
+    tab = admin.open_tab("/people")
+    for (role, left) in [("supervisor", "fay gus"), ("clerk", "gus")] {
+      change_account(tab, "al", "Make {role}")
+      expect still_invited(admin).join(" ") == left
+      expect tab.is_visible("1 invitation that al sent was withdrawn.")
+      wait(1m)
+    }
+
+    for code in [eve, fay] { expect accept(code) fails e and e.code == "bad-link" }
+    accept(gus)
+
+    // Nothing is said if none go.
+    change_account(tab, "sue", "Disable")
+    expect tab.is_visible("Disabled") and not tab.screen().contains("withdrawn")
   })
 }
