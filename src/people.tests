@@ -183,3 +183,134 @@ test "demoting someone withdraws the invitations that they could no longer send"
     expect tab.is_visible("Disabled") and not tab.screen().contains("withdrawn")
   })
 }
+
+// The rest of this file compares the server with a plain list of accounts, after each of some
+// generated steps. Al starts as an admin and Sue as a supervisor, and the first admin makes every
+// change to an account.
+type Someone = al | sue | eve | fay
+
+type Step =
+  | invite(by: Someone, whom: Someone, role: Role)
+  | accept(Someone)
+  | withdraw(Someone)
+  | set_role(Someone, Role)
+  | disable(Someone)
+  | enable(Someone)
+  | restart
+
+type Steps = List<Step> where it.size <= 16
+
+// `sender` is none once they've accepted. `link` is the one code that should work for them.
+data Account { role: Role, is_disabled: Bool = false, sender: Someone? = none, link: Text? = none }
+
+// `mailed` has every code that has been sent.
+type Team { admin: TestClient, accounts: Map<Someone, Account>, mailed: List<Text> = [] }
+
+table could_give(sender: Role, given: Role) -> Bool {
+  :admin      | _      => true
+  :supervisor | :clerk => true
+  _           | _      => false
+}
+
+fn Team.take_step(edit self, step: Step) {
+  match step {
+    :invite(by, whom, role) => @invite(by, whom, role)
+    :accept(whom) => if edit @accounts.get(whom) is some(it) and it.link.take() is some(code) {
+      accept(code)
+      it.sender = none
+    }
+    :withdraw(whom) => if @accounts.get(whom)?.sender is not none {
+      @admin.send(Server.people.withdraw(id_of(@admin, whom.name)))
+      _ = @accounts.swap_remove(whom)
+    }
+    :set_role(whom, role) => if @accounts.has(whom) {
+      was = @accounts[whom].role
+      if was is :admin and role is :admin { return }
+      @admin.send(Server.people.set_role(id_of(@admin, whom.name), role))
+      @accounts[whom].role = role
+      if role.rank() < was.rank() {
+        @accounts.retain((_, it) => it.sender != whom or could_give(role, it.role))
+      }
+    }
+    :disable(whom) => if @accounts.has(whom) {
+      @admin.send(Server.people.set_disabled(id_of(@admin, whom.name), true))
+      @accounts[whom] = Account { ..@accounts[whom], is_disabled: true, link: none }
+      @accounts.retain((_, it) => it.sender != whom)
+    }
+    :enable(whom) => if @accounts.has(whom) {
+      @admin.send(Server.people.set_disabled(id_of(@admin, whom.name), false))
+      @accounts[whom].is_disabled = false
+    }
+    :restart => {
+      kill()
+      start([])
+    }
+  }
+}
+
+fn Team.invite(edit self, by: Someone, whom: Someone, role: Role) {
+  sender = copy @accounts.get(by) else return
+  if sender.is_disabled or sender.sender is not none { return }
+  is_free = if @accounts.get(whom) is some(it) {
+    it.sender is not none and not it.is_disabled and could_give(sender.role, it.role)
+  } else {
+    true
+  }
+
+  if not is_free or not could_give(sender.role, role) {
+    expect send_invitation(signed_in(by.name), whom.name, role) fails _
+    return
+  }
+
+  code = send_invitation(signed_in(by.name), whom.name, role)
+  @mailed.push(code)
+  @accounts[whom] = Account { role, sender: by, link: code }
+}
+
+fn compare_after_each(steps: [Step]) {
+  play(() => {
+    var team = Team { admin: signed_in("admin"), accounts: Map() }
+    for (whom, role) in [(Someone.al, Role.admin), (:sue, :supervisor)] {
+      _ = invited(whom.name, role)
+      team.accounts[whom] = Account { role }
+    }
+
+    for step in [Step.invite(:al, :eve, :supervisor), :invite(:sue, :fay, :clerk)] + steps {
+      team.take_step(step)
+      listed = team.admin.send(Server.people.list())
+      for whom in Someone.all {
+        found = listed.first_where(it => it.name == whom.name)
+        expect found.map(it => (it.role, it.is_disabled, it.is_invited))
+          == team.accounts.get(whom).map(it => (it.role, it.is_disabled, it.sender is not none))
+      }
+    }
+
+    for code in team.mailed {
+      status = anonymous().post_call(Server.reset.set_password(code, "a-password")).status()
+      expect status == if team.accounts.any((_, it) => it.link == code) { 200 } else { 400 }
+    }
+  })
+}
+
+test "an invitation lasts just until its sender is disabled, or demoted too far to send it" (
+  steps: Steps,
+) with scenarios {
+  set_time_limit(2m)
+  compare_after_each(steps)
+}
+
+test "that goes by the role that it has now, and by who sent it last" with scenarios {
+  steps: List<Step> = each(
+    [:set_role(:eve, :clerk), :set_role(:al, :supervisor)],
+    [:invite(:al, :fay, :clerk), :set_role(:fay, :admin), :set_role(:al, :supervisor)],
+    [:set_role(:fay, :admin), :set_role(:sue, :supervisor), :disable(:sue)],
+    [
+      :invite(:al, :eve, :admin), :set_role(:sue, :admin), :invite(:sue, :eve, :admin),
+      :disable(:al),
+    ],
+    [:disable(:eve), :disable(:al), :enable(:al), :invite(:sue, :eve, :clerk)],
+    [:accept(:eve), :invite(:eve, :fay, :clerk), :disable(:al), :disable(:sue), :disable(:eve)],
+  )
+
+  compare_after_each(steps)
+}
