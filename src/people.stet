@@ -77,6 +77,7 @@ Invitation is backend.Change {
     member = password_reset.invite(edit tx, @email, members.as_staff(staff), database)
     members.set_role(edit tx, member.id, @role.rank(), members.as_staff(staff), database)
     db.names.put(member.id, @name)
+    db.senders.put(member.id, staff.id)
     set_stage(edit db, member.id, @stage_id)
   }
 }
@@ -100,6 +101,7 @@ fn set_stage(edit db: State, user_id: Str, stage_id: Int?) {
 export mutation withdraw(staff: Staff, edit db: State, edit tx: Tx, id: Text) {
   members.withdraw_invitation(edit tx, id, members.as_staff(staff), database)
   db.names.remove(id)
+  db.senders.remove(id)
   db.assignments.remove(id)
 }
 

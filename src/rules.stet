@@ -11,6 +11,7 @@ pub State is saved_state.Stored {
     // A new table won't compile until it's listed here. The invariants cover the totals.
     State {
       names,
+      senders,
       stages,
       last_stage_id,
       rota,
@@ -28,6 +29,21 @@ pub State is saved_state.Stored {
 
     only_own_name = names.all_changes(before.names, (member_id, _, _) => member_id == tx.user_id)
     tx.guard_rule("only a supervisor sets someone else's name", only_own_name or is_supervisor)
+
+    are_senders_true = senders.all_changes(before.senders, (id, _, sender_id) => {
+      if sender_id is none { tx.members.get(id)?.invited != true } else { sender_id == tx.user_id }
+    })
+
+    tx.guard_rule("an invitation keeps its true sender until it ends", are_senders_true)
+
+    // A change to an account isn't among State's rows, so this has to look at every invitation.
+    are_senders_staff = senders.all().values().all(id => {
+      tx.members.get(id) is some(sender)
+        and not sender.disabled
+        and sender.role >= Role.supervisor.rank()
+    })
+
+    tx.guard_rule("an invitation's sender is neither disabled nor a clerk", are_senders_staff)
 
     same_setup = stages == before.stages
       and last_stage_id == before.last_stage_id

@@ -72,6 +72,10 @@ pub type State {
   // By user id. These are shown to others, and email addresses aren't.
   pub names: store.Table<Text, UserName> = store.Table(),
 
+  // Who last sent each invitation that isn't accepted yet, by the invited person's id. One from
+  // before senders were saved has no row.
+  pub senders: store.Table<Text, Text> = store.Table(),
+
   // The stages that follow Arrivals, in order.
   pub stages: List<Stage> = usual_stages,
 

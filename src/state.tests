@@ -58,6 +58,42 @@ test "only a supervisor sets someone else's name" {
   expect not is_allowed("bo", db => db.names.put("ann", "Ann"))
 }
 
+// Al has this role, and Eve is invited. The edit is Al's, and is given their two ids.
+fn rule_against_al(role: Role, is_disabled: Bool, make_edit: fn(edit State, Str, Str)) -> Text? {
+  var tx = saved_state.fake_tx("", shift_number(1).starts)
+  al = members.add_account(edit tx, "al", members.no_password(), database)
+  eve = members.add_account(edit tx, "eve", members.no_password(), database)
+  for id in [al.id, eve.id] {
+    members.set_role(edit tx, id, Role.admin.rank(), members.allowed_by_app(), database)
+  }
+
+  members.set_role(edit tx, al.id, role.rank(), members.allowed_by_app(), database)
+  if is_disabled {
+    members.disable(edit tx, al.id, members.allowed_by_app(), database)
+  }
+
+  saved_state.act_as(edit tx, al.id)
+
+  var before = State {}
+  before.senders.put(eve.id, al.id)
+  var after = copy before
+  make_edit(edit after, al.id, eve.id)
+  saved_state.run_rules(before, after, edit tx)
+  tx.broken_rule.map(broken => "{broken.text()}")
+}
+
+test "an invitation's sender is neither disabled nor a clerk" {
+  (role, is_disabled) = (each(Role.clerk, :supervisor, :admin), each(false, true))
+  broken = rule_against_al(role, is_disabled, (_, _, _) => {})
+  expect (broken is none) == (role is not :clerk and not is_disabled)
+}
+
+test "an invitation keeps its true sender until it ends" {
+  expect rule_against_al(:admin, false, (db, al, _) => db.senders.put("fay", al)) is none
+  expect rule_against_al(:admin, false, (db, _, eve) => db.senders.put("fay", eve)) is not none
+  expect rule_against_al(:admin, false, (db, _, eve) => db.senders.remove(eve)) is not none
+}
+
 test "only a supervisor changes the setup" {
   user_id = each("ann", "sue")
   expect is_allowed(user_id, db => db.stages[0].name = "Papers") == (user_id == "sue")
