@@ -1,7 +1,7 @@
 # Notes
 
 ## Open questions for the owner
-None.
+- Sue, a supervisor, invites a clerk, and before they accept, an admin makes them an admin. The invitation stays Sue's and still works, since nobody sent it again. It goes if Sue is disabled or demoted, but not if that admin is. Should raising an invitation's role make it the admin's too?
 
 ## Rules that must always hold
 Who may see and do what:
@@ -47,6 +47,10 @@ The question about a tally that looks like a slip:
 19. The question itself saves nothing, adds nothing to the history, and uses none of the day's 500 saves.
 20. It never stops a count from being saved. "Save it" does just what Report or Replace does when there's no question.
 
+Invitations:
+
+21. No invitation can be accepted once its sender has been disabled, or has lost the right to send it. One from before senders were saved has no sender.
+
 ## Other rules that a user would notice
 - There are 1 to 8 stages after Arrivals, with different names, and 1 to 6 shifts in a day. A tally is from 0 to 1,000,000.
 - While any tally or uncancelled removal exists, stages can be renamed, but not added, removed or moved.
@@ -76,6 +80,8 @@ The question about a tally that looks like a slip:
 - Whichever day it shows, and even if they have no stage, a clerk's report screen begins with their own tallies that were struck less than 168 hours ago and that they haven't reported again, latest strike first. Each gives the shift, the count, who struck it and why, and links to that day. One whose shift is on the screen is only shown beside that shift, however long ago it was struck.
 - Reporting a shift again ends its strike's notice, even if that tally is then withdrawn. A shift is known by its start, so if new times have moved that, the notice stays for its 168 hours.
 - A disabled person's tallies still count.
+- Disabling someone withdraws every invitation that they sent and that isn't accepted, even an expired one, just as "Withdraw invitation" does. Enabling them brings none back. Demoting someone withdraws those of theirs whose role, as it now stands, they could no longer give. If any go, whoever made the change is told how many.
+- An invitation that's sent again belongs to whoever sent it last. Asking for a new link, or changing its role, doesn't change whose it is.
 - A stage's name wraps, so that no screen is wider than the window. Only a table may scroll sideways, within its own frame. A drop-down can't wrap, so while it's closed it cuts short a name that doesn't fit.
 - A removal can be for any shift on offer that has begun, however old, and a supervisor needs no stage to record it. It has a count from 1 to 1,000,000, a cause (Seized, Sent back, Abandoned or Not found), and perhaps a note of up to 200 characters. Several for one shift and stage add up.
 - A removal that exceeds the backlog is saved, and shows as a reporting gap. If later tallies close that gap, it's taken to have removed the next parcels that reached the stage.

@@ -73,7 +73,7 @@ data Invitation { name: UserName, email: Text, role: Role, stage_id: Int? }
 
 Invitation is backend.Change {
   fn save(self, staff: Staff, edit db: State, edit tx: Tx) {
-    if @role is not :clerk { roles.check_at_least(staff.role, :admin) }
+    roles.check_at_least(staff.role, @role.least_sender())
     member = password_reset.invite(edit tx, @email, members.as_staff(staff), database)
     members.set_role(edit tx, member.id, @role.rank(), members.as_staff(staff), database)
     db.names.put(member.id, @name)
@@ -97,30 +97,59 @@ fn set_stage(edit db: State, user_id: Str, stage_id: Int?) {
   db.assignments.put(user_id, id)
 }
 
-// Removes someone who hasn't accepted, which ends their link and frees their address.
 export mutation withdraw(staff: Staff, edit db: State, edit tx: Tx, id: Text) {
+  remove_invitee(staff, edit db, edit tx, id)
+}
+
+// Removes someone who hasn't accepted, which ends their link and frees their address.
+fn remove_invitee(staff: Staff, edit db: State, edit tx: Tx, id: Str) {
   members.withdraw_invitation(edit tx, id, members.as_staff(staff), database)
   db.names.remove(id)
   db.senders.remove(id)
   db.assignments.remove(id)
 }
 
-export mutation set_role(staff: Staff, edit _db: State, edit tx: Tx, id: Text, role: Role) {
+// A demotion withdraws the invitations that they could no longer send. Returns how many.
+export mutation set_role(staff: Staff, edit db: State, edit tx: Tx, id: Text, role: Role) -> Int {
   roles.check_at_least(staff.role, :admin)
+  is_demotion = tx.members.get(id) is some(member) and role.rank() < member.role
   members.set_role(edit tx, id, role.rank(), members.as_staff(staff), database)
+  if not is_demotion { return 0 }
+  withdraw_sent(staff, edit db, edit tx, id, given => role.rank() < given.least_sender().rank())
 }
 
-// For someone who has left. They're signed out and can't sign in, and their rows stay.
+// For someone who has left. They're signed out and can't sign in, and their rows stay. The
+// invitations that they sent are withdrawn, and this returns how many.
 export mutation set_disabled(
   staff: Staff,
-  edit _db: State,
+  edit db: State,
   edit tx: Tx,
   id: Text,
   is_disabled: Bool,
-) {
-  if is_disabled {
-    members.disable(edit tx, id, members.as_staff(staff), database)
-  } else {
+) -> Int {
+  if not is_disabled {
     members.enable(edit tx, id, members.as_staff(staff), database)
+    return 0
   }
+
+  members.disable(edit tx, id, members.as_staff(staff), database)
+  withdraw_sent(staff, edit db, edit tx, id, _ => true)
+}
+
+// Withdraws a sender's invitations to the roles that they've lost the right to give, and returns
+// how many. That goes by the role that the invited person has now.
+fn withdraw_sent(
+  staff: Staff,
+  edit db: State,
+  edit tx: Tx,
+  sender_id: Str,
+  is_lost: fn(Role) -> Bool,
+) -> Int {
+  ids = db.senders.all().keys().filter(id => {
+    invitee = tx.members.get(id) else panic("an invitation's row goes with its account")
+    db.senders.get(id) == sender_id and is_lost(roles.with_rank(invitee.role))
+  })
+
+  for id in ids { remove_invitee(staff, edit db, edit tx, id) }
+  ids.size
 }

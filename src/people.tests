@@ -1,6 +1,7 @@
 import calls { Seen }
+import tasks
 import test_tabs { BrowserTab, css }
-import server/scenarios { TestClient, anonymous, checkpoint, kill, start, wait }
+import server/scenarios { TestClient, anonymous, becomes_true, checkpoint, kill, start, wait }
 import ./account { mailed_code, signed_in }
 import ./main { play }
 import ./people
@@ -68,7 +69,7 @@ test "a supervisor can't give a role, or change their equals or an admin" with s
 test "an admin can disable another, even the first, but not themselves" with scenarios {
   play(() => {
     ((ann, ann_id), first) = (invited("ann", :admin), signed_in("admin"))
-    ann.send(Server.people.set_disabled(id_of(ann, "admin"), true))
+    _ = ann.send(Server.people.set_disabled(id_of(ann, "admin"), true))
     expect first.send(Server.people.list()) fails e and e.kind is :signed_out
     expect ann.send(Server.people.set_disabled(ann_id, true)) fails e and e.kind is :forbidden
   })
@@ -89,7 +90,7 @@ test "a supervisor assigns people, and is told which stages have nobody" with sc
     tab.type("Stage of ann", "No stage")
     expect sue.send(Server.people.list()).filter_map(person => person.stage_id) == [3]
 
-    sue.send(Server.people.set_disabled(invited("bo", stage_id: 2).1, true))
+    _ = sue.send(Server.people.set_disabled(invited("bo", stage_id: 2).1, true))
     tab.reload()
     expect tab.texts(css(".alert"))
       == ["Nobody is assigned to Arrivals, Document checks, and Declaration."]
@@ -184,6 +185,35 @@ test "demoting someone withdraws the invitations that they could no longer send"
   })
 }
 
+test "the count is right even if the reply is lost" with scenarios, test_tabs {
+  play(() => {
+    _ = send_invitation(invited("al", :admin).0, "eve", :admin)
+    tab = signed_in("admin").open_tab("/people")
+    tab.set_network(:lost_reply(1))
+    change_account(tab, "al", "Disable")
+    expect becomes_true(30s, () => tab.is_visible("1 invitation that al sent was withdrawn."))
+  })
+}
+
+test "an invitation that's sent or accepted as its sender loses the right is never left open"
+    with scenarios {
+  play(() => {
+    (admin, (al, al_id)) = (signed_in("admin"), invited("al", :admin))
+    code = send_invitation(al, "eve", :admin)
+    change =
+      each(Server.people.set_disabled(al_id, true), Server.people.set_role(al_id, :supervisor))
+    statuses = simulate(only: [], () => tasks.map_index(3, i => match i {
+      0 => anonymous().post_call(Server.reset.set_password(code, "a-password")).status()
+      1 => al.post_call(Server.people.invite("fay", "fay@example.com", :admin)).status()
+      else => admin.post_call(change).status()
+    }))
+
+    expect statuses[0] is 200 | 400 and statuses[1] is 200 | 401 | 403 and statuses[2] == 200
+    expect still_invited(admin) == []
+    expect admin.send(Server.people.list()).any(it => it.name == "eve") == (statuses[0] == 200)
+  })
+}
+
 // The rest of this file compares the server with a plain list of accounts, after each of some
 // generated steps. Al starts as an admin and Sue as a supervisor, and the first admin makes every
 // change to an account.
@@ -213,6 +243,7 @@ table could_give(sender: Role, given: Role) -> Bool {
 }
 
 fn Team.take_step(edit self, step: Step) {
+  size_before = @accounts.size
   match step {
     :invite(by, whom, role) => @invite(by, whom, role)
     :accept(whom) => if edit @accounts.get(whom) is some(it) and it.link.take() is some(code) {
@@ -226,19 +257,22 @@ fn Team.take_step(edit self, step: Step) {
     :set_role(whom, role) => if @accounts.has(whom) {
       was = @accounts[whom].role
       if was is :admin and role is :admin { return }
-      @admin.send(Server.people.set_role(id_of(@admin, whom.name), role))
+      told = @admin.send(Server.people.set_role(id_of(@admin, whom.name), role))
       @accounts[whom].role = role
       if role.rank() < was.rank() {
         @accounts.retain((_, it) => it.sender != whom or could_give(role, it.role))
       }
+
+      expect told == size_before - @accounts.size
     }
     :disable(whom) => if @accounts.has(whom) {
-      @admin.send(Server.people.set_disabled(id_of(@admin, whom.name), true))
+      told = @admin.send(Server.people.set_disabled(id_of(@admin, whom.name), true))
       @accounts[whom] = Account { ..@accounts[whom], is_disabled: true, link: none }
       @accounts.retain((_, it) => it.sender != whom)
+      expect told == size_before - @accounts.size
     }
     :enable(whom) => if @accounts.has(whom) {
-      @admin.send(Server.people.set_disabled(id_of(@admin, whom.name), false))
+      expect @admin.send(Server.people.set_disabled(id_of(@admin, whom.name), false)) == 0
       @accounts[whom].is_disabled = false
     }
     :restart => {

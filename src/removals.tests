@@ -103,7 +103,7 @@ test "only a supervisor or an admin records, cancels or lists, even if they were
     remove(sue, this_shift, 2, 130)
     saved = listed_in(sue, "2027-03")[0]
     recording = removing(sue, this_shift, 2, 5)
-    admin.send(Server.people.set_role(sue_id, :clerk))
+    _ = admin.send(Server.people.set_role(sue_id, :clerk))
     for client in [clerk("cy", 2), signed_in("sue")] {
       expect client.send(recording) fails e and e.kind is :forbidden
       expect client.send(cancelling(saved, "Mine")) fails e and e.kind is :forbidden

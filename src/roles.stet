@@ -11,6 +11,12 @@ pub table Role.rank(self) -> Int {
   :admin      => 5
 }
 
+// The lowest role that may invite someone to this one.
+pub table Role.least_sender(self) -> Role {
+  :clerk                => :supervisor
+  :supervisor or :admin => :admin
+}
+
 // The claims about who may do what compare ranks, so they'd all still hold if these were equal.
 pub proof fn a_new_account_is_only_a_clerk() {
   claim 0 == Role.clerk.rank() < Role.supervisor.rank() < Role.admin.rank()

@@ -5,6 +5,7 @@ import icons { Icon }
 import locale
 import extra/data_table { column }
 import widgets/menus { Menu, MenuItem }
+import widgets/toasts
 import ../../share/line { Stage, arrivals }
 import ../../src/account
 import ../../src/people { Person }
@@ -92,14 +93,23 @@ view StagePicker(person: Person, all_stages: List<Stage>) {
 }
 
 view AccountMenu(person: Person, is_admin: Bool) {
+  fn tell_withdrawn(count: Int) {
+    if count == 0 { return }
+    verb = if count == 1 { "was" } else { "were" }
+    invitations = count.with_noun("invitation", "invitations")
+    toasts.show("{invitations} that {person.name} sent {verb} withdrawn.")
+  }
+
   <Menu class="ghost icon" aria-label="Account of {person.name}">
     view label() { <Icon name={icons.ellipsis}/> }
     for role in Role.all.filter(it => is_admin and it != person.role) key role {
-      <MenuItem on.click={await Server.people.set_role(person.id, role)}>
+      <MenuItem on.click={tell_withdrawn(await Server.people.set_role(person.id, role))}>
         "Make {role.name}"
       </MenuItem>
     }
-    <MenuItem on.click={await Server.people.set_disabled(person.id, not person.is_disabled)}>
+    <MenuItem
+      on.click={tell_withdrawn(await Server.people.set_disabled(person.id, not person.is_disabled))}
+    >
       if person.is_disabled { "Enable" } else { "Disable" }
     </MenuItem>
     if person.is_invited {
