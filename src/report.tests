@@ -5,7 +5,9 @@ import server/scenarios { TestClient, anonymous, becomes_true, kill, start, wait
 import ../share/shift { ShiftPlan }
 import ./account { signed_in }
 import ./board
-import ./helpers { clerk, last_shift, reporting, send_tally, slot, this_shift, withdraw_from }
+import ./helpers {
+  busy_depot, clerk, last_shift, reporting, send_tally, slot, this_shift, withdraw_from,
+}
 import ./main { play }
 import ./people { id_of, invited }
 import ./rota
@@ -450,6 +452,50 @@ test "a clerk reports, replaces and withdraws a tally" with test_tabs {
     tab.click("Withdraw it")
     expect tab.is_visible("06:00–14:00 · Stage total 1,000")
     expect tab.value("Parcels in {early_title}") == ""
+  })
+}
+
+const early_field: Text = "Parcels in {early_title}"
+
+test "withdrawing a tally empties its field, and the next report is saved at once" with test_tabs {
+  play(() => {
+    ann = copy busy_depot()[0]
+    tab = ann.open_tab("/report")
+    tab.type("Parcels in Sun Feb 28 · Night", "210")
+    tab.type(early_field, "6000")
+    tab.click("Replace {early_title}")
+    tab.click("Change it")
+    tab.click("Withdraw {early_title}")
+    tab.click("Cancel")
+    expect tab.value(early_field) == "6000"
+
+    tab.click("Withdraw {early_title}")
+    tab.click("Withdraw it")
+    expect tab.value(early_field) == "" and tab.value("Parcels in Sun Feb 28 · Night") == "210"
+    tab.type(early_field, "610")
+    tab.click("Report {early_title}")
+    expect ann.send(Server.board.backlogs())[0].backlog.size == 210
+
+    tab.visit("/shifts/{slot(ann, this_shift).shift.starts}")
+    expect tab.texts(css(".history div")) == [
+      "ann reported 610 for Arrivals",
+      "ann withdrew 600 for Arrivals",
+      "ann reported 600 for Arrivals",
+    ]
+  })
+}
+
+test "a change from another device isn't overwritten by what was being typed" with test_tabs {
+  play(() => {
+    ann = copy busy_depot()[0]
+    phone = ann.open_tab("/report")
+    phone.type(early_field, "620")
+    is_withdrawn = each(false, true)
+    if is_withdrawn { withdraw_from(ann, this_shift) } else { send_tally(ann, this_shift, 650) }
+    wait(1m)
+    phone.click(if is_withdrawn { "Report {early_title}" } else { "Replace {early_title}" })
+    expect phone.is_visible("Keep mine") and phone.is_visible("Use theirs")
+    expect slot(ann, this_shift).own?.count == if is_withdrawn { none } else { 650 }
   })
 }
 
