@@ -485,6 +485,80 @@ test "withdrawing a tally empties its field, and the next report is saved at onc
   })
 }
 
+// What a clerk may do in their tab, around a withdrawal.
+type Doing =
+  | type_count
+  | type_slip
+  | type_nonsense
+  | erase
+  | submit
+  | reload
+  | look_away
+  | change_day
+
+type Doings = List<Doing> where it.size <= 3
+type Trouble = fine | lost_request | lost_reply | late_request | late_reply | never_answered
+
+// This skips whatever the screen doesn't allow just now.
+fn try_doing(tab: BrowserTab, doing: Doing) {
+  may_type = tab.is_enabled(early_field)
+  match doing {
+    :type_count => if may_type { tab.type(early_field, "620") }
+    :type_slip => if may_type { tab.type(early_field, "6000") }
+    :type_nonsense => if may_type { tab.type(early_field, "lots") }
+    :erase => if may_type { tab.type(early_field, "") }
+    :submit => if may_type {
+      tab.press_in(early_field, "enter")
+      if tab.is_visible("Change it") { tab.click("Change it") }
+    }
+    :reload => tab.reload()
+    :look_away => {
+      tab.click("Board")
+      tab.back()
+    }
+    :change_day => for button in ["Earlier shifts", "Later shifts"] { tab.click(button) }
+  }
+}
+
+fn report_after_withdrawing(before: [Doing], trouble: Trouble, meanwhile: [Doing]) {
+  play(() => {
+    ann = clerk("ann", 0)
+    send_tally(ann, last_shift, 400)
+    send_tally(ann, this_shift, 600)
+    tab = ann.open_tab("/report")
+    for doing in before { try_doing(tab, doing) }
+    tab.click("Withdraw {early_title}")
+    tab.set_network(match trouble {
+      :fine => :ok
+      :lost_request => :lost_request(1)
+      :lost_reply => :lost_reply(1)
+      :late_request => :late_request(5s)
+      :late_reply => :late_reply(5s)
+      :never_answered => :lost_reply(1000)
+    })
+
+    tab.click("Withdraw it")
+    for doing in meanwhile { try_doing(tab, doing) }
+    wait(1m)
+    tab.set_network(:ok)
+    wait(1m)
+    if meanwhile.is_empty() { expect tab.value(early_field) == "" }
+
+    tab.type(early_field, "610")
+    tab.press_in(early_field, "enter")
+    expect slot(ann, this_shift).own?.count == 610
+  })
+}
+
+test "whatever a clerk did around their own withdrawal, their next report is saved" (
+  before: Doings,
+  trouble: Trouble,
+  meanwhile: Doings,
+) with test_tabs {
+  set_time_limit(2m)
+  report_after_withdrawing([Doing.type_slip] + before, trouble, meanwhile)
+}
+
 test "a change from another device isn't overwritten by what was being typed" with test_tabs {
   play(() => {
     ann = copy busy_depot()[0]
