@@ -51,6 +51,10 @@ Invitations:
 
 21. No invitation can be accepted once its sender has been disabled, or has lost the right to send it. One from before senders were saved has no sender.
 
+The page:
+
+22. A clerk's own withdrawal never makes their next report in that tab fail. Rule 3 outranks this, if it was the last tally of a shift that's more than 14 days old.
+
 ## Other rules that a user would notice
 - There are 1 to 8 stages after Arrivals, with different names, and 1 to 6 shifts in a day. A tally is from 0 to 1,000,000.
 - While any tally or uncancelled removal exists, stages can be renamed, but not added, removed or moved.
@@ -59,6 +63,7 @@ Invitations:
 - Clerks see the stage totals at once, even where that gives away a colleague's tally.
 - A clerk can report or replace a tally 500 times in one of the depot's days. Withdrawing isn't limited, and nor are supervisors. A restart of the server begins the count again.
 - Report and Replace ask first if a count is at least 100, and is more than three times the largest recent tally at that stage. The question gives the count, that tally and its shift, which in a tie is the latest. "Change it" and Escape leave what was typed in its field. Supervisors and admins are asked too. A count that's out of range is refused with no question, and nothing marks a tally that was questioned.
+- A clerk's own withdrawal empties that shift's field in that tab, whatever they had typed, and their next count is a first report. The field is locked while the withdrawal is on its way. If they back out, or it's refused, their typing stays. A change made elsewhere while they're typing still has to be answered with "Keep mine" or "Use theirs".
 - A tally is recent if its shift began before the one being reported, by no more than 168 hours. Withdrawn and struck tallies don't count, and nor do removals. If the stage has no recent tally, there's no question.
 - A supervisor's or an admin's count is compared with everyone's tallies at the stage, and a clerk's with their own. If the stage's totals show that a colleague's may have been larger, the question adds that it leaves those out. A clerk who has no recent tally there is compared with the largest recent stage total instead, and the question calls it that.
 - A stage can't be removed while someone is assigned to it.

@@ -516,7 +516,7 @@ fn try_doing(tab: BrowserTab, doing: Doing) {
       tab.click("Board")
       tab.back()
     }
-    :change_day => for button in ["Earlier shifts", "Later shifts"] { tab.click(button) }
+    :change_day => for button in ["Earlier shifts", "Report"] { tab.click(button) }
   }
 }
 
@@ -557,6 +557,32 @@ test "whatever a clerk did around their own withdrawal, their next report is sav
 ) with test_tabs {
   set_time_limit(2m)
   report_after_withdrawing([Doing.type_slip] + before, trouble, meanwhile)
+}
+
+test "it's saved even if they reloaded, or tried to report, while that was on its way"
+    with test_tabs {
+  meanwhile: List<Doing> = each([:reload, :type_count], [:type_count, :submit], [:look_away])
+  report_after_withdrawing([:type_slip], each(:late_request, :never_answered), meanwhile)
+}
+
+test "a withdrawal that fails leaves the typing, and a later one from elsewhere isn't taken for it"
+    with test_tabs {
+  play(() => {
+    ann = clerk("ann", 0)
+    send_tally(ann, this_shift, 600)
+    tab = ann.open_tab("/report")
+    tab.type(early_field, "620")
+    tab.click("Withdraw {early_title}")
+    tab.set_network(:offline)
+    tab.click("Withdraw it")
+    wait(1m)
+    tab.set_network(:ok)
+    withdraw_from(ann, this_shift)
+    wait(1m)
+    expect tab.value(early_field) == "620"
+    tab.click("Report {early_title}")
+    expect tab.is_visible("Keep mine") and slot(ann, this_shift).own is none
+  })
 }
 
 test "a change from another device isn't overwritten by what was being typed" with test_tabs {

@@ -2,7 +2,9 @@
 import calls { Edit }
 import editing { Draft }
 import form_state
+import json { Json }
 import locale
+import storage
 import widgets/dialog
 import widgets/toasts
 import ../../share/line { Count, Stage }
@@ -52,8 +54,33 @@ fn progress(slot: Slot) -> Text {
   "Stage total {locale.number(total)}"
 }
 
+// The shifts whose tallies this tab has asked to withdraw, and hasn't yet seen go. On a slow
+// network, the clerk may leave the screen or reload it before then.
+live withdrawing = storage.slot("withdrawing", Withdrawing {}, area: :session)
+
+data Withdrawing { shifts: List<Moment> = [] }
+
+Withdrawing is Json
+
+fn stop_withdrawing(shift: Moment) {
+  @withdrawing.change(it => it.shifts.retain(other => other != shift))
+}
+
 view TallyForm(slot: Slot, stage: Stage, title: Str) {
   var draft = Draft.of(slot.own?.count)
+  var withdrawals = 0
+
+  // A report would wait behind the withdrawal, and then be refused.
+  live is_locked =
+    Server.report.withdraw.pending.any(call => call.args.seen.value.shift == slot.shift.starts)
+
+  // The form would take the clerk's own withdrawal for someone else's change, so it gets a new key.
+  task start_afresh {
+    run while slot.own is none and @withdrawing.value.shifts.has(slot.shift.starts)
+
+    @withdrawals += 1
+    stop_withdrawing(slot.shift.starts)
+  }
 
   fn save(change: Edit<Count?>) {
     if form_state.typed(change) is some(count) and not await is_meant(count, slot.shift, stage) {
@@ -67,7 +94,7 @@ view TallyForm(slot: Slot, stage: Stage, title: Str) {
   <form
     class.reported={slot.own is not none}
     edits={edit @draft}
-    key={slot.shift.starts}
+    key="{slot.shift.starts} {@withdrawals}"
     on.submit={await save(form)}
   >
     <div class="count">
@@ -78,10 +105,11 @@ view TallyForm(slot: Slot, stage: Stage, title: Str) {
         autocomplete="off"
         value={edit @draft}
         required
+        disabled={@is_locked}
       />
     </div>
     if slot.own is some(own) {
-      <button aria-label="Replace {title}">"Replace"</button>
+      <button aria-label="Replace {title}" disabled={@is_locked}>"Replace"</button>
       <WithdrawButton own={own} title={title}/>
     } else {
       <button class.primary={slot.is_on_now} aria-label="Report {title}">"Report"</button>
@@ -121,7 +149,11 @@ view WithdrawButton(own: OwnTally, title: Str) {
     on.click={
       question = "Withdraw your tally of {locale.number(own.count)} for {title}?"
       if await dialog.confirm(question, accept: "Withdraw it", is_destructive: true) {
-        await Server.report.withdraw(@decision.seen)
+        @withdrawing.change(it => it.shifts.push(own.shift))
+        await Server.report.withdraw(@decision.seen) catch error {
+          if error.kind is not :uncertain { stop_withdrawing(own.shift) }
+          fail error
+        }
       }
     }
   >
