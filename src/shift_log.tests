@@ -1,8 +1,9 @@
-import test_tabs { css, role }
+import test_tabs { BrowserTab, css, role }
 import time { Date }
-import server/scenarios { anonymous }
+import server/scenarios { anonymous, wait }
 import ./helpers {
   busy_depot, last_shift, remove, report_shift, send_tally, slot, supervisor, this_shift,
+  withdraw_from,
 }
 import ./main { play }
 import ./people { invited }
@@ -28,6 +29,45 @@ test "the table has each shift's counts and backlogs, and can be filtered and re
     expect tab.texts(css("tbody a")) == ["Sun Feb 28 · Night", "Sun Feb 28 · Early"]
     tab.click("Sun Feb 28 · Night")
     expect tab.is_visible("Backlogs when the shift ended")
+  })
+}
+
+// Returns each row's shift and status, as in "Late: Complete".
+fn filtered(tab: BrowserTab, statuses: [Text]) -> List<Text> {
+  tab.visit("/shifts?filter={statuses.map(name => "status:{name}").join(",")}")
+  (titles, labels) = (tab.texts(css("tbody a")), tab.texts(css("tbody .status")))
+  List.filled_by(titles.size, i => "{titles[i].cut_text(" · ").1 else ""}: {labels[i]}")
+}
+
+test "a shift with a missing tally is found, even if that has opened a gap" {
+  play(() => {
+    (ann, tab) = (copy busy_depot()[0], supervisor().open_tab("/"))
+    withdraw_from(ann, "2027-02-28 Late")
+    expect filtered(tab, ["unreported"]) == ["Night: Reporting gap", "Late: Reporting gap"]
+    expect filtered(tab, ["unreported", "gap"])
+      == ["Early: Reporting gap", "Night: Reporting gap", "Late: Reporting gap"]
+    expect tab.is_visible("1–3 of 3")
+
+    send_tally(ann, "2027-02-28 Late", 400)
+    expect filtered(tab, ["unreported"]) == ["Night: Tally missing"]
+  })
+}
+
+test "a shift with a gap is found while it's on, and has a tally missing once it has ended" {
+  play(() => {
+    (ann, sue) = (copy busy_depot()[0], supervisor())
+    withdraw_from(ann, this_shift)
+    morning = sue.open_tab("/")
+    expect filtered(morning, ["on_now"]) == ["Early: Reporting gap"]
+    expect filtered(morning, ["unreported"]) == ["Night: Tally missing"]
+    expect filtered(morning, ["complete"]) == ["Late: Complete"]
+    morning.close()
+
+    wait(5h)
+    afternoon = sue.open_tab("/")
+    expect filtered(afternoon, ["on_now"]) == []
+    expect filtered(afternoon, ["unreported"]) == ["Early: Reporting gap", "Night: Tally missing"]
+    expect filtered(afternoon, ["complete"]) == ["Late: Complete"]
   })
 }
 
