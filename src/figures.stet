@@ -139,3 +139,16 @@ pub spec fn is_row(row: Row, db: State, i: Int) -> Bool {
     }
     and (row.status is :gap) == any position in 1..row.cells.size { has_gap_after(db, position, i) }
 }
+
+// Whether the Shifts table lists the `i`th reported shift, when these filters are chosen.
+pub spec fn is_listed(db: State, i: Int, filters: [Text], now: Moment) -> Bool {
+  shift = reported_shifts(db)[i]
+  has_gap = any position in 1..db.stages.size + 1 { has_gap_after(db, position, i) }
+  lacks_tally = any position in 0..db.stages.size + 1 { saved_count(db, shift, position) is none }
+  has_ended = shift.ends <= now
+  filters.is_empty()
+    or (filters.has("gap") and has_gap)
+    or (filters.has("on_now") and not has_ended)
+    or (filters.has("unreported") and has_ended and lacks_tally)
+    or (filters.has("complete") and has_ended and not lacks_tally and not has_gap)
+}

@@ -36,6 +36,22 @@ export query list(_user: User, db: State, now: Now, query: Query) -> Log {
 
   claim succeeds and figures.are_stages(result.stages, db)
 
+  // Each row is one that the filters ask for, and every such shift is counted, just once.
+  spec shift_count = figures.reported_shifts(db).size
+  spec filters = query.filter_values("status")
+  claim if succeeds {
+    every row in result.page.rows {
+      any i in 0..shift_count {
+        figures.is_row(row, db, i) and figures.is_listed(db, i, filters, now)
+      }
+    }
+  }
+
+  claim if succeeds {
+    result.page.total
+      == range_list(0, shift_count).count(i => figures.is_listed(db, i, filters, now))
+  }
+
   // With no filter, every reported shift is counted, and a page is empty only if there are none.
   claim if succeeds and query.filter_values("status").is_empty() {
     result.page.total == figures.reported_shifts(db).size
