@@ -96,4 +96,5 @@ The page:
 - A shift's bar shows its removed parcels apart from its cleared ones.
 - Each of the chart's curves counts what its stage has finished, plus all that was removed there or further up, so that a band's height is its stage's backlog. A wait's line is level with its stage's curve, so once parcels have been removed, it may not start on the arrivals' curve.
 - If two waits' lines are too close for both labels, the longer wait keeps its label, or in a tie the earlier stage.
+- A row of the Shifts table shows one status, the first that applies of "Reporting gap", "On now", "Tally missing" and "Complete". The filter "Tally missing" lists every reported shift that has ended with no tally from some stage, Arrivals included, and "On now" every one that's on, whether or not it has a gap. With several filters chosen, a shift is listed and counted once.
 - The spreadsheet ends with a "<stage> removed" column for each stage after Arrivals, with 0 for none.

@@ -9,7 +9,7 @@ import ./figures
 import ./ledger { Ledger }
 import ./state { State }
 
-// A shift has the first of these that applies.
+// A shift's row shows the first of these that applies, and a filter finds it by any that does.
 pub table Status | label: Str {
   gap            | "Reporting gap"
   on_now         | "On now"
@@ -59,9 +59,27 @@ export query list(_user: User, db: State, now: Now, query: Query) -> Log {
   }
 
   wanted = query.filter_values("status")
-  var rows = rows_of(db, now).filter(row => wanted.is_empty() or wanted.has(row.status.name))
+  all_rows = rows_of(db, now)
+  prove every i, row in all_rows {
+    is_wanted(row, wanted, now) == figures.is_listed(db, i, wanted, now)
+  } by {
+    wanted_if_listed(row, db, i, wanted, now)
+  }
+
+  var rows = all_rows.filter(row => is_wanted(row, wanted, now))
   if query.order("-shift").is_descending { rows.reverse() }
   Log { stages: db.line(), page: query.page_of(rows) }
+}
+
+fn is_wanted(row: Row, wanted: [Text], now: Moment) -> Bool {
+  wanted.is_empty()
+    or Status.all.any(it => wanted.has(it.name) and it.applies_to(row.shift, row.cells, now))
+}
+
+proof fn wanted_if_listed(row: Row, db: State, i: Int, wanted: [Text], now: Moment) {
+  require 0 <= i < figures.reported_shifts(db).size and figures.is_row(row, db, i)
+
+  claim is_wanted(row, wanted, now) == figures.is_listed(db, i, wanted, now)
 }
 
 fn rows_of(db: State, now: Moment) -> List<Row> {
@@ -87,9 +105,18 @@ fn rows_of(db: State, now: Moment) -> List<Row> {
 }
 
 fn status_of(shift: Shift, cells: [Cell], now: Moment) -> Status {
-  if cells.any(cell => (cell.backlog else 0) < 0) { return :gap }
-  if now < shift.ends { return :on_now }
-  if cells.any(cell => cell.count is none) { :unreported } else { :complete }
+  Status.all.first_where(it => it.applies_to(shift, cells, now)) else panic("one always applies")
+}
+
+fn Status.applies_to(self, shift: Shift, cells: [Cell], now: Moment) -> Bool {
+  has_gap = cells.any(cell => (cell.backlog else 0) < 0)
+  lacks_tally = cells.any(cell => cell.count is none)
+  match self {
+    :gap => has_gap
+    :on_now => now < shift.ends
+    :unreported => shift.ends <= now and lacks_tally
+    :complete => shift.ends <= now and not lacks_tally and not has_gap
+  }
 }
 
 // The oldest shift is first. A count is blank if nobody reported it.
