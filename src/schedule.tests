@@ -1,6 +1,7 @@
-import test_tabs { role }
-import server/scenarios
+import test_tabs { BrowserTab, css, role }
+import server/scenarios { wait }
 import ./account { signed_in }
+import ./helpers { supervisor }
 import ./main { play }
 
 test "a supervisor changes the shifts and the time zone, after a mistake"
@@ -23,6 +24,29 @@ test "a supervisor changes the shifts and the time zone, after a mistake"
     saved = admin.send(Server.schedule.current())
     expect saved.zone_name == "Asia/Hong_Kong"
     expect saved.plans.map(plan => Text(plan.name)) == ["Dawn", "Early", "Late"]
+  })
+}
+
+fn errors_on(tab: BrowserTab) -> List<Text> { tab.texts(css(".field-error, .form-error")) }
+
+test "a time zone that's typed in full is saved at the first press, and other words aren't"
+    with scenarios, test_tabs {
+  play(() => {
+    sue = supervisor()
+    tab = sue.open_tab("/setup")
+    refusal: List<Text> = ["Choose one of the options."]
+    for (typed, errors, saved) in [
+      ("Europe/Oslo", [], "Europe/Oslo"),
+      ("Asia/Hong Kong", [], "Asia/Hong_Kong"),
+      ("Oslo", refusal, "Asia/Hong_Kong"),
+      ("Mars/Olympus", refusal, "Asia/Hong_Kong"),
+    ] {
+      tab.type("Time zone", typed)
+      wait(5s)
+      tab.click("Save shifts")
+      expect errors_on(tab) == errors
+      expect sue.send(Server.schedule.current()).zone_name == saved
+    }
   })
 }
 
