@@ -50,6 +50,42 @@ test "a time zone that's typed in full is saved at the first press, and other wo
   })
 }
 
+type Sending = click | enter | tab_and_click
+
+test "any zone's whole name is saved at once, however it's spelled and sent"
+    with scenarios, test_tabs {
+  set_time_limit(3m)
+  play(() => {
+    // These are a spread of the names, and all that are part of many others.
+    names = tzdata.names()
+    tried = List.filled_by(6, i => copy names[i * names.size / 6])
+      + names.filter(name => names.count(other => text_search.contains(other, name)) > 10)
+      + ["America/Port_of_Spain"]
+    spellings = tried.map(name => (copy name, copy name))
+      + tried.map(name => (copy name, name.replace("_", " ").lower_ascii()))
+
+    sue = supervisor()
+    tab = sue.open_tab("/setup")
+    var unsaved = List<Text>()
+    for i, (name, typed) in spellings {
+      tab.reload()
+      tab.type("Time zone", typed)
+      match Sending.all[i % 3] {
+        :click => tab.click("Save shifts")
+        :enter => tab.press("enter")
+        :tab_and_click => {
+          tab.press("tab")
+          tab.click("Save shifts")
+        }
+      }
+
+      if sue.send(Server.schedule.current()).zone_name != name { unsaved.push(typed) }
+    }
+
+    expect unsaved == []
+  })
+}
+
 test "a schedule that makes no sense is refused, and so is one from an old screen" with scenarios {
   play(() => {
     admin = signed_in("admin")
