@@ -67,6 +67,7 @@ The page:
 - A tally is recent if its shift began before the one being reported, by no more than 168 hours. Withdrawn and struck tallies don't count, and nor do removals. If the stage has no recent tally, there's no question.
 - A supervisor's or an admin's count is compared with everyone's tallies at the stage, and a clerk's with their own. If the stage's totals show that a colleague's may have been larger, the question adds that it leaves those out. A clerk who has no recent tally there is compared with the largest recent stage total instead, and the question calls it that.
 - A stage can't be removed while someone is assigned to it.
+- A time zone is chosen by picking a suggestion or by typing its whole name, in any case, and with spaces or underscores. Any other words are refused.
 - A shift belongs to the day on which it starts, in the depot's time zone.
 - While a shift has any tally, it stays open to clerks however old it is, so that an old gap can be closed. If it's more than 14 days old and has none, even because the last was withdrawn or struck, their screen has no field for it, and says that a supervisor has to report it first. Supervisors and admins have no such limit, and a tally counts however late it was saved. A removal isn't a tally, so it doesn't open an old shift to clerks.
 - New shift times apply at once, to every shift that isn't reported. One that would overlap a reported shift is shortened to its last free stretch, and keeps its day even if it then starts after midnight.

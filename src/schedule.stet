@@ -1,6 +1,5 @@
 // How a supervisor sets the daily shifts and the time zone.
 import calls { Edit }
-import text_search
 import tzdata
 import unicode
 import server/backend { Staff }
@@ -17,11 +16,7 @@ fn Schedule.new(saved: Rota) -> Schedule {
 
 export query current(_: Staff, db: State) -> Schedule { Schedule(db.rota) }
 
-export query find_zones(_: Staff, _db: State, typed: Text) -> List<Text> {
-  var found = tzdata.names().filter(name => text_search.contains(name.replace("_", " "), typed))
-  found.truncate(20)
-  found
-}
+export query zone_names(_: Staff, _db: State) -> List<Text> { tzdata.names() }
 
 // allow(mass-assignment): a supervisor sets every field of a plan.
 export mutation save(_: Staff, edit db: State, change: Edit<Schedule>) -> Schedule {

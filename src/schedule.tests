@@ -1,4 +1,5 @@
 import test_tabs { BrowserTab, css, role }
+import text_search
 import server/scenarios { wait }
 import ./account { signed_in }
 import ./helpers { supervisor }

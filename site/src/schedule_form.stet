@@ -1,15 +1,17 @@
 // The daily shifts and the time zone, for a supervisor to set.
 import editing { Draft }
 import icons { Icon }
+import text_search
 import widgets/combobox { Option, SelectField }
 import widgets/toasts
 import ../../share/shift { ShiftPlan, max_shifts_a_day }
 import ../../src/schedule { Schedule }
 
-pub view ScheduleForm(saved: Schedule) {
+// The zones are searched here, since the form can't be sent while its options are being fetched.
+pub view ScheduleForm(saved: Schedule, zone_names: List<Text>) {
   var draft = Draft.of(saved)
   var typed_zone = ""
-  live zones = Server.schedule.find_zones(@typed_zone)
+  live zones = find_zones(zone_names, @typed_zone)
 
   <section class="stack">
     <hgroup>
@@ -44,7 +46,7 @@ pub view ScheduleForm(saved: Schedule) {
         "Time zone"
         <SelectField
           value={edit @draft.zone_name}
-          options={@zones.map(names => names.map(zone_option))}
+          options={@zones}
           saved={saved.zone_name.map(name => zone_option(name))}
           placeholder="Type a city"
           on.search={@typed_zone = value}
@@ -56,6 +58,21 @@ pub view ScheduleForm(saved: Schedule) {
 }
 
 fn zone_option(name: Text) -> Option { Option { value: name, label: name.replace("_", " ") } }
+
+// The field only accepts the label of one of these. So a zone whose whole name has been typed comes
+// first, and the labels keep their underscores if that's how it's being spelled.
+fn find_zones(names: [Text], typed: Str) -> List<Option> {
+  var found = names
+    .map(name => if typed.has('_') {
+      Option { value: name, label: name }
+    } else {
+      zone_option(name)
+    })
+    .filter(option => text_search.contains(option.label, typed))
+    .sorted_by(option => not text_search.equals_no_case(option.label, typed))
+  found.truncate(20)
+  found
+}
 
 view PlanFields(edit plan: Draft<ShiftPlan>, number: Int, on.remove) {
   <div class="plan">

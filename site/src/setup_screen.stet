@@ -9,11 +9,12 @@ view SetupScreen() at "/setup" in Shell {
   live all_stages = await Server.stages.list()
   live is_order_fixed = await Server.stages.is_order_fixed()
   live saved = await Server.schedule.current()
+  live zone_names = await Server.schedule.zone_names()
 
   <title>"Setup"</title>
   <h1>"Setup"</h1>
   <div class="columns">
     <StageList all_stages={@all_stages} is_order_fixed={@is_order_fixed}/>
-    <ScheduleForm saved={@saved}/>
+    <ScheduleForm saved={@saved} zone_names={@zone_names}/>
   </div>
 }
