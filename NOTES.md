@@ -54,6 +54,7 @@ Invitations:
 The page:
 
 22. A clerk's own withdrawal never makes their next report in that tab fail. Rule 3 outranks this, if it was the last tally of a shift that's more than 14 days old.
+23. At any width from 320 to 1,280 pixels, nothing runs off either side of any screen, whatever names and figures it shows. Only a table may scroll sideways, within its own frame.
 
 ## Other rules that a user would notice
 - There are 1 to 8 stages after Arrivals, with different names, and 1 to 6 shifts in a day. A tally is from 0 to 1,000,000.
@@ -88,7 +89,7 @@ The page:
 - A disabled person's tallies still count.
 - Disabling someone withdraws every invitation that they sent and that isn't accepted, even an expired one, just as "Withdraw invitation" does. Enabling them brings none back. Demoting someone withdraws those of theirs whose role, as it now stands, they could no longer give. If any go, whoever made the change is told how many.
 - An invitation that's sent again belongs to whoever sent it last. Asking for a new link, or changing its role, doesn't change whose it is.
-- A stage's name wraps, so that no screen is wider than the window. Only a table may scroll sideways, within its own frame. A drop-down can't wrap, so while it's closed it cuts short a name that doesn't fit.
+- A long name wraps. A closed drop-down can't, and nor can the name in the header or a time label on the chart, so those are cut short if they don't fit. A time label at the chart's edge moves inward from its mark.
 - A removal can be for any shift on offer that has begun, however old, and a supervisor needs no stage to record it. It has a count from 1 to 1,000,000, a cause (Seized, Sent back, Abandoned or Not found), and perhaps a note of up to 200 characters. Several for one shift and stage add up.
 - A removal that exceeds the backlog is saved, and shows as a reporting gap. If later tallies close that gap, it's taken to have removed the next parcels that reached the stage.
 - A cancellation's reason has up to 200 characters. Cancelling a removal that's already cancelled is refused, with the name of whoever did it.

@@ -4,7 +4,7 @@
 @palette { color: #1f5fa8; gray: cool }
 
 /* A name may be one word that's wider than a phone. A table scrolls in its own frame instead. */
-h1, h2, p, li, .alert, .stage-row { overflow-wrap: anywhere }
+h1, h2, h3, p, li, .alert, .stage-row, .toasts, .field-error, .form-error, #notices { overflow-wrap: anywhere }
 
 /* Signing in */
 .welcome {
@@ -30,7 +30,10 @@ h1, h2, p, li, .alert, .stage-row { overflow-wrap: anywhere }
 fieldset[name=code] { display: contents }
 
 /* The frame */
-.my-account { display: flex; align-items: center; gap: 0.5rem; color: inherit; text-decoration: none }
+.shell > header > .row { flex-wrap: nowrap; min-width: 0 }
+.shell > header :is(.brand, nav, button) { flex-shrink: 0 }
+.my-account { display: flex; align-items: center; gap: 0.5rem; min-width: 0; color: inherit; text-decoration: none }
+.my-account > .wide-only { overflow: hidden; text-overflow: ellipsis; white-space: nowrap }
 .error-page { display: grid; justify-items: center; gap: 1rem; padding: 4rem 1rem; text-align: center }
 .short-form { max-width: 28rem }
 .stage-row { flex: 1 }

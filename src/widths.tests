@@ -93,6 +93,8 @@ test "the usual screens fit every width, with a mouse or by touch" {
   })
 }
 
+const long_login: Text = "w".repeat(64)
+
 // A name of the greatest length, which ends in `number`.
 fn longest(letters: Str, length: Int, number: Int) -> Text {
   "{letters.repeat((length - 1) / letters.char_count())}{number}"
@@ -118,26 +120,32 @@ fn crowded_depot(letters: Str) -> TestClient {
   seen = admin.send(Server.schedule.current())
   _ = admin.send(Server.schedule.save(Edit.of(seen, Schedule { ..seen, plans })))
 
-  (login, since) = ("w".repeat(64), checkpoint())
-  admin.send(Server.people.invite(longest(letters, 100, 1), "{login}@example.com", :admin, 1))
-  anonymous().send(Server.reset.set_password(mailed_code(login, since), "a-password"))
-  signed_in(login)
+  since = checkpoint()
+  admin.send(Server.people.invite(longest(letters, 100, 1), "{long_login}@example.com", :admin, 1))
+  anonymous().send(Server.reset.set_password(mailed_code(long_login, since), "a-password"))
+  signed_in(long_login)
 }
 
 test "the longest names and large figures fit every width" {
   set_time_limit(10m)
   play(() => {
-    letters = each("W", "WWWWWW ")
+    (letters, is_touched) = each(("W", true), ("WWWWWW ", false))
     (sue, ann) = (crowded_depot(letters), invited("ann", :supervisor, stage_id: 0).0)
     (name, sue_name) = (longest(letters, 20, 0), longest(letters, 100, 1))
     (shift, title) = ("2027-03-01 {name}", "Mon Mar 1 · {name}")
-    tab = sue.open_tab("/setup")
+    tab = open_blank_tab()
+    if is_touched { tab.add_touch_screen() }
+    tab.visit("/setup")
+    sign_in_by_form(tab, long_login, "a-password")
     var found = misfits(tab, "Setup with no tallies")
     tab.click("Remove {longest(letters, 40, 1)}")
+    expect tab.has_text(css("#notices"), "People are assigned")
+    found += misfits(tab, "a stage that can't be removed")
     tab.click("Rename {longest(letters, 40, 2)}")
-    tab.type("End of shift 3", "12:00")
+    tab.type("End of shift 3", "14:00")
     tab.click("Save shifts")
-    found += misfits(tab, "Setup's errors")
+    expect tab.has_text(css(".form-error"), "overlap")
+    found += misfits(tab, "shifts that overlap")
 
     // A day's chart has a label at each end.
     for number in [0, 1, 2] {
@@ -163,6 +171,8 @@ test "the longest names and large figures fit every width" {
     starts = slot(sue, shift).shift.starts
     found += misfits_on(tab, ["/", "/?span=day", "/shifts?page=6&page_size=10", "/report"])
     tab.type("Parcels in {title}", "1000000")
+    tab.resize(320, 800)
+    expect not tab.overflows_horizontally("Parcels in {title}")
     found += misfits_behind(tab, "Replace {title}") + misfits_behind(tab, "Withdraw {title}")
     send_tally(sue, shift, 150)
     wait(10s)

@@ -1,5 +1,16 @@
 .chart { display: grid; grid-template-columns: minmax(0, 1fr) 13rem; gap: 1rem 2.5rem }
-.plot { position: relative; min-height: 23rem; margin: 0.75rem 0 2rem 3.5rem; direction: ltr; font-size: 0.75rem }
+
+/* The gutter grows to fit the scale's longest label. */
+.plot {
+  --least-gutter: 3.5rem;
+  --gutter: max(var(--least-gutter), var(--scale-chars) * 1ch + 0.5rem);
+  container-type: inline-size;
+  position: relative;
+  min-height: 23rem;
+  margin: 0.75rem 0 2rem var(--gutter);
+  direction: ltr;
+  font-size: 0.75rem;
+}
 .plot > * { position: absolute }
 
 svg { inset: 0; width: 100%; height: 100%; overflow: visible }
@@ -10,8 +21,17 @@ svg { inset: 0; width: 100%; height: 100%; overflow: visible }
 .y-tick, .x-tick { color: var(--muted-foreground); white-space: nowrap; font-variant-numeric: tabular-nums }
 .y-tick { left: 0; right: 0; border-top: 1px solid var(--border) }
 .y-tick > span { position: absolute; right: calc(100% + 0.5rem); translate: 0 -55% }
-.x-tick { top: 100%; padding-top: 0.55rem; translate: -50% }
-.x-tick::before { content: ""; position: absolute; top: 0; left: 50%; height: 0.35rem; border-left: 1px solid }
+.x-tick { top: 100%; left: calc(var(--x) * 1%); height: 0.35rem; border-left: 1px solid }
+
+/* A label is centered on its mark, unless that would take it past either of the plot's margins. */
+.x-tick > span {
+  position: absolute;
+  top: 0.55rem;
+  max-width: calc(var(--gutter) + 100cqw + 1rem);
+  overflow: hidden;
+  text-overflow: ellipsis;
+  translate: clamp(var(--x) * -1cqw - var(--gutter), -50%, (100 - var(--x)) * 1cqw + 1rem - 100%);
+}
 
 .wait-line { right: 0; border-top: 1.5px dashed var(--foreground) }
 .wait-line:not(.cut)::before {
@@ -38,5 +58,5 @@ svg { inset: 0; width: 100%; height: 100%; overflow: visible }
 
 @media (width < 52rem) {
   .chart { grid-template-columns: minmax(0, 1fr) }
-  .plot { min-height: 16rem; margin-inline: 3rem 1rem }
+  .plot { --least-gutter: 3rem; min-height: 16rem; margin-right: 1rem }
 }

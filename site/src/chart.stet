@@ -12,16 +12,19 @@ import ./words
 pub view Chart(board: Board, mode: Mode) {
   live steps = board.curves.steps
   live plot = Plot(board.curves, mode)
+  live scale_chars = @plot.ticks.map(tick => words.signed(tick).char_count()).max() else 0
   var picked_shift: Moment? = none
   live picked = @steps.find_where(step => @picked_shift == step.shift.starts) else @steps.size - 1
 
   <div class="chart">
-    <div class="plot">
+    <div class="plot" style.--scale-chars={@scale_chars}>
       for tick in @plot.ticks key tick {
         <span class="y-tick" style.top="{@plot.y(tick)}%"><span>{words.signed(tick)}</span></span>
       }
       for i, (at, label) in time_marks(board.curves, board.zone_name) key i {
-        <span class="x-tick" class.wide-only={i % 2 == 1} style.left="{@plot.x(at)}%">{label}</span>
+        <span class="x-tick" class.wide-only={i % 2 == 1} style.--x={@plot.x(at)}>
+          <span>{label}</span>
+        </span>
       }
       <Layers plot={@plot} stage_count={board.stages.size}/>
       if mode is :totals {

@@ -4,6 +4,8 @@
 .add { justify-self: start }
 
 @media (width < 30rem) {
-  .plan { grid-template-columns: 1fr auto 1fr auto }
-  .plan > :first-child { grid-column: 1 / -1 }
+  .plan { grid-template-columns: auto auto minmax(0, 1fr) auto }
+  .plan > :first-child { grid-column: 1 / 4 }
+  .plan > button { grid-area: 1 / 4 }
+  .plan > span + div { grid-column: 3 / -1; justify-self: start }
 }

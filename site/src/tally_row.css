@@ -12,3 +12,9 @@ input { width: 100%; text-align: end; font-variant-numeric: tabular-nums; font-w
 input::placeholder { font-weight: normal }
 .strike { display: block; overflow-wrap: anywhere }
 h2 :global(a:not(:hover)) { color: inherit; text-decoration-color: var(--border) }
+
+/* Beside two buttons, a small phone's field would show only a count's first digits. */
+@media (width < 24rem) {
+  form.reported { grid-template-columns: 1fr 1fr }
+  form.reported > .count { grid-column: 1 / -1 }
+}
