@@ -27,7 +27,6 @@ h1, h2, h3, p, li, .alert, .stage-row, .toasts, .field-error, .form-error, #noti
 .sign-in-again[open] { display: grid; gap: 1rem }
 .sign-in-again > .row { order: -1 }
 .sign-in-again::backdrop { background: var(--background) }
-fieldset[name=code] { display: contents }
 
 /* The frame */
 .shell > header > .row { flex-wrap: nowrap; min-width: 0 }

@@ -3,7 +3,7 @@ import server/access_test { Customer }
 import server/scenarios { TestClient, anonymous }
 import server/two_worlds
 import ../share/line { usual_stages }
-import ./account { joined, signed_in }
+import ./account { signed_in }
 import ./helpers {
   cancelling, clerk, last_shift, listed_in, removing, reporting, send_tally, slot, this_shift,
 }
@@ -19,7 +19,6 @@ import ./stages
 test "each route keeps users apart" with scenarios {
   set_time_limit(5m)
   access_test.run(play, set_up_users, [
-    :shared("/_calls/account/join"),
     :shared("/_calls/reset/*"),
     // Everyone sees the totals. The tests below show that these give away no one clerk's tally.
     :shared_reply("/_calls/board/*"),
@@ -143,7 +142,7 @@ const only_for_admins = """
 // This is called for each of two users, on one server. If the test can't make an export work, it
 // prints a line to add here, and a release waits for that.
 fn set_up_users(name: Str) -> Customer {
-  (user, signed_out, admin) = (clerk(name, 1), joined("old-{name}"), signed_in("admin"))
+  (user, signed_out, admin) = (clerk(name, 1), invited("old-{name}").0, signed_in("admin"))
   expect signed_out.post("/_calls/sign_out", "").status() == 204
   ((supervisor, _), (leaver, leaver_id)) =
     (invited("boss-{name}", :supervisor), invited("left-{name}", :supervisor, stage_id: 2))
