@@ -2,6 +2,12 @@
 // the reply is sent. rules.stet has the rules that every change has to follow.
 part removing
 part rules
+part rules/history
+part rules/people
+part rules/removals
+part rules/setup
+part rules/shifts
+part rules/tallies
 part tallies
 
 import time { Date, TimeOfDay }
