@@ -23,7 +23,7 @@ pub data Pool { key position: Int, stage: Stage, source: Stage, backlog: Backlog
 pub fn Ledger.new(db: State) -> Ledger {
   claim result.is_copy_of(db, figures.reported_shifts(db))
 
-  stages = db.line()
+  stages = db.stages_with_arrivals()
   lines = db.shifts.all().values().map(shift => Line {
     shift,
     counts: stages.map(stage => db.totals.get((shift.starts, stage.id))?.parcels),

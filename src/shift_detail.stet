@@ -88,7 +88,7 @@ fn detail_of(
     earlier: copy db.shifts.all().before(starts).reversed().limit(1).values().first(),
     later: copy db.shifts.all().after(starts).limit(1).values().first(),
     pools: pools_after(db, shift, min(board.to_the_minute(now), shift.ends)),
-    reports: db.line().map(stage => StageReport {
+    reports: db.stages_with_arrivals().map(stage => StageReport {
       stage,
       total: db.totals.get((starts, stage.id))?.parcels,
       removed: db.removed_at((starts, stage.id)),

@@ -68,7 +68,7 @@ export query list(_user: User, db: State, now: Now, query: Query) -> Log {
 
   var rows = all_rows.filter(row => is_wanted(row, wanted, now))
   if query.order("-shift").is_descending { rows.reverse() }
-  Log { stages: db.line(), page: query.page_of(rows) }
+  Log { stages: db.stages_with_arrivals(), page: query.page_of(rows) }
 }
 
 fn is_wanted(row: Row, wanted: [Text], now: Moment) -> Bool {

@@ -1,6 +1,5 @@
 // What the server saves. Rows are held in memory, and each change is synced to a log on disk before
-// the reply is sent. rules.stet has the rules that every change has to follow.
-part removing
+// the reply is sent. rules/ has the rules that every change has to follow.
 part rules
 part rules/history
 part rules/people
@@ -8,7 +7,8 @@ part rules/removals
 part rules/setup
 part rules/shifts
 part rules/tallies
-part tallies
+part saved_removals
+part saved_tallies
 
 import time { Date, TimeOfDay }
 import server/members
@@ -130,17 +130,18 @@ pub const store_options: saved_state.Options = saved_state.Options {
   },
 }
 
-// Returns Arrivals and then the stages, which is everything that a clerk can be assigned to.
-pub fn State.line(self) -> List<Stage> { [arrivals] + @stages }
+// This is everything that a clerk can be assigned to.
+pub fn State.stages_with_arrivals(self) -> List<Stage> { [arrivals] + @stages }
 
 pub fn State.has_stage(self, id: Int) -> Bool {
   id == arrivals.id or @stages.any(stage => stage.id == id)
 }
 
 pub fn State.stage(self, id: Int) -> Stage {
-  claim @has_stage(id) and result.id == id and @line().has(result)
+  claim @has_stage(id) and result.id == id and @stages_with_arrivals().has(result)
 
-  copy (@line().first_where(stage => stage.id == id) else panic("a stage that's in use stays"))
+  copy (@stages_with_arrivals().first_where(stage => stage.id == id)
+    else panic("a stage that's in use stays"))
 }
 
 // A stage that came later would owe every parcel that had already passed.

@@ -55,7 +55,7 @@ fn describes_change(
     and revision.became == became?.count
     and revision.was != revision.became
     and revision.shift == (after.shifts.get(starts) else before.shifts.get(starts))
-    and after.line().has(Stage { id: tally.stage_id, name: revision.stage_name })
+    and after.stages_with_arrivals().has(Stage { id: tally.stage_id, name: revision.stage_name })
 }
 
 // A revision that has a reason is shown as a supervisor's strike, so nothing else may have one.

@@ -11,10 +11,7 @@ pub fn State.put_tally(
   tally: Tally,
   by: Author,
 ) {
-  if @has_tally_in(shift.starts) and @tallies.count_under(shift.starts) == 0 {
-    panic("a total is only kept while it has a tally")
-  }
-
+  @check_totals_have_tallies(shift.starts)
   @list_shift(shift)
   @tallies.put((shift.starts, clerk_id), Private(clerk_id, tally))
   prove @tallies.count_in(:under(shift.starts)) > 0  // The rules' proofs use this.
@@ -29,6 +26,15 @@ pub fn State.put_tally(
     some(replaced) => Total { ..total, parcels: total.parcels - replaced.count + tally.count }
     none => Total { parcels: total.parcels + tally.count, tallies: total.tallies + 1 }
   })
+}
+
+// A clerk is let into an old shift if it has a total, but the 14-day rule asks whether it has a
+// tally. The invariants keep those the same, so this never panics. It's here for that rule's proof,
+// which starts from any rows at all.
+fn State.check_totals_have_tallies(self, starts: Moment) {
+  if @has_tally_in(starts) and @tallies.count_under(starts) == 0 {
+    panic("a total is only kept while it has a tally")
+  }
 }
 
 pub fn State.remove_tally(edit self, clerk_id: Str, tally: Tally, by: Author) {
