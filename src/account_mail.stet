@@ -1,4 +1,4 @@
-// The mail that brings someone a link to choose a password, when they're invited or have forgotten it.
+// The mail that brings a link to choose a password, for an invitation or a reset.
 import calls
 import logging
 import server/mail

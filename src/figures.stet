@@ -1,5 +1,6 @@
 // What each figure should be, in terms of the saved totals. The queries claim to give these. None
 // of this is run, and it calls none of the code that it judges.
+import extra/data_table { Query }
 import ../share/curves { Curves }
 import ../share/line { Stage, arrivals }
 import ../share/shift { Shift }
@@ -140,8 +141,9 @@ pub spec fn is_row(row: Row, db: State, i: Int) -> Bool {
     and (row.status is :gap) == any position in 1..row.cells.size { has_gap_after(db, position, i) }
 }
 
-// Whether the Shifts table lists the `i`th reported shift, when these filters are chosen.
-pub spec fn is_listed(db: State, i: Int, filters: [Text], now: Moment) -> Bool {
+// Whether the Shifts table lists the `i`th reported shift, with this query's filters.
+pub spec fn is_listed(db: State, i: Int, query: Query, now: Moment) -> Bool {
+  filters = query.filter_values("status")
   shift = reported_shifts(db)[i]
   has_gap = any position in 1..db.stages.size + 1 { has_gap_after(db, position, i) }
   lacks_tally = any position in 0..db.stages.size + 1 { saved_count(db, shift, position) is none }

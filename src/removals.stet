@@ -8,7 +8,7 @@ import ../share/removal { Cause, Note, RemovedCount }
 import ../share/shift { Shift }
 import ./access
 import ./account
-import ./report
+import ./offers
 import ./roles { Role }
 import ./state { Cancellation, Removal, State }
 
@@ -16,7 +16,7 @@ pub type Reason = state.Reason
 
 // These are the shifts that a clerk's sheet has for the day, newest first.
 export query shifts(_: Staff, db: State, now: Now, day: Date) -> List<Shift> {
-  report.begun_shifts(db, day, db.rota.day_at(now), now)
+  offers.begun_shifts(db, day, db.rota.day_at(now), now)
 }
 
 // allow(mass-assignment): `shift` is only saved if it equals one that the server has worked out.
@@ -45,11 +45,7 @@ export mutation record(
         == (old db).removed_at((shift.starts, stage_id)) + count
   }
 
-  if not db.shifts_on(shift.day).has(shift) {
-    fail calls.invalid("The shifts have been changed. Choose one again.")
-  }
-
-  if tx.now < shift.starts { fail calls.invalid("That shift hasn't begun yet.") }
+  offers.check_is_offered_and_begun(db, shift, tx.now, advice: "Choose one again.")
   if stage_id == arrivals.id { fail calls.invalid("Choose a stage after Arrivals.") }
   stage = copy (db.stages.first_where(it => it.id == stage_id)
     else fail calls.invalid("That stage has been removed."))

@@ -6,6 +6,7 @@ import ../share/line { Count, Stage }
 import ../share/shift { Shift, too_old_message }
 import ./access
 import ./account
+import ./offers
 import ./roles { Role }
 import ./state { Author, Revision, State, Tally }
 
@@ -59,25 +60,12 @@ export query sheet(user: User, db: State, now: Now, day: Date?) -> Sheet {
 
   today = db.rota.day_at(now)
   last_day = if day is some(chosen) and chosen < today { chosen } else { today }
-  slots = begun_shifts(db, last_day, today, now).map(shift => {
+  slots = offers.begun_shifts(db, last_day, today, now).map(shift => {
     own = access.tally(db, user, shift.starts, user.id)
     slot_of(db, user, shift, own, access.latest_revision(db, user, shift.starts), now, today)
   })
 
   Sheet { stage: db.stage_of(user.id), day: last_day, today, slots }
-}
-
-pub fn begun_shifts(db: State, day: Date, today: Date, now: Moment) -> List<Shift> {
-  claim every shift in db.shifts_on(day) { now < shift.starts or result.has(shift) }
-
-  // A reported shift keeps its day, which a change of time zone can put up to two days after today.
-  offsets: List<Int> = if day == today { [-1, 0, 1, 2] } else { [-1, 0] }
-  days = offsets.filter_map(offset => day.plus_days(offset))
-  prove offsets[1] == 0 and day.plus_days(0) == day
-  prove days.has(day)
-  offered = days.flat_map(it => db.shifts_on(it))
-  prove every shift in db.shifts_on(day) { offered.has(shift) }
-  offered.filter(it => it.starts <= now).sorted_by(it => it.starts).reversed()
 }
 
 fn slot_of(
@@ -204,11 +192,7 @@ pub proof fn an_edit_is_what_was_typed(seen: Count?, typed: Count?, saved: Count
 }
 
 fn check_is_open(db: State, user: User, shift: Shift, now: Moment) {
-  if not db.shifts_on(shift.day).has(shift) {
-    fail calls.invalid("The shifts have been changed. Choose yours again.")
-  }
-
-  if now < shift.starts { fail calls.invalid("That shift hasn't begun yet.") }
+  offers.check_is_offered_and_begun(db, shift, now, advice: "Choose yours again.")
   if access.needs_supervisor(db, user, shift, db.rota.day_at(now)) {
     fail calls.invalid(too_old_message)
   }

@@ -72,7 +72,7 @@ test "a shift has to be a real one that has begun" {
     expect ann.send(Server.report.save(tomorrow, 1, saving)) fails e
       and e.message == "That shift hasn't begun yet."
     expect ann.send(Server.report.save(Shift { ..early, name: "Mine" }, 1, saving)) fails e
-      and e.message.contains("Choose yours again")
+      and e.message == "The shifts have been changed. Choose yours again."
 
     send_tally(invited("sue", :supervisor, stage_id: 1).0, "2026-01-05 Late", 5)
     for edge in ["0000-01-01", "9999-12-31"] { _ = ann.send(Server.report.sheet(Date.parse(edge))) }

@@ -27,59 +27,51 @@ pub Row is fields.Fields
 pub data Log { stages: List<Stage>, page: ServerPage<Row> }
 
 export query list(_user: User, db: State, now: Now, query: Query) -> Log {
-  // However it's filtered, ordered and paged, each row's backlogs count every shift up to its own.
-  claim if succeeds {
-    every row in result.page.rows {
-      any i in 0..figures.reported_shifts(db).size { figures.is_row(row, db, i) }
-    }
-  }
-
   claim succeeds and figures.are_stages(result.stages, db)
 
-  // Each row is one that the filters ask for, and every such shift is counted, just once.
+  // Each row is one that the filters ask for. However it's ordered and paged, its backlogs count
+  // every shift up to its own.
   spec shift_count = figures.reported_shifts(db).size
-  spec filters = query.filter_values("status")
   claim if succeeds {
     every row in result.page.rows {
       any i in 0..shift_count {
-        figures.is_row(row, db, i) and figures.is_listed(db, i, filters, now)
+        figures.is_row(row, db, i) and figures.is_listed(db, i, query, now)
       }
     }
   }
 
+  // Every such shift is counted, just once.
   claim if succeeds {
-    result.page.total
-      == range_list(0, shift_count).count(i => figures.is_listed(db, i, filters, now))
+    result.page.total == range_list(0, shift_count).count(i => figures.is_listed(db, i, query, now))
   }
 
-  // With no filter, every reported shift is counted, and a page is empty only if there are none.
+  // With no filter, a page is empty only if there are no shifts.
   claim if succeeds and query.filter_values("status").is_empty() {
-    result.page.total == figures.reported_shifts(db).size
-      and result.page.rows.is_empty() == (result.page.total == 0)
+    result.page.rows.is_empty() == (result.page.total == 0)
   }
 
-  wanted = query.filter_values("status")
+  filters = query.filter_values("status")
   all_rows = rows_of(db, now)
   prove every i, row in all_rows {
-    is_wanted(row, wanted, now) == figures.is_listed(db, i, wanted, now)
+    is_wanted(row, filters, now) == figures.is_listed(db, i, query, now)
   } by {
-    wanted_if_listed(row, db, i, wanted, now)
+    wanted_if_listed(row, db, i, query, now)
   }
 
-  var rows = all_rows.filter(row => is_wanted(row, wanted, now))
+  var rows = all_rows.filter(row => is_wanted(row, filters, now))
   if query.order("-shift").is_descending { rows.reverse() }
   Log { stages: db.stages_with_arrivals(), page: query.page_of(rows) }
 }
 
-fn is_wanted(row: Row, wanted: [Text], now: Moment) -> Bool {
-  wanted.is_empty()
-    or Status.all.any(it => wanted.has(it.name) and it.applies_to(row.shift, row.cells, now))
+fn is_wanted(row: Row, filters: [Text], now: Moment) -> Bool {
+  filters.is_empty()
+    or Status.all.any(it => filters.has(it.name) and it.applies_to(row.shift, row.cells, now))
 }
 
-proof fn wanted_if_listed(row: Row, db: State, i: Int, wanted: [Text], now: Moment) {
+proof fn wanted_if_listed(row: Row, db: State, i: Int, query: Query, now: Moment) {
   require 0 <= i < figures.reported_shifts(db).size and figures.is_row(row, db, i)
 
-  claim is_wanted(row, wanted, now) == figures.is_listed(db, i, wanted, now)
+  claim is_wanted(row, query.filter_values("status"), now) == figures.is_listed(db, i, query, now)
 }
 
 fn rows_of(db: State, now: Moment) -> List<Row> {

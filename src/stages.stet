@@ -63,7 +63,8 @@ fn position_of(db: State, id: Int) -> Int {
 
 fn check_name_is_free(db: State, stage: Stage) {
   wanted = unicode.name_key(stage.name)
-  if db.stages_with_arrivals().any(other => other.id != stage.id and unicode.name_key(other.name) == wanted) {
+  if db.stages_with_arrivals()
+      .any(other => other.id != stage.id and unicode.name_key(other.name) == wanted) {
     fail calls.invalid("Another stage already has that name.")
   }
 }
