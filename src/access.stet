@@ -2,7 +2,8 @@
 // themselves. An export that only supervisors may call takes `Staff`.
 import calls
 import time
-import server/backend { User }
+import server/backend { Staff, User }
+import server/members { Member }
 import server/private_rows { Private }
 import ../share/shift { Shift, max_days_back }
 import ./roles { Role }
@@ -10,6 +11,8 @@ import ./state { Removal, Revision, State, Tally, max_saves_a_day }
 
 pub fn is_supervisor(user: User) -> Bool { user.role >= Role.supervisor.rank() }
 pub fn is_admin(user: User) -> Bool { user.role >= Role.admin.rank() }
+
+// ## Tallies and removals
 
 // What one clerk reported says how fast they work, so it's only for them and the supervisors. A
 // removal has no owner, so it's only for the supervisors.
@@ -171,4 +174,31 @@ pub fn needs_supervisor(db: State, user: User, shift: Shift, today: time.Date) -
   not is_supervisor(user)
     and not db.has_tally_in(shift.starts)
     and time.days_between(shift.day, today) > max_days_back
+}
+
+// ## Accounts
+
+// Staff can change the accounts of a lower rank, and admins can also demote or disable each other.
+// Nobody can change their own, so an admin is always left. server/members enforces that, and this
+// tells the page.
+pub fn may_change_account(staff: Staff, member: Member) -> Bool {
+  member.role < staff.role
+    or (member.role == staff.role and staff.role >= Role.admin.rank() and member.id != staff.id)
+}
+
+pub fn would_demote(member: Member, role: Role) -> Bool { role.rank() < member.role }
+
+pub fn may_invite(sender: Role, given: Role) -> Bool { sender.rank() >= least_sender(given).rank() }
+
+pub fn check_may_invite(staff: Staff, given: Role) { check_at_least(staff, least_sender(given)) }
+pub fn check_may_give_roles(staff: Staff) { check_at_least(staff, :admin) }
+
+// The lowest role that may invite someone to this one.
+table least_sender(given: Role) -> Role {
+  :clerk                => :supervisor
+  :supervisor or :admin => :admin
+}
+
+fn check_at_least(staff: Staff, least: Role) {
+  if staff.role < least.rank() { fail calls.forbidden("You aren't allowed to do that.") }
 }

@@ -1,6 +1,4 @@
-// What supervisors and admins do to people's accounts. Each can change those of a lower rank, and
-// admins can also demote or disable each other. Nobody can change their own, so an admin is always
-// left.
+// What supervisors and admins do to people's accounts.
 //
 // Nothing here sets a password or an address, since whoever can do that can sign in as anyone, and
 // read what's private to them. People choose their own passwords, by a link that's mailed to them.
@@ -9,6 +7,7 @@ import fields
 import server/backend { After, Staff, Tx }
 import server/members
 import server/password_reset
+import ./access
 import ./account
 import ./account { UserName }
 import ./account_mail
@@ -50,8 +49,7 @@ export query list(staff: Staff) -> List<Person> {
     stage_id: database.state().assignments.get(member.id),
     is_invited: member.invited,
     is_disabled: member.disabled,
-    may_change: member.role < staff.role
-      or (member.role == staff.role and staff.role >= Role.admin.rank() and member.id != staff.id),
+    may_change: access.may_change_account(staff, member),
   })
 }
 
@@ -73,7 +71,7 @@ data Invitation { name: UserName, email: Text, role: Role, stage_id: Int? }
 
 Invitation is backend.Change {
   fn save(self, staff: Staff, edit db: State, edit tx: Tx) {
-    roles.check_at_least(staff.role, @role.least_sender())
+    access.check_may_invite(staff, @role)
     member = password_reset.invite(edit tx, @email, members.as_staff(staff), database)
     members.set_role(edit tx, member.id, @role.rank(), members.as_staff(staff), database)
     db.names.put(member.id, @name)
@@ -111,11 +109,11 @@ fn remove_invitee(staff: Staff, edit db: State, edit tx: Tx, id: Str) {
 
 // A demotion withdraws the invitations that they could no longer send. Returns how many.
 export mutation set_role(staff: Staff, edit db: State, edit tx: Tx, id: Text, role: Role) -> Int {
-  roles.check_at_least(staff.role, :admin)
-  is_demotion = tx.members.get(id) is some(member) and role.rank() < member.role
+  access.check_may_give_roles(staff)
+  is_demotion = tx.members.get(id) is some(member) and access.would_demote(member, role)
   members.set_role(edit tx, id, role.rank(), members.as_staff(staff), database)
   if not is_demotion { return 0 }
-  withdraw_sent(staff, edit db, edit tx, id, given => role.rank() < given.least_sender().rank())
+  withdraw_sent(staff, edit db, edit tx, id, given => not access.may_invite(role, given))
 }
 
 // For someone who has left. They're signed out and can't sign in, and their rows stay. The

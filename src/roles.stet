@@ -1,6 +1,5 @@
 // Each account has one role, which is saved as its rank (`user.role`). An export that takes `Staff`
 // in place of `User` refuses anyone whose rank is below a supervisor's.
-import calls
 
 pub type Role = clerk | supervisor | admin
 
@@ -11,12 +10,6 @@ pub table Role.rank(self) -> Int {
   :admin      => 5
 }
 
-// The lowest role that may invite someone to this one.
-pub table Role.least_sender(self) -> Role {
-  :clerk                => :supervisor
-  :supervisor or :admin => :admin
-}
-
 // The claims about who may do what compare ranks, so they'd all still hold if these were equal.
 pub proof fn a_new_account_is_only_a_clerk() {
   claim 0 == Role.clerk.rank() < Role.supervisor.rank() < Role.admin.rank()
@@ -24,8 +17,4 @@ pub proof fn a_new_account_is_only_a_clerk() {
 
 pub fn with_rank(rank: Int) -> Role {
   Role.all.filter(role => role.rank() <= rank).max_by(role => role.rank()) else :clerk
-}
-
-pub fn check_at_least(rank: Int, least: Role) {
-  if rank < least.rank() { fail calls.forbidden("You aren't allowed to do that.") }
 }
