@@ -1,4 +1,5 @@
 // The running totals that the chart draws, and the periods that it can cover.
+import ./line { Exit }
 import ./shift { Shift }
 
 pub table Span | label: Str | length: Duration {
@@ -8,34 +9,26 @@ pub table Span | label: Str | length: Duration {
   month        | "30 days"  | 720h
 }
 
-// How many parcels each stage had finished when a shift ended, and how many had been removed there.
-// Arrivals is first.
-pub data Step { shift: Shift, totals: List<Int>, removed: List<Int> }
+// All that had left each stage when a shift ended.
+pub data Step { shift: Shift, totals: List<Exit> }
 
 pub fn Step.backlog_at(self, position: Int) -> Int {
-  @totals[position - 1] - @totals[position] - @removed[position]
+  @totals[position - 1].finished - @totals[position].finished - @totals[position].removed
 }
 
-// The openings have the running totals at `from`, and `steps` the shifts that were reported since.
-pub data Curves {
-  from: Moment,
-  to: Moment,
-  opening: List<Int>,
-  opening_removed: List<Int>,
-  steps: List<Step>,
-}
+// `opening` has the running totals at `from`, and `steps` the shifts that were reported since.
+pub data Curves { from: Moment, to: Moment, opening: List<Exit>, steps: List<Step> }
 
 // Returns the height of each stage's curve, which also counts what was removed there or further up.
-pub fn heights(totals: [Int], removed: [Int]) -> List<Int> {
-  require totals.size == removed.size
-
+pub fn heights(totals: [Exit]) -> List<Int> {
   // The top curve counts the arrivals, and each band below it is as high as its stage's backlog.
-  claim result.size == totals.size and result.first() == totals.first()
+  claim result.size == totals.size and result.first() == totals.first()?.finished
   claim every at in 1..result.size {
-    result[at - 1] - result[at] == totals[at - 1] - totals[at] - removed[at]
+    result[at - 1] - result[at]
+      == totals[at - 1].finished - totals[at].finished - totals[at].removed
   }
 
-  List.filled_by(totals.size, at => totals[at] + removed[1..at + 1].sum())
+  List.filled_by(totals.size, at => totals[at].finished + totals[1..=at].sum(it => it.removed))
 }
 
 // Keeps the last `span` of the steps, and goes a little further back so as not to split a shift.
@@ -45,11 +38,8 @@ pub fn Curves.new(steps: [Step], stage_count: Int, span: Span, now: Moment) -> C
   claim identical(result.steps, steps[left_out..])
   claim if left_out > 0 {
     result.opening == steps[left_out - 1].totals
-      and result.opening_removed == steps[left_out - 1].removed
   } else {
-    result.opening.size == stage_count
-      and result.opening_removed == result.opening
-      and every total in result.opening { total == 0 }
+    result.opening.size == stage_count and every total in result.opening { total == Exit {} }
   }
 
   var from = now - span.length
@@ -61,8 +51,7 @@ pub fn Curves.new(steps: [Step], stage_count: Int, span: Span, now: Moment) -> C
   Curves {
     from,
     to: max(now, from + 1m),
-    opening: steps[..hidden].last()?.totals else List.filled(stage_count, 0),
-    opening_removed: steps[..hidden].last()?.removed else List.filled(stage_count, 0),
+    opening: steps[..hidden].last()?.totals else List.filled(stage_count, Exit {}),
     steps: steps[hidden..],
   }
 }

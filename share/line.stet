@@ -1,4 +1,7 @@
 // The line that every parcel goes down: it arrives, and then passes each stage in turn.
+//
+// A stage's `position` is its place in that line, where Arrivals is 0. Every list of what left each
+// stage goes by position.
 import json { Json }
 
 pub type StageName = Text
@@ -25,3 +28,11 @@ pub const max_stages = 8
 
 // How many parcels one clerk saw arrive, or finished, in one shift.
 pub type Count = Int where 0 <= it <= 1_000_000, "Enter a whole number from 0 to 1,000,000."
+
+// How many parcels left a stage each way, in one shift or in all of them so far. Those that arrive
+// are said to finish Arrivals.
+pub data Exit { finished: Size = 0, removed: Size = 0 }
+
+pub fn Exit.plus(self, more: Exit) -> Exit {
+  Exit { finished: @finished + more.finished, removed: @removed + more.removed }
+}

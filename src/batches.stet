@@ -1,55 +1,52 @@
 // Where each shift's arrivals have got to.
 part lemmas/batches
 
+import ../share/line { Exit }
 import ../share/shift { Shift }
 import ./flow
-import ./ledger { Ledger, Pool }
-import ./queues { Exit, kept_among, total_out }
+import ./ledger { Ledger, Pool, are_in_line }
+import ./queues { kept_among, total_finished, total_out }
 
-// The parcels that arrived in one shift. `held` says how many are at each stage, in order, and
-// `removed` how many left the line at any of them. The rest have been cleared.
+// The parcels that arrived in one shift. `held` says how many are in each of the board's pools,
+// and `removed` how many left the line at any stage. The rest have been cleared.
 pub data Batch { shift: Shift, arrived: Int, held: List<Int>, removed: Int }
 
 // Returns the batches that have parcels waiting, oldest first. A gap would put some parcels at two
 // stages at once, so there are none while any stage has one.
 pub fn still_here(ledger: Ledger, pools: [Pool]) -> List<Batch> {
-  proved require follow_on(pools, ledger.column(0).sum(), ledger.exit_columns())
+  proved require follow_on(pools, ledger.columns())
 
   claim add_up(result, pools)
   claim every batch in result {
-    any i in 0..ledger.lines.size { is_batch(batch, ledger, pools, i) }
+    any i in 0..ledger.reported.size { is_batch(batch, ledger, pools, i) }
   }
 
   if pools.any(pool => pool.backlog.standing is :gap) { return [] }
 
-  (arrived, exits) = (ledger.counts_at(0), ledger.exits())
-  by_stage = List.filled_by(pools.size, at => {
-    flow.held_by_shift(
-      arrived,
-      exits[..at],
-      pools[at].backlog.total_in,
-      pools[at].backlog.total_out(),
-    )
+  (arrived, exits) = (ledger.arrived(), ledger.exits())
+  by_pool = pools.map(pool => {
+    upstream = exits[1..pool.position]
+    flow.held_by_shift(arrived, upstream, pool.backlog.total_in, pool.backlog.total_out())
   })
 
-  kept = queues.kept_totals(arrived, exits)
-  proof totals_only_fall(pools, arrived.sum(), exits, pools.size)
-  prove every at, pool in pools { by_stage[at].sum() == pool.backlog.size }
+  kept = queues.kept_totals(arrived, exits[1..])
+  proof totals_only_fall(pools, exits, pools.size)
+  prove every at, pool in pools { by_pool[at].sum() == pool.backlog.size }
   var batches = List<Batch>()
-  for position, line in ledger.lines {
+  for i, it in ledger.reported {
     invariant every batch in batches {
-      any i in 0..position { is_batch(batch, ledger, pools, i) }
+      any done in 0..i { is_batch(batch, ledger, pools, done) }
     }
 
     invariant every batch in batches { batch.is_sound(pools) }
-    invariant every at in 0..pools.size { held_at(batches, at) == by_stage[at][..position].sum() }
+    invariant every at in 0..pools.size { held_at(batches, at) == by_pool[at][..i].sum() }
 
-    held = by_stage.map(counts => counts[position])
-    proof held_in_all(held, arrived, exits, position, pools, pools.size)
+    held = by_pool.map(counts => counts[i])
+    proof held_in_all(held, arrived, exits, i, pools, pools.size)
     prove every count in held { 0 <= count <= held.sum() }
     if held.sum() > 0 {
-      removed = arrived[position] - (kept[position + 1] - kept[position])
-      batches.push(Batch { shift: line.shift, arrived: arrived[position], held, removed })
+      removed = arrived[i] - (kept[i + 1] - kept[i])
+      batches.push(Batch { shift: it.shift, arrived: arrived[i], held, removed })
     }
   }
 
@@ -77,32 +74,23 @@ pub spec fn held_at(batches: [Batch], at: Int) -> Int {
 // Whether this says where the arrivals of the ledger's `i`th shift are, if parcels keep their
 // order.
 pub spec fn is_batch(batch: Batch, ledger: Ledger, pools: [Pool], i: Int) -> Bool {
-  identical(batch.shift, ledger.lines[i].shift)
-    and batch.arrived == ledger.column(0)[i]
-    and batch.removed == batch.arrived - flow.kept_from(ledger.column(0), ledger.exit_columns(), i)
+  (arrived, exits) = (ledger.arrivals_column(), ledger.columns())
+  identical(batch.shift, ledger.reported[i].shift)
+    and batch.arrived == arrived[i]
+    and batch.removed == batch.arrived - flow.kept_from(arrived, exits[1..], i)
     and batch.held.size == pools.size
-    and every at, pool in pools {
-      batch.held[at] == flow.held_from(
-        ledger.column(0),
-        ledger.exit_columns()[..at],
-        i,
-        pool.backlog.total_in,
-        pool.backlog.total_out(),
-      )
-    }
+    and every at, pool in pools { batch.held[at] == held_in(pool, arrived, exits, i) }
 }
 
-// Each stage takes in what the one before it has finished, and the first takes in what arrived.
-pub spec fn follow_on(pools: [Pool], arrived: Int, exits: [List<Exit>]) -> Bool {
-  exits.size == pools.size and every at, pool in pools {
-    pool.backlog.total_in == finished_by(pools, arrived, at)
-      and pool.backlog.finished == exits[at].sum(it => it.finished)
-      and pool.backlog.removed == exits[at].sum(it => it.removed)
-      and pool.backlog.size == pool.backlog.total_in - pool.backlog.total_out()
-      and (pool.backlog.standing is :gap) == (pool.backlog.size < 0)
+// How many of the `i`th shift's arrivals are in a pool.
+pub spec fn held_in(pool: Pool, arrived: [Size], exits: [List<Exit>], i: Int) -> Int {
+  upstream = exits[1..pool.position]
+  flow.held_from(arrived, upstream, i, pool.backlog.total_in, pool.backlog.total_out())
+}
+
+// Each stage takes in what the one before it has finished.
+pub spec fn follow_on(pools: [Pool], exits: [List<Exit>]) -> Bool {
+  are_in_line(pools, exits.size) and every pool in pools {
+    pool.backlog.is_in_minus_out(exits[pool.position - 1], exits[pool.position])
   }
-}
-
-pub spec fn finished_by(pools: [Pool], arrived: Int, stage_count: Int) -> Int {
-  if stage_count == 0 { arrived } else { pools[stage_count - 1].backlog.finished }
 }

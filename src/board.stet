@@ -43,18 +43,13 @@ export query current(_user: User, db: State, now: Now, span: Span) -> Board {
 
   claim succeeds and batches.add_up(result.batches, result.pools)
   claim succeeds and every batch in result.batches {
-    any i in 0..Ledger(db).lines.size { batches.is_batch(batch, Ledger(db), result.pools, i) }
+    any i in 0..Ledger(db).reported.size { batches.is_batch(batch, Ledger(db), result.pools, i) }
   }
 
   saved = Ledger(db)
   proof ledger.columns_are_saved_counts(saved, db, figures.reported_shifts(db))
   shown = Board(saved, db.rota.zone_name, span, to_the_minute(now))
-  proof batches.none_is_lost(
-    shown.pools,
-    saved.column(0).sum(),
-    saved.exit_columns(),
-    shown.pools.size,
-  )
+  proof batches.none_is_lost(shown.pools, saved.columns(), shown.pools.size)
   prove every gap in shown.gaps { figures.is_gap_since(db, gap.pool.position, gap.since) } by {
     date_is_that_of_saved_totals(gap, saved.steps(), db)
   }
@@ -83,9 +78,8 @@ pub fn to_the_minute(now: Moment) -> Moment {
 }
 
 pub fn Board.new(ledger: Ledger, zone_name: Str, span: Span, now: Moment) -> Board {
-  claim result.now == now and result.pools.size == ledger.stages.size - 1
+  claim result.now == now and ledger.has_pools(result.pools, now)
   claim identical(result.stages, ledger.stages) and result.latest_shift == ledger.shifts().last()
-  claim every i, pool in result.pools { ledger.has_pool(pool, i + 1, now) }
   claim ledger.has_curves(result.curves, now - span.length)
 
   // The cards and the chart work their backlogs out separately, and never disagree.
@@ -96,7 +90,7 @@ pub fn Board.new(ledger: Ledger, zone_name: Str, span: Span, now: Moment) -> Boa
   claim result.flags_every_gap() and batches.add_up(result.batches, result.pools)
   claim every gap in result.gaps { gap.is_dated_by(ledger.steps()) }
   claim every batch in result.batches {
-    any i in 0..ledger.lines.size { batches.is_batch(batch, ledger, result.pools, i) }
+    any i in 0..ledger.reported.size { batches.is_batch(batch, ledger, result.pools, i) }
   }
 
   (pools, steps) = (ledger.pools(now), ledger.steps())
@@ -109,7 +103,7 @@ pub fn Board.new(ledger: Ledger, zone_name: Str, span: Span, now: Moment) -> Boa
     pools,
     curves: Curves(steps, ledger.stages.size, span, now),
     batches: batches.still_here(ledger, pools),
-    latest_shift: ledger.lines.last()?.shift,
+    latest_shift: ledger.reported.last()?.shift,
     gaps: gaps_in(pools, steps),
     unreported: lately_unreported(ledger, now),
   }
@@ -122,7 +116,7 @@ spec fn Board.flags_every_gap(self) -> Bool {
 
 fn gaps_in(pools: [Pool], steps: [Step]) -> List<Gap> {
   proved require every pool in pools {
-    every step in steps { 0 < pool.position < min(step.totals.size, step.removed.size) }
+    every step in steps { 0 < pool.position < step.totals.size }
   }
 
   claim identical(result.map(gap => gap.pool), pools.filter(pool => ends_in_gap(steps, pool)))
@@ -132,9 +126,7 @@ fn gaps_in(pools: [Pool], steps: [Step]) -> List<Gap> {
 }
 
 fn gap_in(pool: Pool, steps: [Step]) -> Gap? {
-  proved require every step in steps {
-    0 < pool.position < min(step.totals.size, step.removed.size)
-  }
+  proved require every step in steps { 0 < pool.position < step.totals.size }
 
   claim (result is not none) == ends_in_gap(steps, pool)
   claim if result is some(gap) { identical(gap.pool, pool) and gap.is_dated_by(steps) }
@@ -158,7 +150,7 @@ proof fn date_is_that_of_saved_totals(gap: Gap, steps: [Step], db: State) {
   require steps.size == figures.reported_shifts(db).size
   require every i, step in steps {
     identical(step.shift, figures.reported_shifts(db)[i])
-      and figures.are_running_totals(step.totals, step.removed, db, i + 1)
+      and figures.are_running_totals(step.totals, db, i + 1)
   }
 
   claim figures.is_gap_since(db, gap.pool.position, gap.since)
@@ -169,7 +161,8 @@ proof fn date_is_that_of_saved_totals(gap: Gap, steps: [Step], db: State) {
 }
 
 spec fn is_gap(step: Step, pool: Pool) -> Bool {
-  step.totals[pool.position - 1] < step.totals[pool.position] + step.removed[pool.position]
+  (source, own) = (step.totals[pool.position - 1], step.totals[pool.position])
+  source.finished < own.finished + own.removed
 }
 
 spec fn ends_in_gap(steps: [Step], pool: Pool) -> Bool {
@@ -177,9 +170,9 @@ spec fn ends_in_gap(steps: [Step], pool: Pool) -> Bool {
 }
 
 fn lately_unreported(ledger: Ledger, now: Moment) -> List<Unreported> {
-  ledger.lines
-    .filter(line => now - reminder_time < line.shift.ends <= now)
-    .map(line => Unreported { shift: line.shift, stages: ledger.missing_from(line) })
+  ledger.reported
+    .filter(it => now - reminder_time < it.shift.ends <= now)
+    .map(it => Unreported { shift: it.shift, stages: ledger.missing_from(it) })
     .filter(it => not it.stages.is_empty())
     .reversed()
 }

@@ -7,7 +7,7 @@ import ./helpers {
   busy_depot, clerk, supervisor, full_team, last_shift, remove, report_shift, send_tally,
   this_shift,
 }
-import ./ledger { Line }
+import ./ledger { ShiftFigures, StageFigures }
 import ./main { play }
 import ./people { invited }
 import ./rota { round_the_clock }
@@ -51,13 +51,13 @@ test "waits grow as time passes, and the board stops asking for an old tally" {
 
 test "a missing tally is asked for from the end of its shift for 24 hours, and 0 isn't missing" {
   shifts = round_the_clock.shifts_on(Date { year: 2027, month: 3, day: 1 })
-  lines: List<Line> = [
-    Line { shift: shifts[0], counts: [0, none, 0, none], removed: [0, 0, 0, 0] },
-    Line { shift: shifts[1], counts: [0, 0, 0, 0], removed: [0, 0, 0, 0] },
-    Line { shift: shifts[2], counts: [none, 0, 0, 0], removed: [0, 0, 0, 0] },
-  ]
+  tallies: List<List<Size?>> = [[0, none, 0, none], [0, 0, 0, 0], [none, 0, 0, 0]]
+  reported = List.filled_by(3, i => ShiftFigures {
+    shift: shifts[i],
+    stages: tallies[i].map(tally => StageFigures(tally)),
+  })
 
-  saved = Ledger { stages: [arrivals] + usual_stages, lines }
+  saved = Ledger { stages: [arrivals] + usual_stages, reported }
   (early, night) = ("Early: Document checks, Release", "Night: Arrivals")
   ends = shifts[0].ends
   expect reminders_at(saved, ends - 1m).is_empty()
@@ -414,10 +414,11 @@ test "the board agrees with queues of single parcels, some of which are removed"
 ) {
   monday = Date { year: 2027, month: 3, day: 1 }
   shifts = round_the_clock.shifts_in(monday.through(monday.plus_days(work.size / 3) else never))
-  var queues = List.filled(4, Deque<Parcel>()), taken = List<Parcel>(), lines = List<Line>()
+  var queues = List.filled(4, Deque<Parcel>()), taken = List<Parcel>()
+  var reported = List<ShiftFigures>()
   for batch, it in work {
     for ahead in 0..it.arriving { queues[0].push_back(Parcel { batch, ahead }) }
-    var line = Line { shift: shifts[batch], counts: [it.arriving], removed: [0] }
+    var stages: List<StageFigures> = [StageFigures(it.arriving)]
     for at, (may_remove, may_finish) in it.stages {
       removed = min(may_remove, queues[at].size)
       for _ in 0..removed { taken.push(queues[at].pop_front() else never) }
@@ -427,15 +428,14 @@ test "the board agrees with queues of single parcels, some of which are removed"
         queues[at + 1].push_back(parcel)
       }
 
-      line.removed.push(removed)
-      line.counts.push(finished)
+      stages.push(StageFigures(finished, removed: removed))
     }
 
-    lines.push(line)
+    reported.push(ShiftFigures { shift: shifts[batch], stages })
   }
 
   now = shifts[shifts.size - 1].ends
-  shown = Board(Ledger { stages: [arrivals] + usual_stages, lines }, "UTC", :month, now)
+  shown = Board(Ledger { stages: [arrivals] + usual_stages, reported }, "UTC", :month, now)
   var held = List.filled(work.size, List.filled(3, 0))
   for at, pool in shown.pools {
     expect pool.backlog.size == queues[at].size

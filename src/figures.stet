@@ -2,10 +2,10 @@
 // of this is run, and it calls none of the code that it judges.
 import extra/data_table { Query }
 import ../share/curves { Curves }
-import ../share/line { Stage, arrivals }
+import ../share/line { Exit, Stage, arrivals }
 import ../share/shift { Shift }
 import ./ledger { Pool }
-import ./queues { Exit }
+import ./queues { total_finished, total_out, total_removed }
 import ./shift_log { Row }
 import ./state { State }
 
@@ -16,7 +16,6 @@ pub spec fn reported_through(db: State, last: Shift) -> [Shift] {
   reported_shifts(db).filter(shift => shift.starts <= last.starts)
 }
 
-// Arrivals is at position 0.
 pub spec fn stage_at(db: State, position: Int) -> Stage {
   if position == 0 { arrivals } else { db.stages[position - 1] }
 }
@@ -31,76 +30,64 @@ pub spec fn saved_count(db: State, shift: Shift, position: Int) -> Size? {
   db.totals.row((shift.starts, stage_at(db, position).id))?.parcels
 }
 
-pub spec fn saved_counts(db: State, shifts: [Shift], position: Int) -> [Size] {
+pub spec fn saved_exit(db: State, shift: Shift, position: Int) -> Exit {
+  Exit {
+    finished: saved_count(db, shift, position) else 0,
+    removed: db.removed.row((shift.starts, stage_at(db, position).id)) else 0,
+  }
+}
+
+// What left one stage, shift by shift.
+pub spec fn saved_exits(db: State, shifts: [Shift], position: Int) -> [Exit] {
   require 0 <= position <= db.stages.size
 
   claim result.size == shifts.size
 
-  shifts.map(shift => saved_count(db, shift, position) else 0)
+  shifts.map(shift => saved_exit(db, shift, position))
 }
 
-pub spec fn removed_count(db: State, shift: Shift, position: Int) -> Size {
-  db.removed.row((shift.starts, stage_at(db, position).id)) else 0
+pub spec fn saved_columns(db: State, shifts: [Shift]) -> [[Exit]] {
+  range_list(0, db.stages.size + 1).map(position => saved_exits(db, shifts, position))
 }
 
-pub spec fn removed_counts(db: State, shifts: [Shift], position: Int) -> [Size] {
-  require 0 <= position <= db.stages.size
-
-  claim result.size == shifts.size
-
-  shifts.map(shift => removed_count(db, shift, position))
-}
-
-// What left each stage after Arrivals, shift by shift.
-pub spec fn saved_exits(db: State, shifts: [Shift]) -> [[Exit]] {
-  range_list(1, db.stages.size + 1).map(at => {
-    queues.exits_of(saved_counts(db, shifts, at), removed_counts(db, shifts, at))
-  })
+pub spec fn saved_arrivals(db: State, shifts: [Shift]) -> [Size] {
+  saved_exits(db, shifts, 0).map(it => it.finished)
 }
 
 // Whether there's a pool for each stage, with the backlog and the wait that these shifts leave it.
 pub spec fn are_pools(pools: [Pool], db: State, shifts: [Shift], now: Moment) -> Bool {
+  (arrived, exits) = (saved_arrivals(db, shifts), saved_columns(db, shifts))
   pools.size == db.stages.size and every i, pool in pools {
     pool.position == i + 1
-      and identical(pool.source, stage_at(db, i))
-      and identical(pool.stage, stage_at(db, i + 1))
-      and pool.backlog.is_in_minus_out(saved_counts(db, shifts, i), saved_exits(db, shifts)[i])
-      and pool.backlog.has_wait_of_oldest(
-        shifts,
-        saved_counts(db, shifts, 0),
-        saved_exits(db, shifts)[..i],
-        now,
-      )
+      and identical(pool.stage, stage_at(db, pool.position))
+      and identical(pool.source, stage_at(db, pool.position - 1))
+      and pool.backlog.is_in_minus_out(exits[pool.position - 1], exits[pool.position])
+      and pool.backlog.has_wait_of_oldest(shifts, arrived, exits[1..pool.position], now)
   }
 }
 
 // Whether every parcel that arrived is waiting, or was removed, or has finished the last stage.
 pub spec fn count_each_parcel_once(pools: [Pool], db: State) -> Bool {
-  arrived = saved_counts(db, reported_shifts(db), 0).sum()
+  arrived = saved_arrivals(db, reported_shifts(db)).sum()
   cleared = pools.last()?.backlog.finished else arrived
   arrived == pools.sum(it => it.backlog.size) + pools.sum(it => it.backlog.removed) + cleared
 }
 
-// A stage's running total after the first `shift_count` of the reported shifts.
-pub spec fn running_total(db: State, position: Int, shift_count: Int) -> Int {
-  saved_counts(db, reported_shifts(db), position)[..shift_count].sum()
-}
-
-pub spec fn running_removed(db: State, position: Int, shift_count: Int) -> Int {
-  removed_counts(db, reported_shifts(db), position)[..shift_count].sum()
+// What left a stage in each of the first `shift_count` of the reported shifts.
+pub spec fn first_exits(db: State, position: Int, shift_count: Int) -> [Exit] {
+  saved_exits(db, reported_shifts(db), position)[..shift_count]
 }
 
 // A stage's backlog after the `i`th reported shift.
 pub spec fn backlog_after(db: State, position: Int, i: Int) -> Int {
-  total_out = running_total(db, position, i + 1) + running_removed(db, position, i + 1)
-  running_total(db, position - 1, i + 1) - total_out
+  total_finished(first_exits(db, position - 1, i + 1)) - total_out(first_exits(db, position, i + 1))
 }
 
-pub spec fn are_running_totals(totals: [Int], removed: [Int], db: State, shift_count: Int) -> Bool {
-  totals.size == db.stages.size + 1
-    and removed.size == db.stages.size + 1
-    and every position, total in removed { total == running_removed(db, position, shift_count) }
-    and every position, total in totals { total == running_total(db, position, shift_count) }
+pub spec fn are_running_totals(totals: [Exit], db: State, shift_count: Int) -> Bool {
+  totals.size == db.stages.size + 1 and every position, total in totals {
+    total.finished == total_finished(first_exits(db, position, shift_count))
+      and total.removed == total_removed(first_exits(db, position, shift_count))
+  }
 }
 
 // Whether the curves open with the totals of the shifts that had ended by `from`, and go on through
@@ -108,10 +95,10 @@ pub spec fn are_running_totals(totals: [Int], removed: [Int], db: State, shift_c
 pub spec fn are_curves(curves: Curves, db: State, from: Moment) -> Bool {
   left_out = reported_shifts(db).count(shift => shift.ends <= from)
   curves.steps.size == reported_shifts(db).size - left_out
-    and are_running_totals(curves.opening, curves.opening_removed, db, left_out)
+    and are_running_totals(curves.opening, db, left_out)
     and every i, step in curves.steps {
       identical(step.shift, reported_shifts(db)[left_out + i])
-        and are_running_totals(step.totals, step.removed, db, left_out + i + 1)
+        and are_running_totals(step.totals, db, left_out + i + 1)
     }
 }
 
@@ -134,7 +121,9 @@ pub spec fn is_row(row: Row, db: State, i: Int) -> Bool {
     and row.cells.size == db.stages.size + 1
     and row.cells[0].backlog is none
     and every position, cell in row.cells { cell.count == saved_count(db, row.shift, position) }
-    and every position, cell in row.cells { cell.removed == removed_count(db, row.shift, position) }
+    and every position, cell in row.cells {
+      cell.removed == saved_exit(db, row.shift, position).removed
+    }
     and every position in 1..row.cells.size {
       row.cells[position].backlog == some(backlog_after(db, position, i))
     }

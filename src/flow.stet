@@ -3,8 +3,9 @@
 //
 // Parcels are taken to go through in order. So if n of them have left a stage, the oldest that it
 // still holds is the one after n others that weren't removed further up. queues.stet finds it.
+import ../share/line { Exit }
 import ../share/shift { Shift }
-import ./queues { Exit, has_place, kept_among, total_out }
+import ./queues { has_place, kept_among, total_finished, total_out, total_removed }
 
 // How long a parcel has been in the building. It came at some time during its shift, which gives
 // the limits, and `likely` supposes that the shift's parcels came at an even pace.
@@ -22,23 +23,23 @@ pub data Backlog { total_in: Int, finished: Int, removed: Int, size: Int, standi
 
 pub fn Backlog.total_out(self) -> Int { @finished + @removed }
 
-// Measures one stage. `arrived` counts what came into the building, and `came_in` what the stage
-// before this one finished. `upstream` has what left each earlier stage.
+// Measures one stage. `arrived` counts what came into the building. `upstream` has what left each
+// stage between Arrivals and this one, and `source` what left the one just before it.
 pub fn backlog(
   shifts: [Shift],
   arrived: [Size],
   upstream: [List<Exit>],
-  came_in: [Size],
+  source: [Exit],
   went_out: [Exit],
   now: Moment,
 ) -> Backlog {
   require shifts.size == arrived.size
 
-  claim result.is_in_minus_out(came_in, went_out)
+  claim result.is_in_minus_out(source, went_out)
   claim result.has_wait_of_oldest(shifts, arrived, upstream, now)
 
   (finished, removed) = (went_out.sum(it => it.finished), went_out.sum(it => it.removed))
-  total_in = came_in.sum()
+  total_in = source.sum(it => it.finished)
   size = total_in - finished - removed
   standing: Standing = if size < 0 {
     :gap
@@ -55,11 +56,11 @@ pub fn backlog(
 }
 
 // A backlog is exactly the total in minus the total out, and is a gap just when it's negative.
-pub spec fn Backlog.is_in_minus_out(self, came_in: [Size], went_out: [Exit]) -> Bool {
-  @total_in == came_in.sum()
-    and @finished == went_out.sum(it => it.finished)
-    and @removed == went_out.sum(it => it.removed)
-    and @size == came_in.sum() - total_out(went_out)
+pub spec fn Backlog.is_in_minus_out(self, source: [Exit], went_out: [Exit]) -> Bool {
+  @total_in == total_finished(source)
+    and @finished == total_finished(went_out)
+    and @removed == total_removed(went_out)
+    and @size == total_finished(source) - total_out(went_out)
     and (@standing is :gap) == (@size < 0)
     and (@standing is :clear) == (@size == 0)
 }
@@ -240,7 +241,7 @@ pub proof fn finishing_never_lengthens_a_wait(
   shifts: [Shift],
   arrived: [Size],
   upstream: [List<Exit>],
-  came_in: [Size],
+  source: [Exit],
   fewer: [Exit],
   more: [Exit],
   now: Moment,
@@ -249,8 +250,8 @@ pub proof fn finishing_never_lengthens_a_wait(
     and are_in_order(shifts)
     and total_out(fewer) <= total_out(more)
 
-  claim if backlog(shifts, arrived, upstream, came_in, more, now).standing is :waiting(_, after) {
-    backlog(shifts, arrived, upstream, came_in, fewer, now).standing is :waiting(_, before)
+  claim if backlog(shifts, arrived, upstream, source, more, now).standing is :waiting(_, after) {
+    backlog(shifts, arrived, upstream, source, fewer, now).standing is :waiting(_, before)
       and after.at_least_ms <= before.at_least_ms
       and after.likely_ms <= before.likely_ms
       and after.at_most_ms <= before.at_most_ms

@@ -12,7 +12,7 @@ fn shifts_from_monday(count: Int) -> List<Shift> {
 
 fn hours(count: Int) -> Int { count * 3_600_000 }
 
-fn finishing(counts: [Size]) -> List<Exit> { counts.map(finished => Exit { removed: 0, finished }) }
+fn finishing(counts: [Size]) -> List<Exit> { counts.map(finished => Exit { finished }) }
 
 // It's the end of the Night shift. 4 parcels arrived in Early, none in Late and 2 in Night.
 fn standing_of(came_in: Size, went_out: Size) -> Standing {
@@ -21,7 +21,7 @@ fn standing_of(came_in: Size, went_out: Size) -> Standing {
     shifts,
     [4, 0, 2],
     [],
-    [came_in, 0, 0],
+    finishing([came_in, 0, 0]),
     finishing([0, 0, went_out]),
     shifts[2].ends,
   ).standing
@@ -46,7 +46,7 @@ test "there's no wait when a stage is clear, in a gap, or ahead of the arrivals"
 
 test "a shift that's still on spreads its arrivals over the time so far" {
   shifts = shifts_from_monday(1)
-  expect backlog(shifts, [1], [], [1], finishing([0]), shifts[0].starts + 2h).standing
+  expect backlog(shifts, [1], [], finishing([1]), finishing([0]), shifts[0].starts + 2h).standing
     == :waiting(shifts[0], Wait { at_least_ms: 0, likely_ms: hours(1), at_most_ms: hours(2) })
 }
 
@@ -65,14 +65,13 @@ test "the sums agree with queues of single parcels" (work: List<(Few, Few, Few)>
   }
 
   shifts = shifts_from_monday(work.size)
-  measured =
-    backlog(shifts, arrived, [finishing(passed)], passed, finishing(released), Moment.epoch())
+  source = finishing(passed)
+  measured = backlog(shifts, arrived, [source], source, finishing(released), Moment.epoch())
   expect measured.size == second.size
 
   var held = List.filled(work.size, 0)
   while second.pop_front() is some(position) { held[position] += 1 }
-  expect held_by_shift(arrived, [finishing(passed)], measured.total_in, measured.total_out())
-    == held
+  expect held_by_shift(arrived, [source], measured.total_in, measured.total_out()) == held
   match held.find_where(count => count > 0) {
     some(oldest) => expect measured.standing is :waiting(shift, _) and shift == shifts[oldest]
     none => expect measured.standing is :clear

@@ -3,11 +3,10 @@
 // the front, and then finishes the next ones. Only those join the next stage's queue.
 //
 // `exits` has one for every reported shift, oldest first. `upstream` has such a list for each of
-// the first few stages.
+// the first few stages after Arrivals.
 part lemmas/queues
 
-// How many parcels left a stage in one shift, each way.
-pub data Exit { removed: Size, finished: Size }
+import ../share/line { Exit }
 
 // Finds the parcel that has `place` in the queue after these stages, and returns how many arrived
 // before it.
@@ -111,19 +110,9 @@ fn without_removed(totals: [Int], exits: [Exit]) -> List<Int> {
 
 // ## What the claims above mean
 
-pub spec fn exits_of(finished: [Size], removed: [Size]) -> [Exit] {
-  require finished.size == removed.size
-
-  claim result.size == finished.size
-  claim result.sum(it => it.finished) == finished.sum()
-    and result.sum(it => it.removed) == removed.sum()
-
-  range_list(0, finished.size).map(i => Exit { removed: removed[i], finished: finished[i] })
-}
-
-pub spec fn total_out(exits: [Exit]) -> Int {
-  exits.sum(it => it.finished) + exits.sum(it => it.removed)
-}
+pub spec fn total_finished(exits: [Exit]) -> Int { exits.sum(it => it.finished) }
+pub spec fn total_removed(exits: [Exit]) -> Int { exits.sum(it => it.removed) }
+pub spec fn total_out(exits: [Exit]) -> Int { total_finished(exits) + total_removed(exits) }
 
 // How many of the first `count` parcels in a stage's queue were removed there. Each shift removed
 // those that came straight after the ones that had left in earlier shifts.

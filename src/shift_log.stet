@@ -20,6 +20,7 @@ pub table Status | label: Str {
 // One stage in one shift. `backlog` is as the shift ended, and Arrivals has none.
 pub data Cell { count: Int?, removed: Int, backlog: Int? }
 
+// `cells` goes by position.
 pub data Row { shift: Shift, status: Status, cells: List<Cell> }
 
 pub Row is fields.Fields
@@ -85,8 +86,8 @@ fn rows_of(db: State, now: Moment) -> List<Row> {
     invariant rows.size == i and every done, row in rows { figures.is_row(row, db, done) }
 
     cells = List.filled_by(saved.stages.size, position => Cell {
-      count: saved.lines[i].counts[position],
-      removed: saved.lines[i].removed[position],
+      count: saved.reported[i].stages[position].tallied(),
+      removed: saved.reported[i].stages[position].exit.removed,
       backlog: if position > 0 { some(step.backlog_at(position)) } else { none },
     })
 

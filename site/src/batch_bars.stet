@@ -40,7 +40,7 @@ view BatchBar(batch: Batch, pools: List<Pool>, largest: Int) {
     <div>
       <div class="bar" aria-hidden="true" style.width="{batch.arrived * 100 / largest}%">
         for i, count in batch.held if count > 0 key i {
-          <span class="stage-{i + 1}" style.flex-grow={count}></span>
+          <span class="stage-{pools[i].position}" style.flex-grow={count}></span>
         }
         if batch.removed > 0 {
           <span class="removed" style.flex-grow={batch.removed}></span>
@@ -49,7 +49,8 @@ view BatchBar(batch: Batch, pools: List<Pool>, largest: Int) {
       </div>
       <small class="parts">
         for i, count in batch.held if count > 0 key i {
-          <span class="stage-{i + 1}">"{locale.number(count)} at {pools[i].stage.name}"</span>
+          pool = pools[i]
+          <span class="stage-{pool.position}">"{locale.number(count)} at {pool.stage.name}"</span>
         }
         if batch.removed > 0 {
           <span class="removed">{words.removed(batch.removed)}</span>

@@ -116,13 +116,12 @@ view Readout(step: Step, stages: List<Stage>, now: Moment) {
   </div>
   <ul>
     for position, stage in stages {
+      total = step.totals[position]
       <li class="stage-{position}">
         <b>{stage.name}</b>
-        <span class="muted">
-          "{locale.number(step.totals[position])} {words.verb(stage)} in all"
-        </span>
-        if step.removed[position] > 0 {
-          <span class="muted">"{words.removed(step.removed[position])} in all"</span>
+        <span class="muted">"{locale.number(total.finished)} {words.verb(stage)} in all"</span>
+        if total.removed > 0 {
+          <span class="muted">"{words.removed(total.removed)} in all"</span>
         }
         if position > 0 {
           backlog = step.backlog_at(position)

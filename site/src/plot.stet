@@ -30,11 +30,11 @@ pub fn Plot.new(curves: Curves, mode: Mode) -> Plot {
 
 // A curve rises evenly through each reported shift, and is level at other times.
 fn bends_of(curves: Curves) -> List<(Moment, List<Int>)> {
-  var at = curves.from, totals = heights(curves.opening, curves.opening_removed)
+  var at = curves.from, totals = heights(curves.opening)
   var bends: List<(Moment, List<Int>)> = [(at, totals)]
   for step in curves.steps {
     if step.shift.starts > at { bends.push((step.shift.starts, totals)) }
-    (at, totals) = (min(step.shift.ends, curves.to), heights(step.totals, step.removed))
+    (at, totals) = (min(step.shift.ends, curves.to), heights(step.totals))
     bends.push((at, totals))
   }
 

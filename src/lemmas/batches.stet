@@ -1,60 +1,62 @@
-// Inductions down the line of stages. All but the first are for a board that has no gap.
+// Inductions down the line, as far as the stage at position `last`. All but the first are for a
+// board that has no gap.
 part of batches
 
-// Each parcel that arrived is at one of the first few stages, or was removed there, or is past
-// them.
-pub proof fn none_is_lost(pools: [Pool], arrived: Int, exits: [List<Exit>], stage_count: Size) {
-  require follow_on(pools, arrived, exits) and stage_count <= pools.size
+// Each parcel that arrived is at one of those stages, or was removed there, or is past them.
+pub proof fn none_is_lost(pools: [Pool], exits: [List<Exit>], last: Size) {
+  require follow_on(pools, exits) and last < exits.size
 
-  claim arrived
-    == pools[..stage_count].sum(it => it.backlog.size)
-      + pools[..stage_count].sum(it => it.backlog.removed)
-      + finished_by(pools, arrived, stage_count)
+  claim total_finished(exits[0])
+    == pools[..last].sum(it => it.backlog.size)
+      + pools[..last].sum(it => it.backlog.removed)
+      + total_finished(exits[last])
 
-  if stage_count > 0 { none_is_lost(pools, arrived, exits, stage_count - 1) }
+  if last > 0 { none_is_lost(pools, exits, last - 1) }
 }
 
 // No stage has finished more than the arrivals that haven't been removed there or further up.
-proof fn totals_only_fall(pools: [Pool], arrived: Int, exits: [List<Exit>], stage_count: Size) {
-  require follow_on(pools, arrived, exits) and stage_count <= pools.size
+proof fn totals_only_fall(pools: [Pool], exits: [List<Exit>], last: Size) {
+  require follow_on(pools, exits) and last < exits.size
   require every pool in pools { pool.backlog.size >= 0 }
 
-  claim every at in 0..=stage_count {
-    finished_by(pools, arrived, at) <= kept_among(exits[..at], arrived)
+  claim every position in 0..=last {
+    total_finished(exits[position]) <= kept_among(exits[1..=position], total_finished(exits[0]))
   }
 
-  if stage_count > 0 { totals_only_fall(pools, arrived, exits, stage_count - 1) }
+  if last > 0 {
+    totals_only_fall(pools, exits, last - 1)
+    prove pools[last - 1].position == last
+    prove total_out(exits[last]) <= total_finished(exits[last - 1])
+    prove identical(exits[1..=last][..last - 1], exits[1..=last - 1])
+  }
 }
 
-// What the first few stages hold of a shift is all of it that they haven't removed, and that the
-// last of them hasn't finished.
+// What those stages hold of a shift is all of it that they haven't removed, and that the last of
+// them hasn't finished.
 proof fn held_in_all(
   held: [Int],
   arrived: [Size],
   exits: [List<Exit>],
   i: Size,
   pools: [Pool],
-  stage_count: Size,
+  last: Size,
 ) {
-  require follow_on(pools, arrived.sum(), exits) and i < arrived.size
-  require stage_count <= pools.size and held.size == pools.size
+  require follow_on(pools, exits) and last < exits.size and held.size == pools.size
+  require arrived.sum() == total_finished(exits[0]) and i < arrived.size
   require every at, pool in pools {
-    pool.backlog.size >= 0
-      and held[at]
-        == flow.held_from(arrived, exits[..at], i, pool.backlog.total_in, pool.backlog.total_out())
+    pool.backlog.size >= 0 and held[at] == held_in(pool, arrived, exits, i)
   }
 
-  claim held[..stage_count].sum()
-    == flow.kept_from(arrived, exits[..stage_count], i) - flow.among_first(
-      arrived,
-      exits[..stage_count],
-      i,
-      finished_by(pools, arrived.sum(), stage_count),
-    )
+  claim held[..last].sum()
+    == flow.kept_from(arrived, exits[1..=last], i)
+      - flow.among_first(arrived, exits[1..=last], i, total_finished(exits[last]))
 
-  if stage_count > 0 {
-    held_in_all(held, arrived, exits, i, pools, stage_count - 1)
-    one_stage_on(arrived, exits[..stage_count], i, pools[stage_count - 1].backlog.total_in)
+  if last > 0 {
+    held_in_all(held, arrived, exits, i, pools, last - 1)
+    prove pools[last - 1].position == last
+    prove total_out(exits[last]) <= total_finished(exits[last - 1])
+    prove identical(exits[1..=last][..last - 1], exits[1..=last - 1])
+    one_stage_on(arrived, exits[1..=last], i, total_finished(exits[last - 1]))
   }
 }
 
