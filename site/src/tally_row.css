@@ -5,7 +5,7 @@
 h2 { display: flex; align-items: center; gap: 0.5rem; font-size: 1rem }
 
 form { display: grid; grid-template-columns: minmax(0, 1fr) 5.5rem 6rem; gap: 0.5rem; align-items: start; flex: 0 1 22rem }
-form > button { width: 100% }
+form > :global(button) { width: 100% }
 form:not(.reported) > .count { grid-column: span 2 }
 form > :global(:not(.count, button)) { grid-column: 1 / -1 }
 input { width: 100%; text-align: end; font-variant-numeric: tabular-nums; font-weight: 600 }

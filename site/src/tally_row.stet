@@ -2,16 +2,14 @@
 import calls { Edit }
 import editing { Draft }
 import form_state
-import json { Json }
 import locale
-import storage
-import widgets/dialog
 import widgets/toasts
 import ../../share/line { Count, Stage }
-import ../../share/shift { Shift, too_old_message }
-import ../../src/report { OwnTally, Slot, Strike }
-import ../../src/slips
+import ../../share/shift { too_old_message }
+import ../../src/report { Slot, Strike }
 import ./shift_link { ShiftLink }
+import ./slip_question { is_meant }
+import ./withdrawal { Withdrawal }
 import ./words
 
 // `title` is what the controls and their messages call the shift.
@@ -54,33 +52,10 @@ fn progress(slot: Slot) -> Text {
   "Stage total {locale.number(total)}"
 }
 
-// The shifts whose tallies this tab has asked to withdraw, and hasn't yet seen go. On a slow
-// network, the clerk may leave the screen or reload it before then.
-live withdrawing = storage.slot("withdrawing", Withdrawing {}, area: :session)
-
-data Withdrawing { shifts: List<Moment> = [] }
-
-Withdrawing is Json
-
-fn stop_withdrawing(shift: Moment) {
-  @withdrawing.change(it => it.shifts.retain(other => other != shift))
-}
-
 view TallyForm(slot: Slot, stage: Stage, title: Str) {
   var draft = Draft.of(slot.own?.count)
-  var withdrawals = 0
-
-  // A report would wait behind the withdrawal, and then be refused.
-  live is_locked =
-    Server.report.withdraw.pending.any(call => call.args.seen.value.shift == slot.shift.starts)
-
-  // The form would take the clerk's own withdrawal for someone else's change, so it gets a new key.
-  task start_afresh {
-    run while slot.own is none and @withdrawing.value.shifts.has(slot.shift.starts)
-
-    @withdrawals += 1
-    stop_withdrawing(slot.shift.starts)
-  }
+  var fresh_starts = 0  // This is part of the form's key, and a new key empties its field.
+  live is_locked = withdrawal.is_on_its_way(slot.shift.starts)
 
   fn save(change: Edit<Count?>) {
     if form_state.typed(change) is some(count) and not await is_meant(count, slot.shift, stage) {
@@ -94,7 +69,7 @@ view TallyForm(slot: Slot, stage: Stage, title: Str) {
   <form
     class.reported={slot.own is not none}
     edits={edit @draft}
-    key="{slot.shift.starts} {@withdrawals}"
+    key="{slot.shift.starts} {@fresh_starts}"
     on.submit={await save(form)}
   >
     <div class="count">
@@ -108,55 +83,11 @@ view TallyForm(slot: Slot, stage: Stage, title: Str) {
         disabled={@is_locked}
       />
     </div>
-    if slot.own is some(own) {
+    if slot.own is not none {
       <button aria-label="Replace {title}" disabled={@is_locked}>"Replace"</button>
-      <WithdrawButton own={own} title={title}/>
     } else {
       <button class.primary={slot.is_on_now} aria-label="Report {title}">"Report"</button>
     }
+    <Withdrawal slot={slot} title={title} on.done={@fresh_starts += 1}/>
   </form>
-}
-
-// Asks about a count that looks like a slip. Any other is taken to be meant.
-fn is_meant(count: Count, shift: Shift, stage: Stage) -> Bool {
-  // A query alone gives up after 3 seconds of an outage, where a save keeps trying for 30.
-  found = await calls.with_retries(
-    () => await Server.slips.check(shift.starts, stage.id, count),
-    tries: 6,
-  )
-
-  yardstick = found else return true
-
-  figure = if yardstick.kind is :stage_total { "stage total" } else { "tally" }
-  largest = "{locale.number(yardstick.count)}, in {words.shift_title(yardstick.shift)}"
-  await dialog.confirm(
-    "Save {locale.number(count)}? The largest recent {figure} here is {largest}.",
-    detail: if yardstick.kind is :own_tally { only_own_note } else { "" },
-    accept: "Save it",
-    decline: "Change it",
-  )
-}
-
-const only_own_note = "That leaves out your colleagues' tallies, which are private."
-
-view WithdrawButton(own: OwnTally, title: Str) {
-  live decision = calls.deciding_on(own)
-
-  <button
-    type="button"
-    class="ghost"
-    aria-label="Withdraw {title}"
-    on.click={
-      question = "Withdraw your tally of {locale.number(own.count)} for {title}?"
-      if await dialog.confirm(question, accept: "Withdraw it", is_destructive: true) {
-        @withdrawing.change(it => it.shifts.push(own.shift))
-        await Server.report.withdraw(@decision.seen) catch error {
-          if error.kind is not :uncertain { stop_withdrawing(own.shift) }
-          fail error
-        }
-      }
-    }
-  >
-    "Withdraw"
-  </button>
 }
