@@ -5,13 +5,13 @@ import server/two_worlds
 import ../share/line { usual_stages }
 import ./account { signed_in }
 import ./helpers {
-  cancelling, clerk, last_shift, listed_in, removing, reporting, send_tally, slot, this_shift,
+  cancelling, clerk, last_shift, listed_in, removing, reporting, send_tally, slot, striking,
+  this_shift,
 }
 import ./main { play }
-import ./people { id_of, invited }
+import ./people { invited }
 import ./shift_detail
 import ./slips
-import ./strikes { SeenTally }
 import ./stages
 
 // This fails if a user can see or change what's another's, or use what's only for supervisors. It
@@ -30,8 +30,8 @@ test "each route keeps users apart" with scenarios {
 }
 
 // The test above lets a `:shared` route send anything. This one plays a scene twice, changing only
-// a secret, and fails if any route then sends an outsider something different. Copy it for each
-// thing that your app hides, such as a private title or a bid.
+// a secret, and fails if any route then sends an outsider something different. The tests after it
+// do the same for tallies, strikes and removals.
 test "only staff can tell what a member's email address is" with scenarios {
   set_time_limit(5m)
   two_worlds.run(play, worlds => {
@@ -85,7 +85,7 @@ test "a clerk can't tell which colleague reported, or what they put right, or wh
   set_time_limit(5m)
   two_worlds.run(play, worlds => {
     (ann, bo, cy, admin) = (clerk("ann", 1), clerk("bo", 1), clerk("cy", 1), signed_in("admin"))
-    (starts, ann_id) = (slot(cy, this_shift).shift.starts, id_of(admin, "ann"))
+    starts = slot(cy, this_shift).shift.starts
     _ = worlds.secretly_either(
       owner: ann,
       outsiders: [cy, anonymous()],
@@ -93,8 +93,7 @@ test "a clerk can't tell which colleague reported, or what they put right, or wh
       () => {
         send_tally(ann, this_shift, 9000)
         for count in [7, 70] { send_tally(bo, this_shift, count) }
-        seen = Seen.of(SeenTally { shift: starts, clerk_id: ann_id, stage_id: 1, count: 9000 })
-        admin.post_call(Server.strikes.strike(seen, "Made up"))
+        admin.post_call(striking(admin, "ann", this_shift, 1, 9000, "Made up"))
       },
     )
 
@@ -148,9 +147,7 @@ fn set_up_users(name: Str) -> Customer {
     (invited("boss-{name}", :supervisor), invited("left-{name}", :supervisor, stage_id: 2))
   for reporter in [copy user, copy leaver] { send_tally(reporter, this_shift, 12) }
   send_tally(user, last_shift, 13)
-  shift = slot(user, last_shift).shift.starts
-  struck = SeenTally { shift, clerk_id: id_of(admin, name), stage_id: 1, count: 13 }
-  admin.send(Server.strikes.strike(Seen.of(struck), "Ask {name}"))
+  admin.send(striking(admin, name, last_shift, 1, 13, "Ask {name}"))
   supervisor.send(removing(supervisor, this_shift, 1, 3, note: "Case of {name}"))
   Customer {
     people: [user],

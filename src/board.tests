@@ -343,7 +343,7 @@ test "a removal that exceeds the backlog is a gap, whose message mentions it" {
   })
 }
 
-// Works back from each wait to the number of the oldest parcel, as the ticket counts them.
+// Works back from each wait to the number of the oldest parcel, counting arrivals from 1.
 fn oldest_parcels(client: TestClient) -> List<Text> {
   client.send(Server.board.backlogs()).map(pool => {
     :waiting(shift, wait) = pool.backlog.standing else return "none"

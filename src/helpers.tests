@@ -4,9 +4,12 @@ import time { Date, YearMonth }
 import server/scenarios { TestClient }
 import ../share/line { Count }
 import ../share/removal { Cause, Note, RemovedCount }
-import ./people { invited }
+import ../share/shift { ShiftPlan }
+import ./people { id_of, invited }
 import ./removals { Listed, Reason }
 import ./report { Slot }
+import ./schedule { Schedule }
+import ./strikes { SeenTally }
 
 // Returns a clerk who is assigned to a stage. 0 is Arrivals, and 1 to 3 are the usual stages.
 pub fn clerk(name: Str, stage_id: Int) -> TestClient { invited(name, stage_id: stage_id).0 }
@@ -59,6 +62,35 @@ pub fn busy_depot() -> List<TestClient> {
 
 // Sue has no stage.
 pub fn supervisor() -> TestClient { invited("sue", :supervisor).0 }
+
+// Reads the schedule, edits it and saves it, as Setup does.
+pub fn change_schedule(staff: TestClient, change: fn(edit Schedule)) {
+  seen = staff.send(Server.schedule.current())
+  var wanted = copy seen
+  change(edit wanted)
+  _ = staff.send(Server.schedule.save(Edit.of(seen, wanted)))
+}
+
+pub fn move_depot(staff: TestClient, zone_name: Str) {
+  change_schedule(staff, it => it.zone_name = zone_name)
+}
+
+pub fn set_shifts(staff: TestClient, plans: [ShiftPlan]) {
+  change_schedule(staff, it => it.plans = plans)
+}
+
+// Returns the call that strikes the named clerk's tally, if it has this stage and count.
+pub fn striking(
+  staff: TestClient,
+  name: Str,
+  shift: Str,
+  stage_id: Int,
+  count: Count,
+  reason: Reason,
+) -> ExportCall<()> {
+  (starts, clerk_id) = (slot(staff, shift).shift.starts, id_of(staff, name))
+  Server.strikes.strike(Seen.of(SeenTally { shift: starts, clerk_id, stage_id, count }), reason)
+}
 
 pub fn removing(
   staff: TestClient,

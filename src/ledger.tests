@@ -8,14 +8,13 @@ import server/scenarios { TestClient, kill, start }
 import ../share/line { Count, usual_stages }
 import ./account { signed_in }
 import ./board
-import ./helpers { last_shift, slot, this_shift }
+import ./helpers { last_shift, slot, striking, this_shift }
 import ./main { play }
 import ./people { invited }
 import ./removals
 import ./report { OwnTally }
 import ./shift_detail
 import ./slips { Yardstick }
-import ./strikes { SeenTally }
 
 // There are few of each, so that steps often meet. Stage 3 has nobody, and is always unreported.
 type Clerk = Int where 0 <= it < 3
@@ -111,8 +110,8 @@ fn Model.spreadsheet_row(self, shift: Int) -> List<Text>? {
   cells + removed.map(count => "{count}")
 }
 
-// What a huge count is questioned with. `clerk` is none for a supervisor, who gets just what the
-// ticket says. All three shifts are within a week.
+// What a huge count is questioned with. `clerk` is none for a supervisor, who may see everyone's
+// tallies. All three shifts are within a week.
 fn Model.yardstick(self, clerk: Int?, stage: Int, shift: Int, shifts: [Shift]) -> Yardstick? {
   recent = @entries.filter(it => it.stage == stage and it.shift < shift)
   known = recent.filter(it => clerk is none or it.clerk == clerk)
@@ -157,14 +156,7 @@ fn Depot.take_step(self, edit model: Model, action: Action) {
       if is_fair { model.set(clerk, shift, none, names[clerk]) }
     }
     :strike(clerk, shift) => if model.entry(clerk, shift) is some(had) {
-      seen = SeenTally {
-        shift: @shifts[shift].starts,
-        clerk_id: @clerks[clerk].1,
-        stage_id: had.stage,
-        count: had.count,
-      }
-
-      @admin.send(Server.strikes.strike(Seen.of(seen), "Wrong"))
+      @admin.send(striking(@admin, names[clerk], titles[shift], had.stage, had.count, "Wrong"))
       model.set(clerk, shift, none, "Admin")
     }
     :assign(clerk, stage) => {

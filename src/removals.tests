@@ -5,13 +5,12 @@ import test_tabs { BrowserTab, css }
 import server/scenarios { TestClient, anonymous, kill, start, wait }
 import ./account { signed_in }
 import ./helpers {
-  busy_depot, cancelling, clerk, last_shift, listed_in, remove, removing, send_tally, slot,
-  supervisor, this_shift, withdraw_from,
+  busy_depot, cancelling, change_schedule, clerk, last_shift, listed_in, move_depot, remove,
+  removing, send_tally, slot, supervisor, this_shift, withdraw_from,
 }
 import ./main { play }
 import ./people { invited }
 import ./rota
-import ./schedule
 import ./stages
 import ./board
 
@@ -49,9 +48,7 @@ test "a month lists its shifts' removals, latest first, and adds up the uncancel
 test "the current month is the depot's" {
   play(() => {
     sue = supervisor()
-    seen = sue.send(Server.schedule.current())
-    moved = schedule.Schedule { ..seen, zone_name: "Pacific/Pago_Pago" }
-    _ = sue.send(Server.schedule.save(Edit.of(seen, moved)))
+    move_depot(sue, "Pacific/Pago_Pago")
     expect "{sue.send(Server.removals.list(none)).month}" == "2027-02"
   })
 }
@@ -159,12 +156,7 @@ test "a removal is listed under its stage's new name, and outlasts its stage and
 
     sue.send(cancelling(listed_in(sue, "2027-03")[0], "Typo"))
     sue.send(Server.stages.remove(Seen.of(Stage { id: 3, name: "Exit" })))
-    seen = sue.send(Server.schedule.current())
-    _ = sue.send(Server.schedule.save(Edit.of(seen, schedule.Schedule {
-      ..seen,
-      plans: seen.plans[1..],
-    })))
-
+    change_schedule(sue, it => it.plans = it.plans[1..])
     kill()
     start([])
     expect listed_in(sue, "2027-03").map(it => "{it.shift.name} {it.stage.name}")
@@ -335,10 +327,10 @@ test "a shift with only a removal is reported, until that's cancelled" with test
     (_, sue) = (busy_depot(), supervisor())
     wait(6h)
     remove(sue, "2027-03-01 Late", 2, 130, cause: :not_found)
-    seen = sue.send(Server.schedule.current())
-    var renamed = copy seen
-    for edit plan in renamed.plans { plan.name = "Shift {plan.id}" }
-    _ = sue.send(Server.schedule.save(Edit.of(seen, renamed)))
+    change_schedule(sue, it => {
+      for edit plan in it.plans { plan.name = "Shift {plan.id}" }
+    })
+
     tab = sue.open_tab("/shifts")
     expect tab.texts(css("tbody tr"))[0]
       == "Mon Mar 1 · Late 2027 · 14:00–22:00 On now No tally No tally 200 waiting No tally 130 removed 390 waiting No tally 130 waiting"

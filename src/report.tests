@@ -6,12 +6,12 @@ import ../share/shift { ShiftPlan }
 import ./account { signed_in }
 import ./board
 import ./helpers {
-  busy_depot, clerk, last_shift, reporting, send_tally, slot, this_shift, withdraw_from,
+  busy_depot, change_schedule, clerk, last_shift, move_depot, reporting, send_tally, set_shifts,
+  slot, this_shift, withdraw_from,
 }
 import ./main { play }
 import ./people { id_of, invited }
 import ./rota
-import ./schedule { Schedule }
 import ./stages
 
 with scenarios
@@ -141,9 +141,7 @@ test "an old shift is open to clerks for just as long as it has a tally" {
 test "the largest tally, in the calendar's first shift, is saved and shown" with test_tabs {
   play(() => {
     (ann, admin) = (clerk("ann", 0), signed_in("admin"))
-    seen = admin.send(Server.schedule.current())
-    zone_name = each("UTC", "Asia/Tokyo", "Pacific/Pago_Pago")
-    _ = admin.send(Server.schedule.save(Edit.of(seen, Schedule { ..seen, zone_name })))
+    move_depot(admin, each("UTC", "Asia/Tokyo", "Pacific/Pago_Pago"))
     send_tally(invited("sue", :supervisor, stage_id: 0).0, "0000-01-01 Early", 0)
     send_tally(ann, "0000-01-01 Early", 1_000_000)
     kill()
@@ -257,8 +255,7 @@ test "new shift times leave a reported shift alone, and don't overlap it" {
   play(() => {
     (ann, admin) = (clerk("ann", 1), signed_in("admin"))
     send_tally(ann, last_shift, 40)
-    seen = admin.send(Server.schedule.current())
-    _ = admin.send(Server.schedule.save(Edit.of(seen, Schedule { ..seen, zone_name: "Etc/GMT-1" })))
+    move_depot(admin, "Etc/GMT-1")
 
     // Night ran from 22:00 to 06:00 UTC, so today's Early starts at 06:00 and not at 05:00.
     starts = ann.send(Server.report.sheet(none)).slots.map(it => time.time_of_day(it.shift.starts))
@@ -272,19 +269,12 @@ test "a new shift that surrounds a reported one keeps the part that's still bein
     (ann, admin) = (clerk("ann", 1), signed_in("admin"))
     send_tally(ann, this_shift, 40)
     wait(6h)
-    seen = admin.send(Server.schedule.current())
-    long_day = ShiftPlan { id: 1, name: "Day", from: rota.hour(5), to: rota.hour(18) }
-    _ = admin.send(Server.schedule.save(Edit.of(seen, Schedule { ..seen, plans: [long_day] })))
+    set_shifts(admin, [ShiftPlan { id: 1, name: "Day", from: rota.hour(5), to: rota.hour(18) }])
 
     // It's 15:00, and Early ran from 06:00 to 14:00.
     day = slot(ann, "2027-03-01 Day")
     expect (day.shift.from, day.shift.to) == (rota.hour(14), rota.hour(18)) and day.is_on_now
   })
-}
-
-fn move_depot(admin: TestClient, zone_name: Str) {
-  seen = admin.send(Server.schedule.current())
-  _ = admin.send(Server.schedule.save(Edit.of(seen, Schedule { ..seen, zone_name })))
 }
 
 // Returns the day's shifts on a clerk's sheet, earliest first, each with any tally of theirs.
@@ -299,11 +289,10 @@ fn offered_on(client: TestClient, day: Str) -> List<Text> {
 
 // Early, Late and Night become Early, Middle and Late.
 fn rename_shifts(admin: TestClient) {
-  seen = admin.send(Server.schedule.current())
-  var renamed = copy seen
-  renamed.plans[1].name = "Middle"
-  renamed.plans[2].name = "Late"
-  _ = admin.send(Server.schedule.save(Edit.of(seen, renamed)))
+  change_schedule(admin, it => {
+    it.plans[1].name = "Middle"
+    it.plans[2].name = "Late"
+  })
 }
 
 test "the night can still be reported after it's given a reported shift's name" {
@@ -332,9 +321,7 @@ test "a longer shift that starts with a reported one keeps the afternoon" {
     (ann, admin) = (clerk("ann", 1), signed_in("admin"))
     send_tally(ann, this_shift, 40)
     wait(6h)
-    seen = admin.send(Server.schedule.current())
-    long_day = ShiftPlan { id: 1, name: "Day", from: rota.hour(6), to: rota.hour(18) }
-    _ = admin.send(Server.schedule.save(Edit.of(seen, Schedule { ..seen, plans: [long_day] })))
+    set_shifts(admin, [ShiftPlan { id: 1, name: "Day", from: rota.hour(6), to: rota.hour(18) }])
     expect offered_on(ann, "2027-03-01") == ["Early 06:00-14:00 with 40", "Day 14:00-18:00"]
     expect slot(ann, "2027-03-01 Day").is_on_now
   })
@@ -396,10 +383,8 @@ test "a tally is still on the sheet if the calendar goes back by two days" {
   // A shift starts at midnight on Tuesday in Kiritimati, when it's 23:00 on Sunday in Pago Pago.
   play(() => {
     (ann, admin) = (clerk("ann", 1), signed_in("admin"))
-    seen = admin.send(Server.schedule.current())
-    all_day = ShiftPlan { id: 1, name: "Day", from: rota.hour(0), to: rota.hour(0) }
-    east = Schedule { zone_name: "Pacific/Kiritimati", plans: [all_day] }
-    _ = admin.send(Server.schedule.save(Edit.of(seen, east)))
+    set_shifts(admin, [ShiftPlan { id: 1, name: "Day", from: rota.hour(0), to: rota.hour(0) }])
+    move_depot(admin, "Pacific/Kiritimati")
     wait(1h)
     send_tally(ann, "2027-03-02 Day", 7)
     move_depot(admin, "Pacific/Pago_Pago")

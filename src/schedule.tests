@@ -2,7 +2,7 @@ import test_tabs { BrowserTab, css, role }
 import text_search
 import server/scenarios { wait }
 import ./account { signed_in }
-import ./helpers { supervisor }
+import ./helpers { change_schedule, set_shifts, supervisor }
 import ./main { play }
 
 test "a supervisor changes the shifts and the time zone, after a mistake"
@@ -100,15 +100,12 @@ test "a schedule that makes no sense is refused, and so is one from an old scree
     ]
 
     for (wanted, reason) in mistakes {
-      expect admin.send(Server.schedule.save(Edit.of(seen, wanted))) fails e
-        and e.message.contains(reason)
+      expect change_schedule(admin, it => it = wanted) fails e and e.message.contains(reason)
     }
 
-    _ = admin.send(Server.schedule.save(Edit.of(seen, Schedule { ..seen, plans: [early] })))
-    expect admin.send(Server.schedule.save(Edit.of(seen, Schedule {
-      ..seen,
-      plans: [late],
-    }))) fails e and e.code == "changed_elsewhere"
+    set_shifts(admin, [early])
+    from_old_screen = Server.schedule.save(Edit.of(seen, Schedule { ..seen, plans: [late] }))
+    expect admin.send(from_old_screen) fails e and e.code == "changed_elsewhere"
   })
 }
 

@@ -1,11 +1,10 @@
-import calls { Edit, Seen }
 import test_tabs { BrowserTab, css }
 import server/scenarios { TestClient, wait }
 import ./account { signed_in }
-import ./helpers { busy_depot, clerk, last_shift, send_tally, slot, this_shift }
+import ./helpers {
+  busy_depot, change_schedule, clerk, last_shift, send_tally, slot, this_shift, withdraw_from,
+}
 import ./main { play }
-import ./report
-import ./schedule
 
 with scenarios, test_tabs
 
@@ -54,7 +53,7 @@ test "a supervisor strikes a shift's only tally, and its history stays" {
   play(() => {
     ann = clerk("ann", 1)
     for count in [50, 50, 60] { send_tally(ann, this_shift, count) }
-    ann.send(Server.report.withdraw(Seen.of(slot(ann, this_shift).own else never)))
+    withdraw_from(ann, this_shift)
     send_tally(ann, this_shift, 7000)
 
     tab = open_shift(signed_in("admin"), this_shift)
@@ -81,10 +80,7 @@ test "an emptied shift keeps the name that it was last reported under, whoever r
     (first, starts) = (each(0, 1), slot(admin, this_shift).shift.starts)
     report_and_withdraw(clerks[first], this_shift)
 
-    seen = admin.send(Server.schedule.current())
-    var renamed = copy seen
-    renamed.plans[0].name = "Morning"
-    _ = admin.send(Server.schedule.save(Edit.of(seen, renamed)))
+    change_schedule(admin, it => it.plans[0].name = "Morning")
     wait(1m)
     report_and_withdraw(clerks[1 - first], "2027-03-01 Morning")
     expect admin.send(Server.shift_detail.get(starts)).shift.name == "Morning"
@@ -93,7 +89,7 @@ test "an emptied shift keeps the name that it was last reported under, whoever r
 
 fn report_and_withdraw(client: TestClient, shift: Str) {
   send_tally(client, shift, 5)
-  client.send(Server.report.withdraw(Seen.of(slot(client, shift).own else never)))
+  withdraw_from(client, shift)
 }
 
 test "a shift that nobody has reported says so" {

@@ -1,10 +1,11 @@
-import calls { Edit, Seen }
+import calls { Edit }
 import test_tabs { BrowserTab, css }
 import server/scenarios { TestClient, becomes_true, wait }
-import ./helpers { busy_depot, clerk, last_shift, remove, send_tally, slot, supervisor, this_shift }
+import ./helpers {
+  busy_depot, clerk, last_shift, remove, send_tally, slot, striking, supervisor, this_shift,
+}
 import ./main { play }
 import ./people { id_of, invited }
-import ./strikes { SeenTally }
 import ./board
 import ./shift_detail
 import ./report
@@ -118,9 +119,7 @@ test "a tie goes to the latest shift, and struck tallies and removals don't coun
     expect enter(tab, early, "901") == asking("901", "300", night)
     tab.click("Change it")
 
-    shift = slot(sue, last_shift).shift.starts
-    struck = SeenTally { shift, clerk_id: id_of(sue, "bo"), stage_id: 1, count: 300 }
-    sue.send(Server.strikes.strike(Seen.of(struck), "Wrong shift"))
+    sue.send(striking(sue, "bo", last_shift, 1, 300, "Wrong shift"))
     remove(sue, "2027-02-28 Late", 1, 500)
     expect enter(tab, early, "901") == asking("901", "300", late)
   })

@@ -2,22 +2,17 @@ import tasks
 import test_tabs { css, in_row }
 import server/scenarios { TestClient, kill, start, wait }
 import ./account { signed_in }
-import ./helpers { clerk, reporting, send_tally, slot, this_shift, withdraw_from }
+import ./helpers { clerk, reporting, send_tally, slot, striking, this_shift, withdraw_from }
 import ./main { play }
 import ./people { id_of, invited }
 
 with scenarios
 
-fn anns_tally(admin: TestClient, count: Count) -> Seen<SeenTally> {
-  shift = slot(admin, this_shift).shift.starts
-  Seen.of(SeenTally { shift, clerk_id: id_of(admin, "ann"), stage_id: 1, count })
-}
-
 test "a clerk is told why their tally was struck, and can report again" with test_tabs {
   play(() => {
     (ann, admin) = (clerk("ann", 1), signed_in("admin"))
     send_tally(ann, this_shift, 5000)
-    admin.send(Server.strikes.strike(anns_tally(admin, 5000), "One zero too many"))
+    admin.send(striking(admin, "ann", this_shift, 1, 5000, "One zero too many"))
     expect slot(ann, this_shift).stage_total is none and slot(admin, this_shift).strike is none
     expect ann.open_tab("/report").texts(css(".strike"))
       == ["Admin struck your tally of 5,000: One zero too many"]
@@ -31,13 +26,13 @@ test "a clerk can't strike a tally, and nobody strikes one that has since been c
   play(() => {
     (ann, bo, admin) = (clerk("ann", 1), clerk("bo", 1), signed_in("admin"))
     send_tally(ann, this_shift, 5000)
-    striking = Server.strikes.strike(anns_tally(admin, 5000), "Too many")
-    expect bo.send(striking) fails e and e.kind is :forbidden
+    strike_call = striking(admin, "ann", this_shift, 1, 5000, "Too many")
+    expect bo.send(strike_call) fails e and e.kind is :forbidden
 
     send_tally(ann, this_shift, 500)
-    expect admin.send(striking) fails e and e.code == "changed_elsewhere"
-    admin.send(Server.strikes.strike(anns_tally(admin, 500), "Wrong shift"))
-    expect admin.send(striking) fails e and e.message == "That tally has already been removed."
+    expect admin.send(strike_call) fails e and e.code == "changed_elsewhere"
+    admin.send(striking(admin, "ann", this_shift, 1, 500, "Wrong shift"))
+    expect admin.send(strike_call) fails e and e.message == "That tally has already been removed."
   })
 }
 
@@ -46,9 +41,13 @@ test "when a strike meets a correction, just one of them happens" {
     (ann, admin) = (clerk("ann", 1), signed_in("admin"))
     send_tally(ann, this_shift, 5000)
     correcting = reporting(ann, this_shift, 500)
-    striking = Server.strikes.strike(anns_tally(admin, 5000), "Too many")
+    strike_call = striking(admin, "ann", this_shift, 1, 5000, "Too many")
     statuses = simulate(only: [], () => tasks.map_index(2, i => {
-      if i == 0 { ann.post_call(correcting).status() } else { admin.post_call(striking).status() }
+      if i == 0 {
+        ann.post_call(correcting).status()
+      } else {
+        admin.post_call(strike_call).status()
+      }
     }))
 
     expect statuses.sorted() == [200, 400]
@@ -63,9 +62,7 @@ test "when a strike meets a correction, just one of them happens" {
 // Has the admin strike a clerk's tally.
 fn strike_from(client: TestClient, name: Str, shift: Str, reason: Reason) {
   (admin, own) = (signed_in("admin"), slot(client, shift).own else panic("no tally"))
-  clerk_id = id_of(admin, name)
-  seen = SeenTally { shift: own.shift, clerk_id, stage_id: own.stage.id, count: own.count }
-  admin.send(Server.strikes.strike(Seen.of(seen), reason))
+  admin.send(striking(admin, name, shift, own.stage.id, own.count, reason))
 }
 
 test "today's screen begins with a strike on an older day, until it's reported again"

@@ -5,11 +5,12 @@ import server/scenarios { TestClient, anonymous, checkpoint, wait }
 import ../share/line { StageName }
 import ../share/shift { ShiftPlan }
 import ./account { mailed_code, sign_in_by_form, signed_in }
-import ./helpers { busy_depot, cancelling, listed_in, removing, send_tally, slot, supervisor }
+import ./helpers {
+  busy_depot, cancelling, listed_in, removing, send_tally, set_shifts, slot, supervisor,
+}
 import ./main { play }
 import ./people { id_of, invited }
 import ./rota
-import ./schedule { Schedule }
 import ./stages
 import ./reset
 
@@ -117,8 +118,7 @@ fn crowded_depot(letters: Str) -> TestClient {
     to: rota.hour((13 + 4 * i) % 24),
   })
 
-  seen = admin.send(Server.schedule.current())
-  _ = admin.send(Server.schedule.save(Edit.of(seen, Schedule { ..seen, plans })))
+  set_shifts(admin, plans)
 
   since = checkpoint()
   admin.send(Server.people.invite(longest(letters, 100, 1), "{long_login}@example.com", :admin, 1))
