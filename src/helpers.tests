@@ -39,6 +39,10 @@ pub fn withdraw_from(client: TestClient, shift: Str) {
 pub const this_shift = "2027-03-01 Early"
 pub const last_shift = "2027-02-28 Night"
 
+// What the report screen calls this shift, and its field.
+pub const early_title = "Mon Mar 1 · Early"
+pub const early_field: Text = "Parcels in {early_title}"
+
 // Returns a clerk for Arrivals, and one for each of the usual stages.
 pub fn full_team() -> List<TestClient> {
   List.filled_by(4, stage_id => clerk(["ann", "bo", "cy", "di"][stage_id], stage_id))

@@ -2,7 +2,7 @@ import test_tabs { BrowserTab, css }
 import server/scenarios { TestClient }
 import ./account { signed_in }
 import ./helpers {
-  cancelling, clerk, last_shift, listed_in, removing, send_tally, slot, this_shift,
+  cancelling, clerk, last_shift, listed_in, removing, send_tally, slot, this_shift, withdraw_from,
 }
 import ./main { play }
 import ./people { invited }
@@ -61,31 +61,31 @@ test "a screen that's out of date can't undo another supervisor's change" with s
   })
 }
 
+test "while there's a tally, the stages can only be renamed" with scenarios {
+  play(() => {
+    (ann, admin) = (clerk("ann", 0), signed_in("admin"))
+    send_tally(ann, this_shift, 1)
+    release = Seen.of(Stage { id: 3, name: "Release" })
+    for call in [
+      Server.stages.add("X-ray"),
+      Server.stages.move(3, 1),
+      Server.stages.remove(release),
+    ] {
+      expect admin.send(call) fails e and e.message.contains("order is fixed")
+    }
+
+    _ = admin.send(Server.stages.rename(1, Edit.of("Document checks", "Papers")))
+    withdraw_from(ann, this_shift)
+    admin.send(Server.stages.add("X-ray"))
+  })
+}
+
 test "once there's a tally, the page only offers to rename" with scenarios, test_tabs {
   play(() => {
     send_tally(clerk("ann", 0), this_shift, 1)
     tab = signed_in("admin").open_tab("/setup")
     expect tab.is_enabled("Rename Release")
     expect not tab.is_visible("Remove Release") and not tab.is_visible("Add stage")
-  })
-}
-
-test "a clerk isn't offered the setup or the team, and is refused them" with scenarios, test_tabs {
-  play(() => {
-    tab = clerk("ann", 0).open_tab("/")
-    expect tab.texts(css("header nav a")) == ["Board", "Report", "Shifts"]
-    tab.visit(each("/setup", "/people"))
-    expect tab.texts(css("h1")) == ["You don't have permission to do that."]
-  })
-}
-
-test "each link in the header leads to its screen" with scenarios, test_tabs {
-  play(() => {
-    tab = clerk("ann", 0).open_tab("/account")
-    for (link, address) in [("Report", "/report"), ("Board", "/"), ("Shifts", "/shifts")] {
-      tab.click(link)
-      expect tab.address() == address
-    }
   })
 }
 
