@@ -314,6 +314,26 @@ test "removed parcels leave their stage's backlog and its band, and don't reach 
   })
 }
 
+test "a removal from before the chart's period is in its opening and its readout" {
+  play(() => {
+    team = busy_depot()
+    report_shift(team, "2027-02-26 Late", [100, 100, 40, 40])
+    remove(supervisor(), "2027-02-26 Late", 2, 60)
+    tab = team[0].open_tab("/")
+    tab.click("24 hours")
+    expect tab.count(css(".column")) == 3
+    expect tab.texts(css(".readout li"))[2]
+      == "Declaration 520 finished in all 60 removed in all 520 waiting"
+
+    // Each curve begins at 100, on a scale from 0 to 1,400.
+    expect tab.texts(css(".y-tick")).first() == "0" and tab.texts(css(".y-tick")).last() == "1,400"
+    for position in 0..4 {
+      points = tab.attribute(css(".curve.stage-{position}"), "points") else ""
+      expect points.starts_with("0.00,92.86 ")
+    }
+  })
+}
+
 // Measures the bands at the right edge of a chart that goes from 0 to `top`.
 fn last_bands(tab: BrowserTab, top: Int) -> List<Int> {
   ends = List.filled_by(4, position => {

@@ -185,6 +185,36 @@ test "demoting someone withdraws the invitations that they could no longer send"
   })
 }
 
+test "an expired invitation goes too, and so does one whose link was asked for again"
+    with scenarios, test_tabs {
+  play(() => {
+    _ = send_invitation(invited("sue", :supervisor).0, "eve", :clerk)
+    wait(192h)
+    first_link = send_invitation(signed_in("sue"), "fay", :clerk)
+    wait(10m)
+    since = checkpoint()
+    anonymous().send(Server.reset.send_link("fay@example.com"))
+    second_link = mailed_code("fay", since)
+
+    tab = signed_in("admin").open_tab("/people")
+    change_account(tab, "sue", "Disable")
+    expect tab.is_visible("2 invitations that sue sent were withdrawn.")
+    expect tab.texts(css(".person small")) == ["admin@example.com", "sue@example.com"]
+    for code in [first_link, second_link] { expect accept(code) fails e and e.code == "bad-link" }
+  })
+}
+
+test "raising an invitation's role doesn't change whose it is" with scenarios {
+  play(() => {
+    (al, al_id) = invited("al", :admin)
+    code = send_invitation(invited("sue", :supervisor).0, "eve", :clerk)
+    _ = al.send(Server.people.set_role(id_of(al, "eve"), :admin))
+    expect signed_in("admin").send(Server.people.set_disabled(al_id, true)) == 0
+    accept(code)
+    expect signed_in("eve").send(Server.account.me()).is_admin
+  })
+}
+
 test "the count is right even if the reply is lost" with scenarios, test_tabs {
   play(() => {
     _ = send_invitation(invited("al", :admin).0, "eve", :admin)

@@ -1,3 +1,4 @@
+import calls { Edit }
 import test_tabs { BrowserTab, css, role }
 import time { Date }
 import server/scenarios { anonymous, wait }
@@ -8,6 +9,7 @@ import ./helpers {
 import ./main { play }
 import ./people { invited }
 import ./rota { round_the_clock }
+import ./stages
 
 with scenarios, test_tabs
 
@@ -100,6 +102,18 @@ test "the spreadsheet has the same figures, and is only for those who are signed
     ]
 
     expect anonymous().get("/shifts.csv").status() == 401
+  })
+}
+
+test "a stage's name can't add a column to the spreadsheet, or be read as a formula" {
+  play(() => {
+    (_, sue) = (busy_depot(), supervisor())
+    at_first = csv.rows(sue.get("/shifts.csv").body, ',')
+    _ = sue.send(Server.stages.rename(1, Edit.of("Document checks", `Papers, "red" lane`)))
+    _ = sue.send(Server.stages.rename(2, Edit.of("Declaration", "=Entry")))
+    rows = csv.rows(sue.get("/shifts.csv").body, ',')
+    expect rows.map(row => row.size) == [13, 13, 13, 13] and rows[1..] == at_first[1..]
+    expect rows[0][4] == `Papers, "red" lane finished` and rows[0][6] == "'=Entry finished"
   })
 }
 

@@ -2,7 +2,9 @@ import tasks
 import test_tabs { css, in_row }
 import server/scenarios { TestClient, kill, start, wait }
 import ./account { signed_in }
-import ./helpers { clerk, reporting, send_tally, slot, striking, this_shift, withdraw_from }
+import ./helpers {
+  busy_depot, clerk, reporting, send_tally, slot, striking, supervisor, this_shift, withdraw_from,
+}
 import ./main { play }
 import ./people { id_of, invited }
 
@@ -54,6 +56,24 @@ test "when a strike meets a correction, just one of them happens" {
     left = slot(ann, this_shift)
     expect left.stage_total == if statuses[0] == 200 { some(500) } else { none }
     expect (left.strike is none) == (statuses[0] == 200)
+  })
+}
+
+test "a disabled clerk's tally counts, under their name, until it's struck" with test_tabs {
+  play(() => {
+    (_, sue) = (busy_depot(), supervisor())
+    _ = sue.send(Server.people.set_disabled(id_of(sue, "cy"), true))
+    tab = sue.open_tab("/")
+    expect tab.texts(css(".pool .size")) == ["200 waiting", "520 waiting", "130 waiting"]
+
+    tab.visit("/shifts/{slot(sue, this_shift).shift.starts}")
+    expect tab.texts(css(".report"))[2] == "Declaration 180 finished cy 180 Strike"
+    tab.click("Strike the tally of cy")
+    tab.type("Reason", "Cy has left")
+    tab.click("Strike it")
+    tab.click("Board")
+    expect tab.texts(css(".pool .size")) == ["200 waiting", "700 waiting", "−50"]
+    expect tab.texts(css(".alert.danger a")) == ["Mon Mar 1 · Early"]
   })
 }
 

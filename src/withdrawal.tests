@@ -38,6 +38,20 @@ test "withdrawing a tally empties its field, and the next report is saved at onc
   })
 }
 
+test "a slip that follows a withdrawal is questioned, and one press of Save it saves it" {
+  play(() => {
+    tab = busy_depot()[0].open_tab("/report")
+    tab.type(early_field, "620")
+    tab.click("Withdraw {early_title}")
+    tab.click("Withdraw it")
+    tab.type(early_field, "1201")
+    tab.click("Report {early_title}")
+    expect tab.is_visible("Save 1,201? The largest recent tally here is 400, in Sun Feb 28 · Late.")
+    tab.click("Save it")
+    expect tab.texts(css(".pool :is(h2, .size)")) == ["Document checks", "801 waiting"]
+  })
+}
+
 // What a clerk may do in their tab, around a withdrawal.
 type Doing =
   | type_count
