@@ -32,14 +32,13 @@ pub fn Ledger.new(db: State) -> Ledger {
   claim result.is_copy_of(db, figures.reported_shifts(db))
 
   stages = db.stages_with_arrivals()
-  reported = db.shifts.all().values().map(shift => {
-    // Reading one table and then the other is about a tenth faster than taking turns.
-    tallied = stages.map(stage => db.totals.get((shift.starts, stage.id))?.parcels)
-    by_stage = List.filled_by(stages.size, position => {
-      StageFigures(tallied[position], removed: db.removed_at((shift.starts, stages[position].id)))
-    })
 
-    ShiftFigures { shift, stages: by_stage }
+  // Reading one table and then the other is about a tenth faster than taking turns.
+  reported = db.shifts.all().values().map(shift => ShiftFigures {
+    shift,
+    stages: stages
+      .map(stage => (stage.id, db.totals.get((shift.starts, stage.id))?.parcels))
+      .map(((id, tallied)) => StageFigures(tallied, removed: db.removed_at((shift.starts, id)))),
   })
 
   Ledger { stages, reported }
