@@ -26,8 +26,6 @@ proof fn totals_only_fall(pools: [Pool], exits: [List<Exit>], last: Size) {
   if last > 0 {
     totals_only_fall(pools, exits, last - 1)
     prove pools[last - 1].position == last
-    prove total_out(exits[last]) <= total_finished(exits[last - 1])
-    prove identical(exits[1..=last][..last - 1], exits[1..=last - 1])
   }
 }
 
@@ -54,8 +52,6 @@ proof fn held_in_all(
   if last > 0 {
     held_in_all(held, arrived, exits, i, pools, last - 1)
     prove pools[last - 1].position == last
-    prove total_out(exits[last]) <= total_finished(exits[last - 1])
-    prove identical(exits[1..=last][..last - 1], exits[1..=last - 1])
     one_stage_on(arrived, exits[1..=last], i, total_finished(exits[last - 1]))
   }
 }
